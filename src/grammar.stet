@@ -1,0 +1,74 @@
+// The terms in which instructors and students describe a word's form.
+import json { Json }
+
+pub type Category = part_of_speech | tense | voice | mood | person | case | number | gender | degree
+pub Category is Json
+
+// There's no "middle or passive". A form that could be either has two readings.
+pub table Feature | category: Category {
+  verb            | :part_of_speech
+  noun            | :part_of_speech
+  pronoun         | :part_of_speech
+  adjective       | :part_of_speech
+  article         | :part_of_speech
+  adverb          | :part_of_speech
+  preposition     | :part_of_speech
+  conjunction     | :part_of_speech
+  particle        | :part_of_speech
+  interjection    | :part_of_speech
+  present         | :tense
+  imperfect       | :tense
+  future          | :tense
+  aorist          | :tense
+  perfect         | :tense
+  pluperfect      | :tense
+  future_perfect  | :tense
+  active          | :voice
+  middle          | :voice
+  passive         | :voice
+  indicative      | :mood
+  subjunctive     | :mood
+  optative        | :mood
+  imperative      | :mood
+  infinitive      | :mood
+  participle      | :mood
+  first_person    | :person
+  second_person   | :person
+  third_person    | :person
+  nominative      | :case
+  genitive        | :case
+  dative          | :case
+  accusative      | :case
+  vocative        | :case
+  singular        | :number
+  dual            | :number
+  plural          | :number
+  masculine       | :gender
+  feminine        | :gender
+  neuter          | :gender
+  comparative     | :degree
+  superlative     | :degree
+}
+
+pub Feature is Json
+
+// All or part of a word's grammatical reading, in any order.
+pub type Parsing = List<Feature>
+  where is_parsing(it), "needs at least one feature, and at most one of each category"
+
+fn is_parsing(features: [Feature]) -> Bool {
+  not features.is_empty()
+    and Category.all.all(category => features.count(feature => feature.category == category) <= 1)
+}
+
+pub fn includes(whole: [Feature], part: [Feature]) -> Bool {
+  claim result == every feature in part { whole.has(feature) }
+
+  part.all(feature => whole.has(feature))
+}
+
+expect Parsing.of([:plural, :noun]) is not none
+expect Parsing.of([]) is none
+expect Parsing.of([:verb, :middle, :passive]) is none
+expect includes([:noun, :dative, :plural], [:plural, :noun])
+expect not includes([:noun, :dative], [:noun, :plural])

@@ -1,0 +1,54 @@
+// These tests run the real server on a simulated network, disk and clock.
+import server/access_test { Customer }
+import server/request_search
+import server/scenarios { TestClient, anonymous, as_user, day, wait }
+import ./samples
+
+fn with_server(scenario: fn()) {
+  settings: List<Text> = ["INSTRUCTOR_NAME=prof", "INSTRUCTOR_PASSWORD=prof password"]
+  scenarios.run(main, settings: settings, scenario)
+}
+
+fn sign_up(name: Str) -> TestClient {
+  as_user(name).with_login(anonymous().post("/join", "name={name}&password={name}+password", :form))
+}
+
+fn log_in(name: Str) -> TestClient {
+  as_user(name)
+    .with_login(anonymous().post("/login", "name={name}&password={name}+password", :form))
+}
+
+test "only the instructor can add a passage" with scenarios {
+  with_server(() => {
+    expect anonymous().post("/passages", samples.wept_json).status() == 401
+    expect sign_up("ann").post("/passages", samples.wept_json).status() == 403
+    added = log_in("prof").post("/passages", samples.wept_json)
+    expect added.status() == 201 and added.text_at("text") == "ἐδάκρυσεν ὁ Ἰησοῦς"
+  })
+}
+
+// The access test and the request search find each route by themselves, starting from these
+// requests.
+fn set_up_student(name: Str) -> Customer {
+  (student, instructor) = (sign_up(name), log_in("prof"))
+  _ = instructor.post("/passages", samples.wept_json)
+  Customer { people: [student], staff: [instructor], staff_only: ["POST /passages"] }
+}
+
+test "each route keeps students apart" with scenarios {
+  set_time_limit(5m)
+  access_test.run(with_server, set_up_student)
+}
+
+test "no sequence of requests breaks a rule" (seed: request_search.Seed) with scenarios {
+  request_search.run(with_server, seed, set_up_student)
+}
+
+test "an old session needs the password to delete the account" with scenarios {
+  with_server(() => {
+    ann = sign_up("ann")
+    wait(day)
+    expect ann.delete("/me").status() == 403
+    expect ann.call("DELETE", "/me", `{"password":"ann password"}`).status() == 204
+  })
+}
