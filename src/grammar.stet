@@ -1,4 +1,4 @@
-// The terms in which instructors and students describe a word's form.
+// The terms in which instructors and students describe a word's form and its place in a sentence.
 import json { Json }
 
 pub type Category = part_of_speech | tense | voice | mood | person | case | number | gender | degree
@@ -66,6 +66,29 @@ pub fn includes(whole: [Feature], part: [Feature]) -> Bool {
 
   part.all(feature => whole.has(feature))
 }
+
+pub fn is_same(a: [Feature], b: [Feature]) -> Bool { includes(a, b) and includes(b, a) }
+
+// What a word is to the word that it depends on.
+pub table Relation      | label: Str {
+  main_verb             | "main verb"
+  subject               | "subject"
+  direct_object         | "direct object"
+  indirect_object       | "indirect object"
+  predicate             | "predicate"
+  complement            | "complement"
+  article               | "article"
+  modifier              | "modifier"
+  adverbial             | "adverbial"
+  apposition            | "apposition"
+  object_of_preposition | "object of the preposition"
+  conjunction           | "conjunction"
+  coordinate            | "coordinate"
+  address               | "address"
+  particle              | "particle"
+}
+
+pub Relation is Json
 
 expect Parsing.of([:plural, :noun]) is not none
 expect Parsing.of([]) is none

@@ -27,11 +27,20 @@ test "only the instructor can add a passage" with scenarios {
   })
 }
 
+test "a passage with a bad diagram is refused, with the reason" with scenarios {
+  with_server(() => {
+    looped = samples.wept_json.replace(`"head": 0`, `"head": 1`)
+    refused = log_in("prof").post("/passages", looped)
+    expect refused.status() == 422 and refused.text_at("error") == "bad_passage"
+    expect refused.text_at("message") == "in diagram 0, word 1 doesn't lead up to the main verb"
+  })
+}
+
 // The access test and the request search find each route by themselves, starting from these
 // requests.
 fn set_up_student(name: Str) -> Customer {
   (student, instructor) = (sign_up(name), log_in("prof"))
-  _ = instructor.post("/passages", samples.wept_json)
+  _ = instructor.post("/passages", samples.light_json)
   Customer { people: [student], staff: [instructor], staff_only: ["POST /passages"] }
 }
 

@@ -1,27 +1,162 @@
-// A sentence as its instructor describes it.
+// A sentence as its instructor describes it. Words and diagrams are numbered from 0.
+import error { Sentence }
 import json { Json }
-import ./grammar { Parsing }
+import server/store
+import ./grammar { Parsing, Relation, includes, is_same }
 
 // The longest sentence in the New Testament has a little over 200 words.
-pub const max_words = 256
-pub const max_readings = 32
+const max_words = 256
+const max_readings = 32
+const max_diagrams = 64
 
 pub type Label = Text
   where not it.is_blank() and it.char_count() <= 100, "needs 1 to 100 characters"
 
+pub type Translation = Text where it.char_count() <= 4_000
 pub type Readings = List<Parsing> where 1 <= it.size <= max_readings
 pub type Words = List<Word> where 1 <= it.size <= max_words
+pub type DraftDiagrams = List<DraftDiagram> where 1 <= it.size <= max_diagrams
 
 // `readings` has all that the form could be in any sentence, and not only in this one.
 pub data Word is Json { text: Label, gloss: Label? = none, readings: Readings }
 
 // A passage as the instructor sends it.
-pub data Draft is Json { reference: Label, words: Words }
+pub data Draft is Json { reference: Label, words: Words, diagrams: DraftDiagrams }
+pub data DraftDiagram is Json { translation: Translation? = none, nodes: List<DraftNode> }
 
-pub data Passage { reference: Label, words: Words }
-
-pub fn Passage.new(draft: Draft) -> Passage {
-  Passage { reference: draft.reference, words: draft.words }
+// `parsing` may be left out if the word has only one reading.
+pub data DraftNode is Json {
+  parsing: Parsing? = none,
+  head: Size? = none,
+  relation: Relation,
+  construction: Label? = none,
 }
 
+// One approved reading of the whole sentence. Node i is about word i.
+pub data Diagram is Json { translation: Translation?, nodes: List<Node> }
+
+// `head` is the word that this one depends on. Only the main verb has none.
+pub data Node is Json { parsing: Parsing, head: Size?, relation: Relation, construction: Label? }
+
+pub type Passage {
+  pub readonly reference: Label,
+  pub readonly words: Words,
+  pub readonly diagrams: List<Diagram>,
+}
+  claim @diagrams.size > 0
+  claim every word in @words { has_distinct_readings(word) }
+  claim every diagram in @diagrams { is_diagram_of(diagram, @words) }
+
+pub Passage is store.Row
+
 pub fn Passage.text(self) -> Text { @words.map(word => word.text).join(" ") }
+
+// If one reading were part of another, nobody could tell when a student had finished parsing.
+fn has_distinct_readings(word: Word) -> Bool {
+  word.readings.all(a => word.readings.all(b => is_same(a, b) or not includes(a, b)))
+}
+
+// `Passage.new` also checks that the heads form a tree, which no proof relies on.
+fn is_diagram_of(diagram: Diagram, words: [Word]) -> Bool {
+  diagram.nodes.size == words.size
+    and diagram.nodes.any(node => node.head is none)
+    and every at, node in diagram.nodes { is_node_of(node, at, words) }
+}
+
+fn is_node_of(node: Node, at: Int, words: [Word]) -> Bool {
+  words.get(at) is some(word)
+    and word.readings.has(node.parsing)
+    and (node.head is none) == (node.relation is :main_verb)
+    and (node.head is none or node.head is some(head) and head < words.size)
+}
+
+pub type Flaw =
+  | no_part_of_speech(word: Int)
+  | overlapping_readings(word: Int)
+  | wrong_size(diagram: Int)
+  | not_one_main_verb(diagram: Int)
+  | unlisted_parsing(diagram: Int, word: Int)
+  | not_a_verb(diagram: Int, word: Int)
+  | bad_head(diagram: Int, word: Int)
+  | cut_off(diagram: Int, word: Int)
+
+pub fn Flaw.sentence(self) -> Sentence {
+  match self {
+    :no_part_of_speech(word) => "a reading of word {word} has no part of speech"
+    :overlapping_readings(word) => "one reading of word {word} is only part of another"
+    :wrong_size(diagram) => "diagram {diagram} needs exactly one node for each word"
+    :not_one_main_verb(diagram) => "diagram {diagram} needs exactly one main verb"
+    :unlisted_parsing(diagram, word) =>
+      "in diagram {diagram}, word {word} needs one of its readings as its parsing"
+    :not_a_verb(diagram, word) =>
+      "in diagram {diagram}, word {word} is the main verb but isn't parsed as a verb"
+    :bad_head(diagram, word) => "in diagram {diagram}, word {word} needs another word as its head, or none if it's the main verb"
+    :cut_off(diagram, word) => "in diagram {diagram}, word {word} doesn't lead up to the main verb"
+  }
+}
+
+// Fails with the draft's first Flaw.
+pub fn Passage.new(draft: Draft) -> Passage {
+  for at, word in draft.words {
+    invariant every done in draft.words[..at] { has_distinct_readings(done) }
+
+    if not word.readings.all(
+      reading => reading.any(feature => feature.category is :part_of_speech)
+    ) {
+      fail Flaw.no_part_of_speech(at)
+    }
+
+    if not has_distinct_readings(word) { fail Flaw.overlapping_readings(at) }
+  }
+
+  var diagrams = List<Diagram>()
+  for number, diagram in draft.diagrams {
+    diagrams.push(checked_diagram(diagram, number, draft.words))
+  }
+
+  Passage { reference: draft.reference, words: draft.words, diagrams }
+}
+
+fn checked_diagram(draft: DraftDiagram, number: Int, words: [Word]) -> Diagram {
+  claim if succeeds { is_diagram_of(result, words) }
+
+  if draft.nodes.size != words.size { fail Flaw.wrong_size(number) }
+  var nodes = List<Node>()
+  for at, node in draft.nodes { nodes.push(checked_node(node, number, at, words)) }
+
+  if nodes.count(node => node.head is none) != 1 { fail Flaw.not_one_main_verb(number) }
+  for at in 0..nodes.size {
+    if not leads_to_main_verb(nodes, at) { fail Flaw.cut_off(number, at) }
+  }
+
+  Diagram { translation: draft.translation, nodes }
+}
+
+fn checked_node(draft: DraftNode, diagram: Int, at: Int, words: [Word]) -> Node {
+  claim if succeeds { is_node_of(result, at, words) }
+
+  readings = words[at].readings
+  chosen = match draft.parsing {
+    some(given) => readings.first_where(reading => is_same(reading, given))
+    none => if readings.size == 1 { readings.first() } else { none }
+  }
+
+  parsing = chosen else fail Flaw.unlisted_parsing(diagram, at)
+  is_main_verb = draft.relation is :main_verb
+  if is_main_verb and not parsing.has(:verb) { fail Flaw.not_a_verb(diagram, at) }
+
+  has_right_head = match draft.head {
+    some(head) => not is_main_verb and head < words.size and head != at
+    none => is_main_verb
+  }
+
+  if not has_right_head { fail Flaw.bad_head(diagram, at) }
+  Node { parsing, head: draft.head, relation: draft.relation, construction: draft.construction }
+}
+
+// A path that's longer than the sentence has gone round in a circle.
+fn leads_to_main_verb(nodes: [Node], start: Int) -> Bool {
+  var at = start
+  for _ in 0..nodes.size { at = nodes[at].head else return true }
+  false
+}

@@ -2,6 +2,7 @@
 import json
 import ./passage { Draft, Passage }
 
+// It has one diagram, and each word has one reading.
 pub const wept_json = `
   {
     "reference": "John 11:35",
@@ -10,8 +11,84 @@ pub const wept_json = `
        "readings": [["verb", "aorist", "active", "indicative", "third_person", "singular"]]},
       {"text": "ὁ", "readings": [["article", "nominative", "singular", "masculine"]]},
       {"text": "Ἰησοῦς", "readings": [["noun", "nominative", "singular", "masculine"]]}
+    ],
+    "diagrams": [
+      {"translation": "Jesus wept.", "nodes": [
+        {"relation": "main_verb"},
+        {"head": 2, "relation": "article"},
+        {"head": 0, "relation": "subject"}
+      ]}
     ]
   }
   `
 
-pub fn wept() -> Passage { Passage(json.decode<Draft>(wept_json)) }
+// Either the light or the person is coming. φῶς could be accusative, but never is here.
+pub const light_json = `
+  {
+    "reference": "John 1:9, shortened",
+    "words": [
+      {"text": "φῶς", "readings": [
+        ["noun", "nominative", "singular", "neuter"], ["noun", "accusative", "singular", "neuter"]]},
+      {"text": "φωτίζει",
+       "readings": [["verb", "present", "active", "indicative", "third_person", "singular"]]},
+      {"text": "ἄνθρωπον", "readings": [["noun", "accusative", "singular", "masculine"]]},
+      {"text": "ἐρχόμενον", "readings": [
+        ["verb", "present", "middle", "participle", "nominative", "singular", "neuter"],
+        ["verb", "present", "middle", "participle", "accusative", "singular", "neuter"],
+        ["verb", "present", "middle", "participle", "accusative", "singular", "masculine"]]}
+    ],
+    "diagrams": [
+      {"translation": "Light, as it comes, shines on a person.", "nodes": [
+        {"head": 1, "relation": "subject", "parsing": ["noun", "nominative", "singular", "neuter"]},
+        {"relation": "main_verb"},
+        {"head": 1, "relation": "direct_object"},
+        {"head": 0, "relation": "modifier", "construction": "Circumstantial participle",
+         "parsing": ["verb", "present", "middle", "participle", "nominative", "singular", "neuter"]}
+      ]},
+      {"translation": "Light shines on a person who comes.", "nodes": [
+        {"head": 1, "relation": "subject", "parsing": ["noun", "nominative", "singular", "neuter"]},
+        {"relation": "main_verb"},
+        {"head": 1, "relation": "direct_object"},
+        {"head": 2, "relation": "modifier", "construction": "attributive participle",
+         "parsing": ["verb", "present", "middle", "participle", "accusative", "singular", "masculine"]}
+      ]}
+    ]
+  }
+  `
+
+// The verb is a statement or a command, and its subject is implied either way.
+pub const search_json = `
+  {
+    "reference": "John 5:39",
+    "words": [
+      {"text": "ἐραυνᾶτε", "readings": [
+        ["verb", "present", "active", "indicative", "second_person", "plural"],
+        ["verb", "present", "active", "imperative", "second_person", "plural"],
+        ["verb", "present", "active", "subjunctive", "second_person", "plural"]]},
+      {"text": "τὰς", "readings": [["article", "accusative", "plural", "feminine"]]},
+      {"text": "γραφάς", "readings": [["noun", "accusative", "plural", "feminine"]]}
+    ],
+    "diagrams": [
+      {"translation": "You search the scriptures.", "nodes": [
+        {"relation": "main_verb",
+         "parsing": ["verb", "present", "active", "indicative", "second_person", "plural"]},
+        {"head": 2, "relation": "article"},
+        {"head": 0, "relation": "direct_object"}
+      ]},
+      {"translation": "Search the scriptures!", "nodes": [
+        {"relation": "main_verb",
+         "parsing": ["verb", "present", "active", "imperative", "second_person", "plural"]},
+        {"head": 2, "relation": "article"},
+        {"head": 0, "relation": "direct_object"}
+      ]}
+    ]
+  }
+  `
+
+pub fn draft(text: Str) -> Draft { json.decode<Draft>(text) }
+
+pub fn wept() -> Passage { Passage(draft(wept_json)) }
+
+pub fn light() -> Passage { Passage(draft(light_json)) }
+
+pub fn search() -> Passage { Passage(draft(search_json)) }
