@@ -1,16 +1,32 @@
 // The routes for the library of passages, which the instructor keeps.
 import error
 import json { Json }
-import server/http { Created, Reply, Request, Response, Staff }
+import server/http { Created, Reply, Request, Response, SignedIn, Staff }
 import server/verbs { Verbs }
-import ./passage { Draft, Passage }
+import ./grammar { Category, Feature, Relation }
+import ./passage { Diagram, Draft, Passage, Word }
 import ./state { database }
 
 pub fn add_routes(edit router: http.Router<Text>) {
+  router.read("GET /grammar", terms)
+  router.read("GET /passages", list)
+  router.read("GET /passages/:id", show)
+  router.write("DELETE /passages/:id", remove)
   router.with(
     http.Options { max_body: 8 << 20, cpu: 2s },
     group => group.write("POST /passages", add),
   )
+}
+
+data Terms is Json { features: List<FeatureGroup>, relations: List<Relation> }
+data FeatureGroup is Json { category: Category, choices: List<Feature> }
+
+fn terms(_: SignedIn<Text>) -> Terms {
+  features = Category.all.map(category => {
+    FeatureGroup { category, choices: Feature.all.filter(feature => feature.category == category) }
+  })
+
+  Terms { features, relations: Relation.all }
 }
 
 // What students may know of a passage before they work on it.
@@ -18,6 +34,29 @@ data Listing is Json { id: Text, reference: Text, text: Text }
 
 fn listing(id: Str, passage: Passage) -> Listing {
   Listing { id, reference: passage.reference, text: passage.text() }
+}
+
+type PageSize = Int where 1 <= it <= 200
+data Wanted is http.Query { from: Text = "", limit: PageSize = 50 }
+data Listings { passages: List<Listing>, next: Text? }
+Listings is Json { writes_null = true }
+
+fn list(_: SignedIn<Text>, request: Request, wanted: Wanted) -> Listings {
+  database.read(request, state => {
+    page =
+      state.passages.all().page(wanted.from, wanted.limit, (id, passage) => listing(id, passage))
+    Listings { passages: page.items, next: page.next }
+  })
+}
+
+// It has the answers, so it's for the instructor alone. It reads back as a Draft.
+data AnswerKey is Json { reference: Text, words: List<Word>, diagrams: List<Diagram> }
+
+fn show(_: Staff<Text>, request: Request, id: Str) -> AnswerKey {
+  database.read(request, state => {
+    passage = error.found(state.passages.get(id))
+    AnswerKey { reference: passage.reference, words: passage.words, diagrams: passage.diagrams }
+  })
 }
 
 fn checked(draft: Draft) -> Passage {
@@ -30,5 +69,13 @@ fn add(caller: Staff<Text>, request: Request, draft: Draft) -> Response {
     id = tx.new_id()
     state.passages.insert(id, passage)
     Created(listing(id, passage)).respond()
+  })
+}
+
+fn remove(caller: Staff<Text>, request: Request, id: Str) -> Response {
+  database.write(request, caller, (state, _) => {
+    if not state.passages.has(id) { fail error.not_found() }
+    state.passages.remove(id)
+    http.empty(204)
   })
 }

@@ -36,17 +36,51 @@ test "a passage with a bad diagram is refused, with the reason" with scenarios {
   })
 }
 
+fn add_passage(body: Str) -> Text { log_in("prof").post("/passages", body).text_at("id") }
+
+test "students can list the passages, but only the instructor sees the diagrams" with scenarios {
+  with_server(() => {
+    (wept, light) = (add_passage(samples.wept_json), add_passage(samples.light_json))
+    (ann, instructor) = (sign_up("ann"), log_in("prof"))
+    first = ann.get("/passages?limit=1")
+    expect first.text_at("passages.0.id") == wept and not first.contains("aorist")
+    expect ann.get("/passages?from={first.text_at("next")}").text_at("passages.0.id") == light
+    expect ann.get("/grammar").json_at("features.2.choices") == `["active","middle","passive"]`
+
+    expect ann.get("/passages/{light}").status() == 403
+    key = instructor.get("/passages/{light}")
+    expect key.int_at("diagrams.1.nodes.3.head") == 2
+    expect instructor.get("/passages/{add_passage(key.body)}").body == key.body
+  })
+}
+
+test "only the instructor can remove a passage" with scenarios {
+  with_server(() => {
+    path = "/passages/{add_passage(samples.wept_json)}"
+    (ann, instructor) = (sign_up("ann"), log_in("prof"))
+    expect ann.delete(path).status() == 403
+    expect instructor.delete(path).status() == 204
+    expect instructor.delete(path).status() == 404
+    expect ann.get("/passages").int_at("passages.size") == 0
+  })
+}
+
 // The access test and the request search find each route by themselves, starting from these
 // requests.
 fn set_up_student(name: Str) -> Customer {
-  (student, instructor) = (sign_up(name), log_in("prof"))
+  (student, spare, instructor) = (sign_up(name), log_in(name), log_in("prof"))
   _ = instructor.post("/passages", samples.light_json)
-  Customer { people: [student], staff: [instructor], staff_only: ["POST /passages"] }
+  Customer {
+    people: [student],
+    staff: [instructor],
+    staff_only: ["POST /passages", "/passages/:id"],
+    leavers: [(spare, spare.new_request("POST", "/logout", ""))],
+  }
 }
 
 test "each route keeps students apart" with scenarios {
   set_time_limit(5m)
-  access_test.run(with_server, set_up_student)
+  access_test.run(with_server, set_up_student, [:shared_reply("GET /passages")])
 }
 
 test "no sequence of requests breaks a rule" (seed: request_search.Seed) with scenarios {
