@@ -1,5 +1,7 @@
-// Passages that the tests share.
+// Passages and answers that the tests share.
 import json
+import ./answers { Answer, Connection, DependentRelation, Form, MainVerb }
+import ./grammar { Parsing }
 import ./passage { Draft, Passage }
 
 // It has one diagram, and each word has one reading.
@@ -92,3 +94,11 @@ pub fn wept() -> Passage { Passage(draft(wept_json)) }
 pub fn light() -> Passage { Passage(draft(light_json)) }
 
 pub fn search() -> Passage { Passage(draft(search_json)) }
+
+pub fn verb(word: Size) -> Answer { :main_verb(MainVerb { word }) }
+
+pub fn form(word: Size, take parsing: Parsing) -> Answer { :form(Form { word, parsing }) }
+
+pub fn link(word: Size, head: Size, relation: DependentRelation) -> Answer {
+  :connection(Connection { word, head, relation })
+}

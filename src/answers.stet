@@ -1,0 +1,140 @@
+// What a student may say about a sentence, and whether it's right.
+import json { Json }
+import ./grammar { Parsing, Relation, includes }
+import ./passage { Diagram, Passage }
+
+// An answer is a whole statement, which means the same whichever question it follows. So it can't
+// be misjudged by arriving late or twice, and a student may run ahead of the questions.
+pub type Answer = main_verb(MainVerb) | form(Form) | connection(Connection) | implied_subject
+pub Answer is Json { tag = :member("type") }
+
+pub data MainVerb { word: Size }
+
+// The parsing may be partial, such as a case alone.
+pub data Form { word: Size, parsing: Parsing }
+
+pub type DependentRelation = Relation where it is not :main_verb, "can't be main_verb"
+pub data Connection { word: Size, head: Size, relation: DependentRelation }
+
+pub fn Answer.is_within(self, word_count: Int) -> Bool {
+  match self {
+    :main_verb(verb) => verb.word < word_count
+    :form(form) => form.word < word_count
+    :connection(link) => link.word < word_count and link.head < word_count
+    :implied_subject => true
+  }
+}
+
+// Whether the answer is true of the diagram.
+pub fn fits(diagram: Diagram, answer: Answer) -> Bool {
+  match answer {
+    :main_verb(verb) => diagram.nodes.get(verb.word) is some(node) and node.head is none
+    :form(form) =>
+      diagram.nodes.get(form.word) is some(node) and includes(node.parsing, form.parsing)
+    :connection(link) => diagram.nodes.get(link.word) is some(node)
+      and node.head == link.head
+      and node.relation == link.relation
+    :implied_subject => main_subject(diagram) is none
+  }
+}
+
+// Returns the word that's the main verb's subject. Other verbs' subjects don't count.
+pub fn main_subject(diagram: Diagram) -> Size? {
+  diagram.nodes.find_where(node => {
+    node.relation is :subject
+      and node.head is some(head)
+      and diagram.nodes.get(head) is some(verb)
+      and verb.head is none
+  })
+}
+
+// Whether a student who gave these answers may still be following the diagram.
+pub fn is_open(diagram: Diagram, answers: [Answer]) -> Bool {
+  answers.all(answer => fits(diagram, answer))
+}
+
+pub table Verdict  | is_mistake: Bool {
+  accepted         | false
+  other_reading    | false  // It fits an approved diagram, but one that earlier answers ruled out.
+  extra_detail     | false  // It's a listed reading, with features that the instructor left out.
+  possible_form    | true   // The instructor listed it, but no diagram uses it.
+  impossible_form  | true
+  wrong_relation   | true  // The head is right.
+  wrong_connection | true
+}
+
+pub Verdict is Json
+
+pub fn judge(passage: Passage, earlier: [Answer], answer: Answer) -> Verdict {
+  require answer.is_within(passage.words.size)
+  claim (result is :accepted) == any diagram in passage.diagrams {
+    fits(diagram, answer) and every given in earlier { fits(diagram, given) }
+  }
+
+  // Nothing from an approved diagram is called wrong, and nothing else is called valid.
+  claim (result is :accepted | :other_reading)
+    == any diagram in passage.diagrams { fits(diagram, answer) }
+
+  // A form is impossible exactly when it's neither part of a listed reading nor one with more
+  // added.
+  claim (result is :impossible_form)
+    == (answer is :form(form) and every reading in passage.words[form.word].readings {
+      not includes(reading, form.parsing) and not includes(form.parsing, reading)
+    })
+
+  claim (result is :possible_form)
+    == (answer is :form(form)
+      and passage.words[form.word].readings.any(reading => includes(reading, form.parsing))
+      and every diagram in passage.diagrams { not fits(diagram, answer) })
+
+  diagrams = passage.diagrams
+  if diagrams.any(diagram => fits(diagram, answer) and is_open(diagram, earlier)) {
+    return :accepted
+  }
+
+  if diagrams.any(diagram => fits(diagram, answer)) { return :other_reading }
+
+  match answer {
+    :form(form) => {
+      readings = passage.words[form.word].readings
+      if readings.any(reading => includes(reading, form.parsing)) { return :possible_form }
+      if readings.any(reading => includes(form.parsing, reading)) { return :extra_detail }
+      :impossible_form
+    }
+    :connection(link) => {
+      has_head = diagrams.any(diagram => diagram.nodes[link.word].head == link.head)
+      if has_head { :wrong_relation } else { :wrong_connection }
+    }
+    :main_verb(_) | :implied_subject => :wrong_connection
+  }
+}
+
+// Returns the fewest earlier answers that the student would have to give up for this one.
+pub fn conflicts(passage: Passage, earlier: [Answer], answer: Answer) -> List<Answer> {
+  fitting = passage.diagrams.filter(diagram => fits(diagram, answer))
+  nearest =
+    fitting.min_by(diagram => earlier.count(given => not fits(diagram, given))) else return []
+  earlier.filter(given => not fits(nearest, given))
+}
+
+// Whatever the student said before, what a diagram says of a word is never called wrong. Unlike
+// `judge`'s claims, this would notice if `fits` were too strict.
+pub proof fn approved_readings_are_valid(
+  passage: Passage,
+  earlier: [Answer],
+  number: Size,
+  word: Size,
+) {
+  require number < passage.diagrams.size, word < passage.words.size
+
+  spec node = passage.diagrams[number].nodes[word]
+  claim not judge(passage, earlier, :form(Form { word, parsing: node.parsing })).is_mistake
+  claim match node.head {
+    none => not judge(passage, earlier, :main_verb(MainVerb { word })).is_mistake
+    some(head) => not judge(passage, earlier, :connection(Connection {
+      word,
+      head,
+      relation: node.relation,
+    })).is_mistake
+  }
+}

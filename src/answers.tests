@@ -1,0 +1,48 @@
+import ./samples { form, light, link, search, verb, wept }
+
+test "either approved reading is accepted at first" {
+  expect judge(light(), [], link(3, each(0, 2), :modifier)) is :accepted
+  expect judge(search(), [], form(0, [each(:indicative, :imperative)])) is :accepted
+}
+
+test "an answer that both readings share keeps both open" {
+  earlier = [verb(1), form(3, [:participle, :singular])]
+  expect judge(light(), earlier, form(3, [each(:neuter, :masculine)])) is :accepted
+}
+
+test "the other reading is valid, and the answers that rule it out are named" {
+  earlier = [verb(1), form(3, [:masculine])]
+  expect judge(light(), earlier, link(3, 2, :modifier)) is :accepted
+  expect judge(light(), earlier, link(3, 0, :modifier)) is :other_reading
+  expect conflicts(light(), earlier, link(3, 0, :modifier)) == [form(3, [:masculine])]
+}
+
+test "a form that doesn't fit here isn't confused with an impossible one" {
+  expect judge(light(), [], form(0, [:noun, :accusative])) is :possible_form
+  expect judge(light(), [], form(0, [:noun, :dative])) is :impossible_form
+
+  // Each of these features is in some diagram, so only their combination can be wrong.
+  expect judge(light(), [], form(3, [:accusative, :neuter])) is :possible_form
+  expect judge(light(), [], form(3, [:nominative, :masculine])) is :impossible_form
+}
+
+test "a listed reading with more added isn't called impossible" {
+  wordy = form(2, [:noun, :third_person, :accusative, :singular, :masculine])
+  expect judge(light(), [], wordy) is :extra_detail
+}
+
+test "a wrong relation isn't confused with a wrong head" {
+  expect judge(light(), [], link(2, 1, :subject)) is :wrong_relation
+  expect judge(light(), [], link(2, 0, :direct_object)) is :wrong_connection
+  expect judge(light(), [], verb(3)) is :wrong_connection
+}
+
+test "the subject is implied only if the main verb has none" {
+  expect judge(search(), [], :implied_subject) is :accepted
+  expect judge(wept(), [], :implied_subject) is :wrong_connection
+
+  var draft = samples.draft(samples.light_json)
+  draft.diagrams[0].nodes[0].head = 3
+  draft.diagrams[0].nodes[3].head = 1
+  expect judge(Passage(draft), [], :implied_subject) is :accepted
+}
