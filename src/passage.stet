@@ -59,7 +59,7 @@ fn has_distinct_readings(word: Word) -> Bool {
 // `Passage.new` also checks that the heads form a tree, which no proof relies on.
 fn is_diagram_of(diagram: Diagram, words: [Word]) -> Bool {
   diagram.nodes.size == words.size
-    and diagram.nodes.any(node => node.head is none)
+    and diagram.nodes.count(node => node.head is none) == 1
     and every at, node in diagram.nodes { is_node_of(node, at, words) }
 }
 

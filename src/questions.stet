@@ -1,0 +1,115 @@
+// What to ask next. The questions go from the main verb outward, and none of them takes for granted
+// something that's true of only some of the diagrams that are still open.
+import ./answers { Answer, is_open }
+import ./grammar { includes }
+import ./passage { Diagram, Passage }
+import ./sketch { Entry, placement, sketch }
+
+pub type Question =
+  | main_verb
+  | form(word: Size)
+  | subject(verb: Size)
+  | dependent(head: Size)  // Which word depends on this one?
+  | head(word: Size)       // Which word does this one depend on?
+
+// Returns none once the diagram is finished.
+pub fn next_question(passage: Passage, answers: [Answer]) -> Question? {
+  // Whichever open diagram the student has in mind, it has an answer that they haven't given yet.
+  claim if result is some(question) {
+    every diagram in passage.diagrams {
+      if is_open(diagram, answers) { has_answer(diagram, sketch(passage, answers), question) }
+    }
+  }
+
+  // A finished sketch has each word's whole parsing, head and relation, just as any open diagram
+  // does.
+  claim if result is none {
+    every diagram in passage.diagrams {
+      if is_open(diagram, answers) { is_copy(sketch(passage, answers), diagram) }
+    }
+  }
+
+  entries = sketch(passage, answers)
+  verb = entries.find_where(entry => entry.place is some(place) and place.head is none)
+    else return :main_verb
+  if not is_parsed(passage, verb, entries[verb]) { return :form(verb) }
+  if not answers.has(:implied_subject) and not entries.any(entry => is_subject(entry, verb)) {
+    return :subject(verb)
+  }
+
+  // Each word is parsed as soon as it's placed.
+  for word, entry in entries {
+    if entry.place is not none and not is_parsed(passage, word, entry) { return :form(word) }
+  }
+
+  unplaced = entries.find_where(entry => entry.place is none) else return none
+  open = passage.diagrams.filter(diagram => is_open(diagram, answers))
+  for answer in answers {
+    (head, _) = placement(answer) else continue
+    if open.all(diagram => has_unplaced_dependent(diagram, entries, head)) {
+      return :dependent(head)
+    }
+  }
+
+  // The open diagrams disagree about where the sentence goes on, so ask about a word that one of
+  // them would put next.
+  :head(next_in_any(open, entries) else unplaced)
+}
+
+fn is_parsed(passage: Passage, word: Size, entry: Entry) -> Bool {
+  require word < passage.words.size
+  claim every diagram in passage.diagrams {
+    if includes(diagram.nodes[word].parsing, entry.parsing) {
+      result == includes(entry.parsing, diagram.nodes[word].parsing)
+    }
+  }
+
+  passage.words[word].readings.any(reading => includes(entry.parsing, reading))
+}
+
+fn is_subject(entry: Entry, verb: Size) -> Bool {
+  entry.place is some(place) and place.head == verb and place.relation is :subject
+}
+
+fn has_unplaced_dependent(diagram: Diagram, entries: [Entry], head: Size) -> Bool {
+  any word, entry in entries { entry.place is none and diagram.nodes[word].head == head }
+}
+
+// Returns the first unplaced word that some diagram hangs on a placed one.
+fn next_in_any(diagrams: [Diagram], entries: [Entry]) -> Size? {
+  claim if result is some(word) { word < entries.size and entries[word].place is none }
+
+  for word, entry in entries {
+    if entry.place is none
+        and diagrams.any(
+          diagram => diagram.nodes[word].head is some(head) and entries[head].place is not none
+        ) {
+      return word
+    }
+  }
+
+  none
+}
+
+spec fn has_answer(diagram: Diagram, entries: [Entry], question: Question) -> Bool {
+  nodes = diagram.nodes
+  match question {
+    :main_verb => any word, node in nodes { node.head is none and entries[word].place is none }
+    :form(word) => any feature in nodes[word].parsing { not entries[word].parsing.has(feature) }
+    :subject(verb) => nodes[verb].head is none  // Its subject is then a word, or implied.
+    :dependent(head) => any word, node in nodes {
+      node.head == head and entries[word].place is none
+    }
+    :head(word) => nodes[word].head is not none and entries[word].place is none
+  }
+}
+
+spec fn is_copy(entries: [Entry], diagram: Diagram) -> Bool {
+  entries.size == diagram.nodes.size and every word, node in diagram.nodes {
+    entries[word].place is some(place)
+      and place.head == node.head
+      and place.relation == node.relation
+      and (every feature in node.parsing { entries[word].parsing.has(feature) })
+      and (every feature in entries[word].parsing { node.parsing.has(feature) })
+  }
+}

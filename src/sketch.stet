@@ -1,0 +1,60 @@
+// The student's own diagram, which is put together from their accepted answers.
+import ./answers { Answer, is_open }
+import ./grammar { Feature, Relation, includes }
+import ./passage { Node, Passage }
+
+// What the student has said of one word. `parsing` is in the order that grammars use.
+pub data Entry { parsing: List<Feature>, place: Place? }
+pub data Place { head: Size?, relation: Relation }
+
+// Returns the word that the answer puts in the diagram, and where.
+pub fn placement(answer: Answer) -> (Size, Place)? {
+  match answer {
+    :main_verb(verb) => (verb.word, Place { head: none, relation: :main_verb })
+    :connection(link) => (link.word, Place { head: link.head, relation: link.relation })
+    :form(_) | :implied_subject => none
+  }
+}
+
+fn place_of(answers: [Answer], word: Int) -> Place? {
+  for answer in answers {
+    if placement(answer) is some((at, place)) and at == word { return place }
+  }
+
+  none
+}
+
+fn parsing_of(answers: [Answer], word: Int) -> List<Feature> {
+  forms = answers.filter(answer => answer is :form(form) and form.word == word)
+  Feature.all.filter(
+    feature => forms.any(answer => answer is :form(form) and form.parsing.has(feature))
+  )
+}
+
+// The entry says nothing that the node doesn't.
+pub spec fn is_part_of(entry: Entry, node: Node) -> Bool {
+  (every feature in entry.parsing { node.parsing.has(feature) })
+    and (entry.place is none
+      or entry.place is some(place) and place.head == node.head and place.relation == node.relation)
+}
+
+pub fn entry_of(passage: Passage, answers: [Answer], word: Size) -> Entry {
+  require word < passage.words.size
+  claim every diagram in passage.diagrams {
+    if is_open(diagram, answers) { is_part_of(result, diagram.nodes[word]) }
+  }
+
+  Entry { parsing: parsing_of(answers, word), place: place_of(answers, word) }
+}
+
+// Entry i is about word i, so no word can be left out or appear twice.
+pub fn sketch(passage: Passage, answers: [Answer]) -> List<Entry> {
+  claim result.size == passage.words.size
+  claim every diagram in passage.diagrams {
+    if is_open(diagram, answers) {
+      every word, entry in result { is_part_of(entry, diagram.nodes[word]) }
+    }
+  }
+
+  List.filled_by(passage.words.size, word => entry_of(passage, answers, word))
+}
