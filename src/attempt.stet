@@ -1,0 +1,56 @@
+// One student's work on one passage.
+import server/store
+import ./answers { Answer, Verdict, fits, is_open, judge }
+import ./passage { Diagram, Passage }
+import ./questions { next_question }
+
+// `answers` has the accepted ones, in order. The rest is worked out from them on each request.
+pub type Attempt { pub readonly answers: List<Answer> = [] }
+pub Attempt is store.Row
+
+pub fn Attempt.new() -> Attempt { Attempt {} }
+
+// Whether some approved diagram fits all of the answers together.
+pub fn Attempt.can_go_on(self, passage: Passage) -> Bool {
+  passage.diagrams.any(diagram => is_open(diagram, @answers))
+}
+
+pub fn Attempt.is_finished(self, passage: Passage) -> Bool {
+  next_question(passage, @answers) is none
+}
+
+pub fn Attempt.answer(edit self, passage: Passage, answer: Answer) -> Verdict {
+  require answer.is_within(passage.words.size)
+  claim result == judge(passage, old @answers, answer)
+  claim if result is not :accepted { @answers == old @answers }
+  claim @answers == old @answers or @answers == old @answers + [answer]
+
+  // An accepted answer rules out just the diagrams that it doesn't fit, and never the last one.
+  claim if result is :accepted {
+    every diagram: Diagram {
+      is_open(diagram, @answers) == (is_open(diagram, old @answers) and fits(diagram, answer))
+    }
+  }
+
+  claim if (old self).can_go_on(passage) { @can_go_on(passage) }
+
+  verdict = judge(passage, @answers, answer)
+  if verdict is :accepted and not is_repeat(@answers, answer) { @answers.push(answer) }
+  verdict
+}
+
+// An answer that says nothing new isn't kept, so an attempt has at most ten or so for each word.
+fn is_repeat(earlier: [Answer], answer: Answer) -> Bool {
+  claim if result {
+    every diagram: Diagram {
+      if is_open(diagram, earlier) { fits(diagram, answer) }
+    }
+  }
+
+  :form(form) = answer else return earlier.has(answer)
+  form.parsing.all(feature => {
+    earlier.any(
+      given => given is :form(said) and said.word == form.word and said.parsing.has(feature)
+    )
+  })
+}
