@@ -81,7 +81,7 @@ pub table Relation      | label: Str {
   modifier              | "modifier"
   adverbial             | "adverbial"
   apposition            | "apposition"
-  object_of_preposition | "object of the preposition"
+  object_of_preposition | "object of a preposition"
   conjunction           | "conjunction"
   coordinate            | "coordinate"
   address               | "address"

@@ -1,0 +1,92 @@
+// Questions and feedback, in English.
+import ./answers { Answer, Verdict, conflicts, fits, is_open }
+import ./grammar { Category, Feature }
+import ./passage { Passage }
+import ./questions { Question }
+import ./sketch { entry_of }
+
+pub fn prompt(passage: Passage, answers: [Answer], question: Question) -> Text {
+  match question {
+    :main_verb => "Which word is the main verb?"
+    :form(word) => {
+      missing = missing_categories(passage, answers, word).map(category => spaced(category.name))
+      if missing.is_empty() {
+        return "What else can you say about the form of {name(passage, word)}?"
+      }
+
+      "Parse {name(passage, word)}: give its {listed(missing)}."
+    }
+    :subject(verb) =>
+      "Which word is the subject of {name(passage, verb)}, or is the subject implied?"
+    :dependent(head) => "Which of the remaining words depends on {name(passage, head)}, and how?"
+    :head(word) => "Which word does {name(passage, word)} depend on, and how?"
+  }
+}
+
+// Returns what's left to say of a word's form, whichever open diagram the student is following.
+pub fn missing_categories(passage: Passage, answers: [Answer], word: Size) -> List<Category> {
+  said = entry_of(passage, answers, word).parsing
+  Category.all.filter(category => {
+    not has_category(said, category) and passage.diagrams.all(diagram => {
+      has_category(diagram.nodes[word].parsing, category) or not is_open(diagram, answers)
+    })
+  })
+}
+
+fn has_category(parsing: [Feature], category: Category) -> Bool {
+  parsing.any(feature => feature.category == category)
+}
+
+// `earlier` is the answers that the verdict was reached with.
+pub fn feedback(passage: Passage, earlier: [Answer], answer: Answer, verdict: Verdict) -> Text {
+  said = statement(passage, answer)
+  match verdict {
+    :accepted => {
+      is_choice =
+        passage.diagrams.any(diagram => not fits(diagram, answer) and is_open(diagram, earlier))
+      if is_choice {
+        "Yes, {said}. Another approved reading differs here, and we'll follow yours."
+      } else {
+        "Yes, {said}."
+      }
+    }
+    :other_reading => {
+      against = conflicts(passage, earlier, answer).map(given => statement(passage, given))
+      "In another approved reading, {said}. But you're following one in which {listed(against)}. Start the passage again to try the other."
+    }
+    :extra_detail => "That includes a reading that your instructor listed, but says more than it does. Give only the features that you're asked for."
+    :possible_form => "That's a possible form, but it doesn't fit here. There's no approved reading in which {said}."
+    :impossible_form =>
+      "That isn't a possible form. Whatever the sentence, it can't be that {said}."
+    :wrong_relation =>
+      "You've found a word that it can depend on, but there's no approved reading in which {said}."
+    :wrong_connection => "There's no approved reading in which {said}."
+  }
+}
+
+fn statement(passage: Passage, answer: Answer) -> Text {
+  match answer {
+    :main_verb(verb) => "{name(passage, verb.word)} is the main verb"
+    :form(form) => {
+      features =
+        form.parsing.sorted_by(feature => Int(feature)).map(feature => spaced(feature.name))
+      "{name(passage, form.word)} is parsed as {features.join(" ")}"
+    }
+    :connection(link) =>
+      "{name(passage, link.word)} depends on {name(passage, link.head)} as {link.relation.label}"
+    :implied_subject => "the main verb's subject is implied"
+  }
+}
+
+// A word that the sentence repeats is told apart by its number.
+fn name(passage: Passage, word: Size) -> Text {
+  text = passage.words[word].text
+  if passage.words.count(other => other.text == text) > 1 { "{text} (word {word})" } else { text }
+}
+
+fn spaced(term: Str) -> Text { term.replace("_", " ") }
+
+fn listed(items: [Text]) -> Text {
+  if items.size < 2 { return items.join("") }
+  "{items[..items.size - 1].join(", ")} and {items[items.size - 1]}"
+}
