@@ -75,7 +75,7 @@ fn add(caller: Staff<Text>, request: Request, draft: Draft) -> Response {
 fn remove(caller: Staff<Text>, request: Request, id: Str) -> Response {
   database.write(request, caller, (state, _) => {
     if not state.passages.has(id) { fail error.not_found() }
-    state.passages.remove(id)
+    state.remove_passage(id)
     http.empty(204)
   })
 }

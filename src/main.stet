@@ -8,15 +8,23 @@ import server/auth
 import server/config
 import server/http
 import server/members
+import server/private_rows
 import server/saved_state
 import ./access
 import ./accounts
 import ./library
 import ./state { database }
+import ./study
+
+// A student's rows can only be read for that student, once they've signed in or in a change that's
+// made for them. That takes this claim and the three in src/access.stet. It doesn't hide keys or
+// counts.
+claim never uses private_rows.read_as except [access.student_for, access.writer_for]
 
 fn add_routes(edit router: http.Router<Text>) {
   accounts.add_routes(edit router)
   library.add_routes(edit router)
+  study.add_routes(edit router)
   router.health("/healthz", () => true)
 }
 

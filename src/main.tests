@@ -1,8 +1,12 @@
 // These tests run the real server on a simulated network, disk and clock.
+import json
+import tasks
 import server/access_test { Customer }
 import server/request_search
-import server/scenarios { TestClient, anonymous, as_user, day, wait }
-import ./samples
+import server/scenarios { Reply, TestClient, anonymous, as_user, day, wait }
+import server/two_worlds
+import ./answers { Answer }
+import ./samples { form, link, verb }
 
 fn with_server(scenario: fn()) {
   settings: List<Text> = ["INSTRUCTOR_NAME=prof", "INSTRUCTOR_PASSWORD=prof password"]
@@ -65,11 +69,125 @@ test "only the instructor can remove a passage" with scenarios {
   })
 }
 
+fn begin(student: TestClient, id: Str) -> Reply { student.post("/passages/{id}/attempt", "") }
+
+fn give(student: TestClient, id: Str, answer: Answer) -> Reply {
+  student.post("/passages/{id}/answers", json.encode(answer))
+}
+
+// The answers that finish the sample about the light, by its second diagram.
+fn light_answers() -> List<Answer> {
+  passage = samples.light() catch _ { panic("the sample is valid") }
+  nodes = passage.diagrams[1].nodes
+  [
+    verb(1),
+    form(1, nodes[1].parsing),
+    link(0, 1, :subject),
+    form(0, nodes[0].parsing),
+    link(2, 1, :direct_object),
+    form(2, nodes[2].parsing),
+    link(3, 2, :modifier),
+    form(3, nodes[3].parsing),
+  ]
+}
+
+test "a student is led through a sentence, and then sees its other reading" with scenarios {
+  with_server(() => {
+    (id, ann) = (add_passage(samples.light_json), sign_up("ann"))
+    expect begin(ann, id).text_at("question.prompt") == "Which word is the main verb?"
+
+    var asked = List<Text>()
+    for answer in light_answers() {
+      view = ann.get("/passages/{id}/attempt")
+      expect not view.contains("shines") and view.json_at("finished") == "false"
+      asked.push(view.text_at("question.type"))
+      expect give(ann, id, answer).text_at("verdict") == "accepted"
+    }
+
+    expect asked.join(" ") == "main_verb form subject form dependent form head form"
+    view = ann.get("/passages/{id}/attempt")
+    expect view.json_at("finished") == "true" and view.int_at("words.size") == 4
+    expect view.int_at("words.3.head") == 2 and view.text_at("words.1.relation") == "main_verb"
+    expect view.json_at("approved.0.is_yours") == "false"
+      and view.json_at("approved.1.is_yours") == "true"
+
+    expect give(ann, id, link(3, 0, :modifier)).text_at("verdict") == "other_reading"
+    expect begin(ann, id).int_at("open_diagrams") == 2
+    expect give(ann, id, link(3, 0, :modifier)).int_at("attempt.open_diagrams") == 1
+  })
+}
+
+test "an answer that makes no sense is refused" with scenarios {
+  with_server(() => {
+    (id, ann) = (add_passage(samples.light_json), sign_up("ann"))
+    expect give(ann, id, verb(1)).status() == 404
+    expect begin(ann, "unknown").status() == 404
+    _ = begin(ann, id)
+    for body in [
+      `{"type":"main_verb","word":4}`,
+      `{"type":"main_verb","word":-1}`,
+      `{"type":"form","word":0,"parsing":[]}`,
+      `{"type":"form","word":1,"parsing":["middle","passive"]}`,
+      `{"type":"connection","word":0,"head":4,"relation":"subject"}`,
+      `{"type":"connection","word":1,"head":0,"relation":"main_verb"}`,
+    ] {
+      expect ann.post("/passages/{id}/answers", body).status() == 400
+    }
+  })
+}
+
+test "of two conflicting answers that are sent at once, just one is accepted" with scenarios {
+  with_server(() => {
+    (id, ann) = (add_passage(samples.light_json), sign_up("ann"))
+    _ = begin(ann, id)
+    rivals = [link(3, 0, :modifier), form(3, [:masculine])]
+    verdicts =
+      simulate(only: [], () => tasks.map_index(2, i => give(ann, id, rivals[i]).text_at("verdict")))
+    expect verdicts.sorted() == ["accepted", "other_reading"]
+  })
+}
+
+test "two students follow different readings at once" with scenarios {
+  with_server(() => {
+    (id, students) = (add_passage(samples.light_json), [sign_up("ann"), sign_up("bo")])
+    for student in students { _ = begin(student, id) }
+    replies = simulate(
+      only: [],
+      () => tasks.map_index(2, i => give(students[i], id, link(3, 2 * i, :modifier))),
+    )
+    expect replies.all(reply => reply.text_at("verdict") == "accepted")
+  })
+}
+
+test "whatever fails, an answer that was accepted is kept" with scenarios {
+  with_server(() => {
+    (id, ann) = (add_passage(samples.light_json), sign_up("ann"))
+    _ = begin(ann, id)
+    links = [link(0, 1, :subject), verb(1), link(2, 1, :direct_object)]
+    replies = simulate(() => tasks.map_index(3, word => give(ann, id, links[word])))
+
+    saved = json.parse(ann.get("/passages/{id}/attempt").body)
+    for word, reply in replies {
+      if reply.end is :status(200) {
+        expect saved.at("words").item(word).at("relation").opt_text() is not none
+      }
+    }
+
+    // A client that got no reply sends its answer again.
+    for answer in links {
+      expect give(ann, id, answer).text_at("verdict") == "accepted"
+    }
+  })
+}
+
 // The access test and the request search find each route by themselves, starting from these
 // requests.
 fn set_up_student(name: Str) -> Customer {
   (student, spare, instructor) = (sign_up(name), log_in(name), log_in("prof"))
-  _ = instructor.post("/passages", samples.light_json)
+  id = instructor.post("/passages", samples.light_json).text_at("id")
+  _ = begin(student, id)
+  for answer in light_answers() + [:implied_subject] { _ = give(student, id, answer) }
+
   Customer {
     people: [student],
     staff: [instructor],
@@ -80,7 +198,24 @@ fn set_up_student(name: Str) -> Customer {
 
 test "each route keeps students apart" with scenarios {
   set_time_limit(5m)
-  access_test.run(with_server, set_up_student, [:shared_reply("GET /passages")])
+
+  // All students share the library, so a passage's id works for each of them.
+  access_test.run(with_server, set_up_student, [
+    :shared_reply("GET /passages"),
+    :shared_input("/passages/:id/*", "id"),
+  ])
+}
+
+// The outsiders try each word of the scene in each input, so the passage has to be short.
+test "nobody else can tell that Ann has worked on a passage" with scenarios {
+  two_worlds.run(with_server, worlds => {
+    (id, ann, bo) = (add_passage(samples.pray_json), sign_up("ann"), sign_up("bo"))
+    _ = (begin(ann, id), begin(bo, id))
+    _ = worlds.secretly(owner: ann, outsiders: [bo, anonymous()], () => {
+      _ = give(ann, id, form(0, [:noun]))
+      give(ann, id, verb(0))
+    })
+  })
 }
 
 test "no sequence of requests breaks a rule" (seed: request_search.Seed) with scenarios {

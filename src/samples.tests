@@ -87,6 +87,14 @@ pub const search_json = `
   }
   `
 
+pub const pray_json = `
+  {
+    "reference": "1 Thessalonians 5:17, shortened",
+    "words": [{"text": "προσεύχεσθε", "readings": [["verb", "imperative"]]}],
+    "diagrams": [{"nodes": [{"relation": "main_verb"}]}]
+  }
+  `
+
 pub fn draft(text: Str) -> Draft { json.decode<Draft>(text) }
 
 pub fn wept() -> Passage { Passage(draft(wept_json)) }

@@ -1,22 +1,43 @@
 // The stored data, and the rules that it follows. Rows are kept in memory, and each change is
 // synced to a log on disk before its response is sent.
+import server/private_rows { Private }
 import server/saved_state { Tx }
 import server/store
 import ./access
+import ./attempt { Attempt }
 import ./passage { Passage }
 
 // The New Testament has about 8,000 sentences.
 const max_passages = 10_000
 
-pub type State { pub passages: store.Table<Text, Passage> = store.Table() }
+pub data AttemptIndexes { passage: store.Index<Text> }
+
+pub AttemptIndexes is store.Indexes<(Text, Text), Private<Attempt>> {
+  fn add_keys(edit self, key: (Text, Text), _attempt: Private<Attempt>) { @passage.add(key.1) }
+}
+
+pub type State {
+  pub passages: store.Table<Text, Passage> = store.Table(),
+
+  // By student and passage. Only a student's latest attempt at each passage is kept.
+  pub attempts: store.Table<(Text, Text), Private<Attempt>, store.InMemory, AttemptIndexes> =
+    store.Table(),
+}
+
 pub State is store.Tables
 
 pub const database = saved_state.Database<State>.new()
 
 // Deletes a removed member's rows. The library calls it as that member. Passages outlast their
 // instructor.
-pub fn State.remove_member(edit self, edit _tx: Tx, _member_id: Str) {
-  State { passages: _ } = self  // A new table won't compile until it's listed here.
+pub fn State.remove_member(edit self, edit tx: Tx, _member_id: Str) {
+  State { passages: _, attempts: _ } = self  // A new table won't compile until it's listed here.
+  _ = @attempts.remove_range(:under(tx.user_id))
+}
+
+pub fn State.remove_passage(edit self, id: Str) {
+  @passages.remove(id)
+  for key in @attempts.all_with_key(it => it.passage, id).keys() { @attempts.remove(key) }
 }
 
 pub State is saved_state.Stored {
@@ -24,7 +45,7 @@ pub State is saved_state.Stored {
 
   // This runs after every change, whichever route made it. If a rule is broken, nothing is saved.
   fn rules(before: State, after: State, edit tx: Tx) {
-    State { passages } = after  // A new table won't compile until it's listed here.
+    State { passages, attempts } = after  // A new table won't compile until it's listed here.
 
     by_instructor =
       passages.all_changes(before.passages, (_, _, _) => access.is_instructor(tx.role))
@@ -35,5 +56,28 @@ pub State is saved_state.Stored {
       passages.size() <= max_passages,
       message: "The library is full.",
     )
+
+    only_own = attempts.all_changes(before.attempts, ((owner, id), _, row) => match row {
+      some(stored) => owner == tx.user_id and stored.owner == owner
+      none => owner == tx.user_id or not passages.has(id)
+    })
+
+    tx.guard_rule("only its student can change an attempt, until its passage is removed", only_own)
+
+    student = access.writer_for(tx)
+    can_go_on = attempts.all_changes(before.attempts, ((_, id), _, row) => {
+      stored = row else return true
+      passages.get(id) is some(passage)
+        and student.open(stored) is some(attempt)
+        and attempt.can_go_on(passage)
+    })
+
+    tx.guard_rule("an attempt's answers all fit one approved diagram", can_go_on)
+
+    none_left = passages.all_changes(
+      before.passages,
+      (id, _, _) => passages.has(id) or attempts.count_by(it => it.passage, id) == 0,
+    )
+    tx.guard_rule("a removed passage leaves no attempts", none_left)
   }
 }

@@ -1,0 +1,110 @@
+// What a student is sent of their attempt. It shows an approved diagram only once they've finished.
+import json { Json }
+import ./answers { Answer, is_open }
+import ./grammar { Category, Feature, Relation }
+import ./passage { Node, Passage }
+import ./questions { Question, next_question }
+import ./sketch { Entry, sketch }
+import ./wording
+
+pub data AttemptView is Json {
+  reference: Text,
+  words: List<WordView>,
+  open_diagrams: Int,
+  finished: Bool,
+  question: QuestionView?,
+  approved: List<DiagramView>?,
+}
+
+// A word, with what the student has said of it so far.
+pub data WordView is Json {
+  word: Size,
+  text: Text,
+  gloss: Text?,
+  parsing: List<Feature>,
+  head: Size?,
+  relation: Relation?,
+}
+
+pub type QuestionKind = main_verb | form | subject | dependent | head
+
+pub data QuestionView {
+  kind: QuestionKind,
+  word: Size? = none,
+  missing: List<Category>? = none,
+  prompt: Text,
+}
+
+pub QuestionView is Json { kind as "type" }
+
+pub data DiagramView is Json { is_yours: Bool, translation: Text?, nodes: List<Node> }
+
+pub fn attempt_view(passage: Passage, answers: [Answer]) -> AttemptView {
+  claim result.words.size == passage.words.size
+  claim every at, shown in result.words {
+    shown.word == at and shown.text == passage.words[at].text
+  }
+
+  claim if not result.finished { result.approved is none }
+
+  // A finished diagram is an approved one.
+  claim if result.finished {
+    every diagram in passage.diagrams {
+      if is_open(diagram, answers) {
+        every at, node in diagram.nodes { shows(result.words[at], node) }
+      }
+    }
+  }
+
+  question = next_question(passage, answers)
+  AttemptView {
+    reference: passage.reference,
+    words: word_views(passage, sketch(passage, answers)),
+    open_diagrams: passage.diagrams.count(diagram => is_open(diagram, answers)),
+    finished: question is none,
+    question: question.map(asked => question_view(passage, answers, asked)),
+    approved: if question is none { diagram_views(passage, answers) } else { none },
+  }
+}
+
+spec fn shows(shown: WordView, node: Node) -> Bool {
+  shown.head == node.head
+    and shown.relation == node.relation
+    and (every feature in node.parsing { shown.parsing.has(feature) })
+    and (every feature in shown.parsing { node.parsing.has(feature) })
+}
+
+fn word_views(passage: Passage, entries: [Entry]) -> List<WordView> {
+  List.filled_by(passage.words.size, at => WordView {
+    word: at,
+    text: passage.words[at].text,
+    gloss: passage.words[at].gloss,
+    parsing: entries[at].parsing,
+    head: entries[at].place?.head,
+    relation: entries[at].place?.relation,
+  })
+}
+
+fn question_view(passage: Passage, answers: [Answer], question: Question) -> QuestionView {
+  prompt = wording.prompt(passage, answers, question)
+  match question {
+    :main_verb => QuestionView { kind: :main_verb, prompt }
+    :form(word) => QuestionView {
+      kind: :form,
+      word,
+      missing: wording.missing_categories(passage, answers, word),
+      prompt,
+    }
+    :subject(word) => QuestionView { kind: :subject, word, prompt }
+    :dependent(word) => QuestionView { kind: :dependent, word, prompt }
+    :head(word) => QuestionView { kind: :head, word, prompt }
+  }
+}
+
+fn diagram_views(passage: Passage, answers: [Answer]) -> List<DiagramView> {
+  passage.diagrams.map(diagram => DiagramView {
+    is_yours: is_open(diagram, answers),
+    translation: diagram.translation,
+    nodes: diagram.nodes,
+  })
+}
