@@ -4,8 +4,12 @@ import ./answers { Answer, Verdict, fits, is_open, judge }
 import ./passage { Diagram, Passage }
 import ./questions { next_question }
 
-// `answers` has the accepted ones, in order. The rest is worked out from them on each request.
-pub type Attempt { pub readonly answers: List<Answer> = [] }
+// The student's diagram and their next question are worked out from `answers` on each request.
+pub type Attempt {
+  pub readonly answers: List<Answer> = [],  // the accepted ones, in order
+  pub readonly missed: Set<Text> = Set(),   // constructions
+}
+
 pub Attempt is store.Row
 
 pub fn Attempt.new() -> Attempt { Attempt {} }
@@ -37,6 +41,13 @@ pub fn Attempt.answer(edit self, passage: Passage, answer: Answer) -> Verdict {
   verdict = judge(passage, @answers, answer)
   if verdict is :accepted and not is_repeat(@answers, answer) { @answers.push(answer) }
   verdict
+}
+
+// Returns false if this attempt had already missed the construction.
+pub fn Attempt.note_missed(edit self, construction: Str) -> Bool {
+  is_new = not @missed.has(construction)
+  @missed.add(construction)
+  is_new
 }
 
 // An answer that says nothing new isn't kept, so an attempt has at most ten or so for each word.

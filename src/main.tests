@@ -3,7 +3,7 @@ import json
 import tasks
 import server/access_test { Customer }
 import server/request_search
-import server/scenarios { Reply, TestClient, anonymous, as_user, day, wait }
+import server/scenarios { Reply, TestClient, anonymous, as_user, day, kill, start, wait }
 import server/two_worlds
 import ./answers { Answer }
 import ./samples { form, link, verb }
@@ -75,29 +75,13 @@ fn give(student: TestClient, id: Str, answer: Answer) -> Reply {
   student.post("/passages/{id}/answers", json.encode(answer))
 }
 
-// The answers that finish the sample about the light, by its second diagram.
-fn light_answers() -> List<Answer> {
-  passage = samples.light() catch _ { panic("the sample is valid") }
-  nodes = passage.diagrams[1].nodes
-  [
-    verb(1),
-    form(1, nodes[1].parsing),
-    link(0, 1, :subject),
-    form(0, nodes[0].parsing),
-    link(2, 1, :direct_object),
-    form(2, nodes[2].parsing),
-    link(3, 2, :modifier),
-    form(3, nodes[3].parsing),
-  ]
-}
-
 test "a student is led through a sentence, and then sees its other reading" with scenarios {
   with_server(() => {
     (id, ann) = (add_passage(samples.light_json), sign_up("ann"))
     expect begin(ann, id).text_at("question.prompt") == "Which word is the main verb?"
 
     var asked = List<Text>()
-    for answer in light_answers() {
+    for answer in samples.light_answers() {
       view = ann.get("/passages/{id}/attempt")
       expect not view.contains("shines") and view.json_at("finished") == "false"
       asked.push(view.text_at("question.type"))
@@ -114,6 +98,20 @@ test "a student is led through a sentence, and then sees its other reading" with
     expect give(ann, id, link(3, 0, :modifier)).text_at("verdict") == "other_reading"
     expect begin(ann, id).int_at("open_diagrams") == 2
     expect give(ann, id, link(3, 0, :modifier)).int_at("attempt.open_diagrams") == 1
+  })
+}
+
+test "a student's mistakes are counted by construction, and outlast a crash" with scenarios {
+  with_server(() => {
+    (id, ann) = (add_passage(samples.light_json), sign_up("ann"))
+    for wrong in [form(0, [:accusative]), link(2, 1, :subject)] {
+      _ = (begin(ann, id), give(ann, id, wrong))
+    }
+
+    kill()
+    start([])
+    expect ann.get("/progress").json_at("missed")
+      == `[{"construction":"subject","need":2},{"construction":"direct object","need":1}]`
   })
 }
 
@@ -186,7 +184,7 @@ fn set_up_student(name: Str) -> Customer {
   (student, spare, instructor) = (sign_up(name), log_in(name), log_in("prof"))
   id = instructor.post("/passages", samples.light_json).text_at("id")
   _ = begin(student, id)
-  for answer in light_answers() + [:implied_subject] { _ = give(student, id, answer) }
+  for answer in samples.light_answers() + [:implied_subject] { _ = give(student, id, answer) }
 
   Customer {
     people: [student],

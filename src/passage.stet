@@ -1,6 +1,7 @@
 // A sentence as its instructor describes it. Words and diagrams are numbered from 0.
 import error { Sentence }
 import json { Json }
+import unicode
 import server/store
 import ./grammar { Parsing, Relation, includes, is_same }
 
@@ -38,10 +39,17 @@ pub data Diagram is Json { translation: Translation?, nodes: List<Node> }
 // `head` is the word that this one depends on. Only the main verb has none.
 pub data Node is Json { parsing: Parsing, head: Size?, relation: Relation, construction: Label? }
 
+// What the word gives practice in: the instructor's name for it, or else its relation.
+pub fn Node.construction_name(self) -> Text {
+  label = @construction else return @relation.label
+  unicode.words(unicode.nfc(unicode.lower(label))).join(" ")
+}
+
 pub type Passage {
   pub readonly reference: Label,
   pub readonly words: Words,
   pub readonly diagrams: List<Diagram>,
+  pub readonly constructions: Set<Text>,  // those of all its diagrams
 }
   claim @diagrams.size > 0
   claim every word in @words { has_distinct_readings(word) }
@@ -114,7 +122,9 @@ pub fn Passage.new(draft: Draft) -> Passage {
     diagrams.push(checked_diagram(diagram, number, draft.words))
   }
 
-  Passage { reference: draft.reference, words: draft.words, diagrams }
+  constructions =
+    Set.of(diagrams.flat_map(diagram => diagram.nodes.map(node => node.construction_name())))
+  Passage { reference: draft.reference, words: draft.words, diagrams, constructions }
 }
 
 fn checked_diagram(draft: DraftDiagram, number: Int, words: [Word]) -> Diagram {

@@ -110,3 +110,19 @@ pub fn form(word: Size, take parsing: Parsing) -> Answer { :form(Form { word, pa
 pub fn link(word: Size, head: Size, relation: DependentRelation) -> Answer {
   :connection(Connection { word, head, relation })
 }
+
+// The answers that finish the sample about the light, by its second diagram.
+pub fn light_answers() -> List<Answer> {
+  passage = light() catch _ { panic("the sample is valid") }
+  nodes = passage.diagrams[1].nodes
+  [
+    verb(1),
+    form(1, nodes[1].parsing),
+    link(0, 1, :subject),
+    form(0, nodes[0].parsing),
+    link(2, 1, :direct_object),
+    form(2, nodes[2].parsing),
+    link(3, 2, :modifier),
+    form(3, nodes[3].parsing),
+  ]
+}

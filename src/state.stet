@@ -6,6 +6,7 @@ import server/store
 import ./access
 import ./attempt { Attempt }
 import ./passage { Passage }
+import ./progress { Progress }
 
 // The New Testament has about 8,000 sentences.
 const max_passages = 10_000
@@ -22,6 +23,8 @@ pub type State {
   // By student and passage. Only a student's latest attempt at each passage is kept.
   pub attempts: store.Table<(Text, Text), Private<Attempt>, store.InMemory, AttemptIndexes> =
     store.Table(),
+
+  pub progress: store.Table<Text, Private<Progress>> = store.Table(),  // by student
 }
 
 pub State is store.Tables
@@ -31,8 +34,10 @@ pub const database = saved_state.Database<State>.new()
 // Deletes a removed member's rows. The library calls it as that member. Passages outlast their
 // instructor.
 pub fn State.remove_member(edit self, edit tx: Tx, _member_id: Str) {
-  State { passages: _, attempts: _ } = self  // A new table won't compile until it's listed here.
+  // A new table won't compile until it's listed here.
+  State { passages: _, attempts: _, progress: _ } = self
   _ = @attempts.remove_range(:under(tx.user_id))
+  @progress.remove(tx.user_id)
 }
 
 pub fn State.remove_passage(edit self, id: Str) {
@@ -45,7 +50,8 @@ pub State is saved_state.Stored {
 
   // This runs after every change, whichever route made it. If a rule is broken, nothing is saved.
   fn rules(before: State, after: State, edit tx: Tx) {
-    State { passages, attempts } = after  // A new table won't compile until it's listed here.
+    // A new table won't compile until it's listed here.
+    State { passages, attempts, progress } = after
 
     by_instructor =
       passages.all_changes(before.passages, (_, _, _) => access.is_instructor(tx.role))
@@ -79,5 +85,11 @@ pub State is saved_state.Stored {
       (id, _, _) => passages.has(id) or attempts.count_by(it => it.passage, id) == 0,
     )
     tx.guard_rule("a removed passage leaves no attempts", none_left)
+
+    own_progress = progress.all_changes(
+      before.progress,
+      (owner, _, row) => owner == tx.user_id and (row?.owner else owner) == owner,
+    )
+    tx.guard_rule("only a student can change their progress", own_progress)
   }
 }

@@ -56,9 +56,19 @@ test "a removed passage leaves no attempts" {
   expect not is_allowed("prof", state => state.passages.remove("wept"))
 }
 
+test "only a student can change their progress" {
+  expect is_allowed("bo", state => state.progress.put("bo", Private("bo", Progress())))
+  expect not is_allowed("bo", state => state.progress.put("ann", Private("bo", Progress())))
+  expect not is_allowed("bo", state => state.progress.put("bo", Private("ann", Progress())))
+}
+
 test "a removed member's work is deleted, and nobody else's is" {
   var state = State {}, tx = saved_state.fake_tx("ann", Moment.epoch())
-  for owner in ["ann", "bo"] { begin(edit state, owner) }
+  for owner in ["ann", "bo"] {
+    begin(edit state, owner)
+    state.progress.put(owner, Private(owner, Progress()))
+  }
+
   state.remove_member(edit tx, "ann")
-  expect state.attempts.all().keys() == [("bo", "wept")]
+  expect state.attempts.all().keys() == [("bo", "wept")] and state.progress.all().keys() == ["bo"]
 }

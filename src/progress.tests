@@ -1,0 +1,49 @@
+import ./samples { form, light, link, verb }
+
+// Makes one attempt at the sample about the light.
+fn Progress.try_light(edit self, answers: [Answer]) {
+  var attempt = Attempt()
+  for answer in answers { _ = @answer(edit attempt, light(), answer) }
+}
+
+fn missed_after(answers: [Answer]) -> List<Text> {
+  var progress = Progress()
+  progress.try_light(answers)
+  progress.needs.keys().sorted()
+}
+
+test "a mistake counts against its word's construction in each open diagram" {
+  expect missed_after([form(3, [:dative])])
+    == ["attributive participle", "circumstantial participle"]
+  expect missed_after([link(3, 2, :modifier), form(3, [:dative])]) == ["attributive participle"]
+  expect missed_after([form(0, [:accusative])]) == ["subject"]
+  expect missed_after([link(2, 0, :modifier)]) == ["direct object"]
+}
+
+test "it also counts against the main verb or the subject that was overlooked" {
+  expect missed_after([verb(2)]) == ["direct object", "main verb"]
+  expect missed_after([link(2, 1, :subject)]) == ["direct object", "subject"]
+  expect missed_after([:implied_subject]) == ["subject"]
+}
+
+test "the other reading isn't a mistake" {
+  expect missed_after([link(3, 2, :modifier), link(3, 0, :modifier)]).is_empty()
+}
+
+test "an attempt counts a construction once, and each clean finish takes one off" {
+  var progress = Progress()
+  progress.try_light([form(3, [:dative]), form(3, [:genitive])] + samples.light_answers())
+  expect progress.need("attributive participle") == 1
+  progress.try_light([form(3, [:dative])])
+  expect progress.need("attributive participle") == 2
+
+  // Repeating the last answer doesn't earn a second credit.
+  progress.try_light(samples.light_answers() + samples.light_answers())
+  expect progress.need("attributive participle") == 1
+  progress.try_light(samples.light_answers())
+  expect progress.needs.is_empty()
+}
+
+test "nothing counts once the diagram is finished" {
+  expect missed_after(samples.light_answers() + [verb(0)]).is_empty()
+}
