@@ -33,3 +33,8 @@ pub fn Student.open<T>(self, stored: Private<T>) -> read T? {
 
   stored.read(@reader)
 }
+
+// For a row that's stored under the student's own id, which `State.rules` keeps theirs.
+pub fn Student.own<T>(self, stored: Private<T>) -> read T {
+  @open(stored) else panic("a row belongs to the student in its key")
+}

@@ -6,13 +6,14 @@ import ./questions { next_question }
 
 // The student's diagram and their next question are worked out from `answers` on each request.
 pub type Attempt {
+  pub readonly number: Size,                // among the student's attempts, from 1
   pub readonly answers: List<Answer> = [],  // the accepted ones, in order
   pub readonly missed: Set<Text> = Set(),   // constructions
 }
 
 pub Attempt is store.Row
 
-pub fn Attempt.new() -> Attempt { Attempt {} }
+pub fn Attempt.new(number: Size = 1) -> Attempt { Attempt { number } }
 
 // Whether some approved diagram fits all of the answers together.
 pub fn Attempt.can_go_on(self, passage: Passage) -> Bool {

@@ -115,6 +115,41 @@ test "a student's mistakes are counted by construction, and outlast a crash" wit
   })
 }
 
+test "later sentences are chosen for what was missed, until it's cleared" with scenarios {
+  with_server(() => {
+    (ann, bo) = (sign_up("ann"), sign_up("bo"))
+    expect ann.get("/next").status() == 404
+    [search, wept, pray, light] = [
+      samples.search_json,
+      samples.wept_json,
+      samples.pray_json,
+      samples.light_json,
+    ].map(body => add_passage(body)) else panic("four were added")
+    expect ann.get("/next").text_at("id") == search
+
+    // Only Ann misses the direct object, which the sentence about the light has too.
+    _ = (begin(ann, search), give(ann, search, link(2, 0, :modifier)), begin(bo, search))
+    expect bo.get("/next").text_at("id") == wept
+    next = ann.get("/next")
+    expect next.text_at("id") == light and next.json_at("practices") == `["direct object"]`
+
+    _ = begin(ann, light)
+    expect ann.get("/progress").text_at("latest") == light
+    expect ann.get("/next").text_at("id") == search
+    for answer in samples.light_answers() { _ = give(ann, light, answer) }
+    expect ann.get("/next").text_at("id") == wept
+
+    // A passage that's removed is never offered.
+    for id in [wept, light] { _ = log_in("prof").delete("/passages/{id}") }
+    expect ann.get("/next").text_at("id") == pray and not ann.get("/progress").contains(light)
+
+    // With nothing missed and nothing new, the one that was tried longest ago comes back.
+    again = add_passage(samples.wept_json)
+    for id in [pray, search, again] { _ = begin(ann, id) }
+    expect ann.get("/next").text_at("id") == pray
+  })
+}
+
 test "an answer that makes no sense is refused" with scenarios {
   with_server(() => {
     (id, ann) = (add_passage(samples.light_json), sign_up("ann"))
@@ -200,6 +235,7 @@ test "each route keeps students apart" with scenarios {
   // All students share the library, so a passage's id works for each of them.
   access_test.run(with_server, set_up_student, [
     :shared_reply("GET /passages"),
+    :shared_reply("GET /next"),
     :shared_input("/passages/:id/*", "id"),
   ])
 }

@@ -5,7 +5,11 @@ import ./attempt { Attempt }
 import ./passage { Diagram, Passage }
 
 // `needs` says how many clean finishes it will take to clear each missed construction.
-pub type Progress { pub readonly needs: Map<Text, Int> = Map() }
+pub type Progress {
+  pub readonly needs: Map<Text, Int> = Map(),
+  pub readonly latest: Text? = none,  // the passage that they started last
+  attempts_begun: Size = 0,
+}
   claim every _, need in @needs { need > 0 }
 
 pub Progress is store.Row
@@ -13,6 +17,18 @@ pub Progress is store.Row
 pub fn Progress.new() -> Progress { Progress {} }
 
 pub fn Progress.need(self, construction: Str) -> Int { @needs.get(construction) else 0 }
+
+pub fn Progress.need_for(self, passage: Passage) -> Int {
+  var total = 0
+  for name in passage.constructions { total += @need(name) }
+  total
+}
+
+pub fn Progress.begin(edit self, passage_id: Str) -> Attempt {
+  @latest = passage_id
+  @attempts_begun += 1
+  Attempt(@attempts_begun)
+}
 
 // Gives the answer to the attempt, and records what it shows of the student.
 pub fn Progress.answer(

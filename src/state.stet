@@ -40,6 +40,17 @@ pub fn State.remove_member(edit self, edit tx: Tx, _member_id: Str) {
   @progress.remove(tx.user_id)
 }
 
+pub fn State.save_work(
+  edit self,
+  student: Str,
+  passage_id: Str,
+  take attempt: Attempt,
+  take progress: Progress,
+) {
+  @attempts.put((student, passage_id), Private(student, attempt))
+  @progress.put(student, Private(student, progress))
+}
+
 pub fn State.remove_passage(edit self, id: Str) {
   @passages.remove(id)
   for key in @attempts.all_with_key(it => it.passage, id).keys() { @attempts.remove(key) }

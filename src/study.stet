@@ -2,11 +2,11 @@
 import error
 import json { Json }
 import server/http { Created, Reply, Request, Response, SignedIn }
-import server/private_rows { Private }
 import server/verbs { Verbs }
 import ./access { Student }
 import ./answers { Answer, Verdict }
 import ./attempt { Attempt }
+import ./practice { Candidate }
 import ./progress { Progress }
 import ./state { State, database }
 import ./views { AttemptView, attempt_view }
@@ -17,24 +17,27 @@ pub fn add_routes(edit router: http.Router<Text>) {
   router.read("GET /passages/:id/attempt", show)
   router.write("POST /passages/:id/answers", give_answer)
   router.read("GET /progress", show_progress)
+  router.read("GET /next", next_passage)
 }
 
 fn attempt_at(state: State, student: Student, id: Str) -> Attempt {
   stored = state.attempts.get((student.id(), id))
     else fail error.not_found("you haven't started this passage")
-  error.found(student.open(stored))
+  student.own(stored)
 }
 
 fn progress_of(state: State, student: Student) -> Progress {
   stored = state.progress.get(student.id()) else return Progress()
-  error.found(student.open(stored))
+  student.own(stored)
 }
 
 // This replaces any earlier attempt, which is how a student tries another reading.
 fn begin(caller: SignedIn<Text>, request: Request, id: Str) -> Response {
   database.write(request, caller, (state, tx) => {
     passage = error.found(state.passages.get(id))
-    state.attempts.put((tx.user_id, id), Private(tx.user_id, Attempt()))
+    var progress = progress_of(state, access.writer_for(tx))
+    attempt = progress.begin(id)
+    state.save_work(tx.user_id, id, attempt, progress)
     Created(attempt_view(passage, [])).respond()
   })
 }
@@ -63,20 +66,49 @@ fn give_answer(caller: SignedIn<Text>, request: Request, id: Str, answer: Answer
 
     var attempt = copy before, progress = progress_of(state, student)
     verdict = progress.answer(edit attempt, passage, answer)
-    state.progress.put(tx.user_id, Private(tx.user_id, progress))
-    state.attempts.put((tx.user_id, id), Private(tx.user_id, attempt))
+    state.save_work(tx.user_id, id, attempt, progress)
     feedback = wording.feedback(passage, before.answers, answer, verdict)
     http.json_of(200, Judged { verdict, feedback, attempt: attempt_view(passage, attempt.answers) })
   })
 }
 
 data Missed is Json { construction: Text, need: Int }
-data ProgressView is Json { missed: List<Missed> }
+data ProgressView is Json { missed: List<Missed>, latest: Text? }
 
 fn show_progress(caller: SignedIn<Text>, request: Request) -> ProgressView {
   database.read(request, state => {
     progress = progress_of(state, access.student_for(caller))
     missed = progress.needs.map((construction, need) => Missed { construction, need })
-    ProgressView { missed: missed.sorted_by(it => (-it.need, it.construction[..])) }
+    ProgressView {
+      missed: missed.sorted_by(it => (-it.need, it.construction[..])),
+      latest: if progress.latest is some(id) and state.passages.has(id) { id } else { none },
+    }
+  })
+}
+
+// `practices` has the passage's constructions that the student has missed.
+data NextPassage is Json { id: Text, reference: Text, text: Text, practices: List<Text> }
+
+fn next_passage(caller: SignedIn<Text>, request: Request) -> NextPassage {
+  database.read(request, state => {
+    student = access.student_for(caller)
+    progress = progress_of(state, student)
+    chosen = practice.choose(candidates(state, student, progress), progress.latest)
+      else fail error.not_found("there are no passages yet")
+    passage = state.passages.get(chosen.id) else panic("a candidate is a passage")
+    NextPassage {
+      id: chosen.id,
+      reference: passage.reference,
+      text: passage.text(),
+      practices: passage.constructions.keys().filter(name => progress.needs.has(name)).sorted(),
+    }
+  })
+}
+
+fn candidates(state: State, student: Student, progress: Progress) -> List<Candidate> {
+  state.passages.all().map(row => {
+    id = row.key()
+    tried = state.attempts.read((student.id(), id), stored => student.own(stored).number)
+    Candidate { id, need: progress.need_for(row.value()), last_tried: tried else 0 }
   })
 }
