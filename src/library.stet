@@ -5,6 +5,7 @@ import server/http { Created, Reply, Request, Response, SignedIn, Staff }
 import server/verbs { Verbs }
 import ./grammar { Category, Feature, Relation }
 import ./passage { Diagram, Draft, Passage, Word }
+import ./revision { keeps_diagrams }
 import ./state { database }
 
 pub fn add_routes(edit router: http.Router<Text>) {
@@ -12,10 +13,12 @@ pub fn add_routes(edit router: http.Router<Text>) {
   router.read("GET /passages", list)
   router.read("GET /passages/:id", show)
   router.write("DELETE /passages/:id", remove)
-  router.with(
-    http.Options { max_body: 8 << 20, cpu: 2s },
-    group => group.write("POST /passages", add),
-  )
+
+  // The longest sentence, with the most readings and diagrams, is several megabytes.
+  router.with(http.Options { max_body: 8 << 20, cpu: 2s }, group => {
+    group.write("POST /passages", add)
+    group.write("PUT /passages/:id", revise)
+  })
 }
 
 data Terms is Json { features: List<FeatureGroup>, relations: List<Relation> }
@@ -69,6 +72,21 @@ fn add(caller: Staff<Text>, request: Request, draft: Draft) -> Response {
     id = tx.new_id()
     state.passages.insert(id, passage)
     Created(listing(id, passage)).respond()
+  })
+}
+
+fn revise(caller: Staff<Text>, request: Request, id: Str, draft: Draft) -> Response {
+  passage = checked(draft)
+  database.write(request, caller, (state, _) => {
+    if not keeps_diagrams(error.found(state.passages.get(id)), passage) {
+      fail error.conflict(
+        "a revision has to keep every approved diagram, so remove the passage and add it anew",
+        code: "diagram_withdrawn",
+      )
+    }
+
+    state.passages.put(id, passage)
+    http.json_of(200, listing(id, passage))
   })
 }
 

@@ -150,6 +150,28 @@ test "later sentences are chosen for what was missed, until it's cleared" with s
   })
 }
 
+test "a reading that the instructor adds is accepted in an attempt that's under way"
+    with scenarios {
+  with_server(() => {
+    var narrow = samples.draft(samples.light_json)
+    narrow.diagrams.truncate(1)
+    (id, ann, instructor) = (add_passage(json.encode(narrow)), sign_up("ann"), log_in("prof"))
+    _ = (begin(ann, id), give(ann, id, verb(1)))
+    expect give(ann, id, form(3, [:masculine])).text_at("verdict") == "possible_form"
+
+    expect ann.put("/passages/{id}", samples.light_json).status() == 403
+    expect instructor.put("/passages/unknown", samples.light_json).status() == 404
+    expect instructor.put("/passages/{id}", samples.light_json).status() == 200
+    reply = give(ann, id, form(3, [:masculine]))
+    expect reply.text_at("verdict") == "accepted"
+      and reply.text_at("attempt.words.1.relation") == "main_verb"
+
+    // Now it can't be taken from under her.
+    expect instructor.put("/passages/{id}", json.encode(narrow)).text_at("error")
+      == "diagram_withdrawn"
+  })
+}
+
 test "an answer that makes no sense is refused" with scenarios {
   with_server(() => {
     (id, ann) = (add_passage(samples.light_json), sign_up("ann"))
@@ -218,6 +240,7 @@ test "whatever fails, an answer that was accepted is kept" with scenarios {
 fn set_up_student(name: Str) -> Customer {
   (student, spare, instructor) = (sign_up(name), log_in(name), log_in("prof"))
   id = instructor.post("/passages", samples.light_json).text_at("id")
+  _ = instructor.put("/passages/{id}", samples.light_json)
   _ = begin(student, id)
   for answer in samples.light_answers() + [:implied_subject] { _ = give(student, id, answer) }
 

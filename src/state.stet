@@ -7,6 +7,7 @@ import ./access
 import ./attempt { Attempt }
 import ./passage { Passage }
 import ./progress { Progress }
+import ./revision { keeps_diagrams }
 
 // The New Testament has about 8,000 sentences.
 const max_passages = 10_000
@@ -67,6 +68,15 @@ pub State is saved_state.Stored {
     by_instructor =
       passages.all_changes(before.passages, (_, _, _) => access.is_instructor(tx.role))
     tx.guard_rule("only an instructor can change a passage", by_instructor)
+
+    none_withdrawn = passages.all_changes(
+      before.passages,
+      (_, earlier, later) => match (earlier, later) {
+        (some(original), some(revised)) => keeps_diagrams(original, revised)
+        else => true
+      },
+    )
+    tx.guard_rule("a revision keeps every approved diagram", none_withdrawn)
 
     tx.guard_rule(
       "the library has at most 10,000 passages",

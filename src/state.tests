@@ -25,6 +25,11 @@ test "only an instructor can change a passage" {
   expect not is_allowed("ann", state => state.remove_passage("wept"))
 }
 
+test "a revision keeps every approved diagram" {
+  expect is_allowed("prof", state => state.passages.put("wept", samples.wept()))
+  expect not is_allowed("prof", state => state.passages.put("wept", samples.search()))
+}
+
 test "the library has at most 10,000 passages" {
   passage = samples.wept()
   expect is_allowed("prof", state => for i in 1..10_000 { state.passages.put("{i}", passage) })
