@@ -15,9 +15,14 @@ import ./wording
 pub fn add_routes(edit router: http.Router<Text>) {
   router.write("POST /passages/:id/attempt", begin)
   router.read("GET /passages/:id/attempt", show)
-  router.write("POST /passages/:id/answers", give_answer)
   router.read("GET /progress", show_progress)
   router.read("GET /next", next_passage)
+
+  // On the largest passage, a last answer comes close to the usual 250 ms.
+  router.with(
+    http.Options { cpu: 1s },
+    group => group.write("POST /passages/:id/answers", give_answer),
+  )
 }
 
 fn attempt_at(state: State, student: Student, id: Str) -> Attempt {

@@ -1,0 +1,142 @@
+#!/usr/bin/env python3
+"""Runs the built server on the largest passage and a full library, and kills it in between."""
+import concurrent.futures
+import http.client
+import itertools
+import json
+import os
+import subprocess
+import time
+
+WORDS, READINGS, DIAGRAMS, PASSAGES = 256, 32, 64, 10_000
+slowest = {}
+
+
+def start():
+    settings = {"INSTRUCTOR_NAME": "prof", "INSTRUCTOR_PASSWORD": "a long password"}
+    with open("server.log", "a") as log:
+        server = subprocess.Popen(
+            [os.environ["PROGRAM"]], env=os.environ | settings, stdout=subprocess.PIPE, stderr=log
+        )
+    assert server.stdout.readline(), "the server didn't start"
+    return server
+
+
+def call(token, method, route, body=None, id="", status=200):
+    headers = {"Content-Type": "application/json"}
+    if token:
+        headers["Authorization"] = f"Bearer {token}"
+    sent = None if body is None else json.dumps(body, ensure_ascii=False).encode()
+    connection = http.client.HTTPConnection("127.0.0.1", int(os.environ["PORT"]), timeout=60)
+    began = time.monotonic()
+    connection.request(method, route.replace(":id", id), sent, headers)
+    response = connection.getresponse()
+    text = response.read()
+    connection.close()
+    name = f"{method} {route}"
+    slowest[name] = max(slowest.get(name, 0), time.monotonic() - began)
+    assert response.status == status, (name, response.status, text[:300])
+    return json.loads(text) if text else None
+
+
+def largest_passage():
+    """A chain of words. Its diagrams differ only at the far end, so they all stay open longest."""
+    choices = itertools.product(
+        ["present", "aorist", "perfect", "future"],
+        ["nominative", "genitive", "dative", "accusative"],
+        ["singular", "plural"],
+    )
+    rest = ["verb", "passive", "participle", "third_person", "masculine", "superlative"]
+    readings = [rest + list(choice) for choice in choices]
+    assert len(readings) == READINGS
+
+    def node(diagram, word):
+        place = {"head": word - 1, "relation": "modifier"} if word else {"relation": "main_verb"}
+        if word == WORDS - 1:
+            place["head"] = diagram
+        return place | {"parsing": readings[-1], "construction": f"{diagram} {word} ".ljust(100, "α")}
+
+    return {
+        "reference": "largest",
+        "words": [{"text": "ω" * 100, "gloss": "ω" * 100, "readings": readings}] * WORDS,
+        "diagrams": [
+            {"translation": "ω" * 4000, "nodes": [node(diagram, word) for word in range(WORDS)]}
+            for diagram in range(DIAGRAMS)
+        ],
+    }
+
+
+def work_through(student, id, nodes):
+    """Follows one diagram, with a mistake before some of the answers."""
+    view = call(student, "POST", "/passages/:id/attempt", id=id, status=201)
+
+    def answer(body, verdict="accepted"):
+        reply = call(student, "POST", "/passages/:id/answers", body, id)
+        assert reply["verdict"] == verdict, reply["feedback"]
+        return reply["attempt"]
+
+    while not view["finished"]:
+        kind, word = view["question"]["type"], view["question"].get("word")
+        if kind == "main_verb":
+            view = answer({"type": "main_verb", "word": 0})
+        elif kind == "subject":
+            view = answer({"type": "implied_subject"})
+        elif kind == "form":
+            if word % 16 == 0:
+                answer({"type": "form", "word": word, "parsing": ["noun"]}, "impossible_form")
+            view = answer({"type": "form", "word": word, "parsing": nodes[word]["parsing"]})
+        else:
+            word = word + 1 if kind == "dependent" else word
+            link = {"word": word, "head": nodes[word]["head"], "relation": "modifier"}
+            view = answer({"type": "connection"} | link)
+
+    assert [word.get("head") for word in view["words"]] == [node.get("head") for node in nodes]
+    answer({"type": "connection", "word": WORDS - 1, "head": 0, "relation": "modifier"}, "other_reading")
+    return view
+
+
+def fill_library(instructor, student):
+    def add(number, status=201):
+        nodes = [{"relation": "main_verb", "construction": f"construction {number % 100}"}]
+        nodes += [{"head": 0, "relation": "complement"}] * 19
+        words = [{"text": "λέγειν", "readings": [["verb", "present", "active", "infinitive"]]}] * 20
+        passage = {"reference": str(number), "words": words, "diagrams": [{"nodes": nodes}]}
+        return call(instructor, "POST", "/passages", passage, status=status).get("id")
+
+    with concurrent.futures.ThreadPoolExecutor(8) as pool:
+        ids = list(pool.map(add, range(1, PASSAGES)))
+    add(PASSAGES, status=409)
+
+    call(student, "POST", "/passages/:id/attempt", id=ids[41], status=201)
+    call(student, "POST", "/passages/:id/answers", {"type": "main_verb", "word": 1}, ids[41])
+
+
+server = start()
+try:
+    instructor = call("", "POST", "/login", {"name": "prof", "password": "a long password"})["token"]
+    login = {"name": "ann", "password": "another long password"}
+    student = call("", "POST", "/join", login)["token"]
+
+    passage = largest_passage()
+    id = call(instructor, "POST", "/passages", passage, status=201)["id"]
+    passage["diagrams"].reverse()
+    call(instructor, "PUT", "/passages/:id", passage, id)
+    finished = work_through(student, id, passage["diagrams"][0]["nodes"])
+    fill_library(instructor, student)
+
+    server.kill()
+    server.wait()
+    server = start()
+    assert call(student, "GET", "/passages/:id/attempt", id=id) == finished
+    assert call(instructor, "GET", "/passages/:id", id=id) == passage
+    assert len(call(student, "GET", "/passages?limit=200")["passages"]) == 200
+    assert len(call(student, "GET", "/progress")["missed"]) == DIAGRAMS * WORDS // 16 + 2
+    assert call(student, "GET", "/next")["practices"] == ["complement", "construction 42"]
+    call(instructor, "DELETE", "/passages/:id", id=id, status=204)
+
+    server.terminate()
+    assert server.wait(30) == 0, "the server didn't stop cleanly"
+    for name, seconds in slowest.items():
+        print(f"{seconds * 1000:6.0f} ms  {name}")
+finally:
+    server.kill()
