@@ -1,6 +1,6 @@
 // What a student may say about a sentence, and whether it's right.
 import json { Json }
-import ./grammar { Parsing, Relation, includes }
+import ./grammar { Parsing, Relation, allows, includes }
 import ./passage { Diagram, Passage }
 
 // An answer is a whole statement, which means the same whichever question it follows. So it can't
@@ -56,7 +56,7 @@ pub fn is_open(diagram: Diagram, answers: [Answer]) -> Bool {
 pub table Verdict  | is_mistake: Bool {
   accepted         | false
   other_reading    | false  // It fits an approved diagram, but one that earlier answers ruled out.
-  extra_detail     | false  // It's a listed reading, with features that the instructor left out.
+  extra_detail     | false  // It may be true, but has a feature that the instructor left out.
   possible_form    | true   // The instructor listed it, but no diagram uses it.
   impossible_form  | true
   wrong_relation   | true  // The head is right.
@@ -75,11 +75,10 @@ pub fn judge(passage: Passage, earlier: [Answer], answer: Answer) -> Verdict {
   claim (result is :accepted | :other_reading)
     == any diagram in passage.diagrams { fits(diagram, answer) }
 
-  // A form is impossible exactly when it's neither part of a listed reading nor one with more
-  // added.
+  // A form is impossible exactly when no listed reading allows it.
   claim (result is :impossible_form)
     == (answer is :form(form) and every reading in passage.words[form.word].readings {
-      not includes(reading, form.parsing) and not includes(form.parsing, reading)
+      not includes(reading, form.parsing) and not allows(reading, form.parsing)
     })
 
   claim (result is :possible_form)
@@ -98,7 +97,7 @@ pub fn judge(passage: Passage, earlier: [Answer], answer: Answer) -> Verdict {
     :form(form) => {
       readings = passage.words[form.word].readings
       if readings.any(reading => includes(reading, form.parsing)) { return :possible_form }
-      if readings.any(reading => includes(form.parsing, reading)) { return :extra_detail }
+      if readings.any(reading => allows(reading, form.parsing)) { return :extra_detail }
       :impossible_form
     }
     :connection(link) => {

@@ -26,9 +26,16 @@ test "a form that doesn't fit here isn't confused with an impossible one" {
   expect judge(light(), [], form(3, [:nominative, :masculine])) is :impossible_form
 }
 
-test "a listed reading with more added isn't called impossible" {
-  wordy = form(2, [:noun, :third_person, :accusative, :singular, :masculine])
-  expect judge(light(), [], wordy) is :extra_detail
+test "a feature that the instructor left out is only impossible if the word can't have it" {
+  var draft = samples.draft(samples.wept_json)
+  draft.words[2].readings = [[:pronoun, :nominative, :singular]]
+  passage = Passage(draft)
+  expect judge(passage, [], form(2, [:pronoun, :third_person, :nominative, :singular]))
+    is :extra_detail
+  expect judge(passage, [], form(2, [:third_person, :nominative])) is :extra_detail
+  expect judge(passage, [], form(2, [:third_person, :dative])) is :impossible_form
+  expect judge(passage, [], form(2, [:pronoun, :aorist, :nominative, :singular]))
+    is :impossible_form
 }
 
 test "a wrong relation isn't confused with a wrong head" {

@@ -69,6 +69,39 @@ pub fn includes(whole: [Feature], part: [Feature]) -> Bool {
 
 pub fn is_same(a: [Feature], b: [Feature]) -> Bool { includes(a, b) and includes(b, a) }
 
+pub fn has_category(parsing: [Feature], category: Category) -> Bool {
+  parsing.any(feature => feature.category == category)
+}
+
+// Whether a word with this reading could have all the features, counting those that its instructor
+// may have left out, such as a pronoun's person.
+pub fn allows(reading: [Feature], features: [Feature]) -> Bool {
+  claim if includes(reading, features) { result }
+
+  features.all(
+    feature => reading.has(feature)
+      or (inflects_for(reading, feature.category) and not has_category(reading, feature.category))
+  )
+}
+
+fn inflects_for(reading: [Feature], category: Category) -> Bool {
+  is_declined = [
+    Feature.noun,
+    Feature.pronoun,
+    Feature.adjective,
+    Feature.article,
+    Feature.participle,
+  ].any(kind => reading.has(kind))
+  is_finite = reading.has(:verb) and not reading.has(:participle) and not reading.has(:infinitive)
+  match category {
+    :tense | :voice | :mood => reading.has(:verb)
+    :person => is_finite or reading.has(:pronoun)
+    :number => is_finite or is_declined
+    :case | :gender => is_declined
+    :part_of_speech | :degree => false  // A reading with no degree is the positive.
+  }
+}
+
 // What a word is to the word that it depends on.
 pub table Relation      | label: Str {
   main_verb             | "main verb"
@@ -95,3 +128,8 @@ expect Parsing.of([]) is none
 expect Parsing.of([:verb, :middle, :passive]) is none
 expect includes([:noun, :dative, :plural], [:plural, :noun])
 expect not includes([:noun, :dative], [:noun, :plural])
+expect allows([:verb, :imperative], [:present, :second_person, :plural])
+expect allows([:verb, :participle], [:genitive, :plural])
+expect not allows([:verb, :infinitive], [:plural])
+expect not allows([:verb, :indicative], [:genitive])
+expect not allows([:adjective, :dative], [:comparative])

@@ -1,6 +1,6 @@
 // Questions and feedback, in English.
 import ./answers { Answer, Verdict, conflicts, fits, is_open }
-import ./grammar { Category, Feature }
+import ./grammar { Category, has_category }
 import ./passage { Passage }
 import ./questions { Question }
 import ./sketch { entry_of }
@@ -33,10 +33,6 @@ pub fn missing_categories(passage: Passage, answers: [Answer], word: Size) -> Li
   })
 }
 
-fn has_category(parsing: [Feature], category: Category) -> Bool {
-  parsing.any(feature => feature.category == category)
-}
-
 // `earlier` is the answers that the verdict was reached with.
 pub fn feedback(passage: Passage, earlier: [Answer], answer: Answer, verdict: Verdict) -> Text {
   said = statement(passage, answer)
@@ -54,10 +50,9 @@ pub fn feedback(passage: Passage, earlier: [Answer], answer: Answer, verdict: Ve
       against = conflicts(passage, earlier, answer).map(given => statement(passage, given))
       "In another approved reading, {said}. But you're following one in which {listed(against)}. Start the passage again to try the other."
     }
-    :extra_detail => "That includes a reading that your instructor listed, but says more than it does. Give only the features that you're asked for."
+    :extra_detail => "That may be so, but it says more than your instructor's reading does. Give only the features that you're asked for."
     :possible_form => "That's a possible form, but it doesn't fit here. There's no approved reading in which {said}."
-    :impossible_form =>
-      "That isn't a possible form. Whatever the sentence, it can't be that {said}."
+    :impossible_form => "That isn't a possible form. There's no sentence in which {said}."
     :wrong_relation =>
       "You've found a word that it can depend on, but there's no approved reading in which {said}."
     :wrong_connection => "There's no approved reading in which {said}."
