@@ -19,3 +19,24 @@
 5. If another sentence practices a construction that I've missed, my next sentence does.
 6. Only the instructor can change a passage, and only I can see or change my work.
 7. An answer that was accepted stays accepted, even if the server crashes or the passage is revised.
+
+## Other rules that a user would notice
+- A student may answer ahead of the questions, or repeat an answer. It's judged the same way.
+- A form is a set of features, with at most one of each category. A form that's middle or passive has two
+  readings, and an answer that gives both voices is refused without counting as a mistake.
+- Each of a word's readings has a part of speech, and none is only part of another. Dictionary forms and
+  glosses aren't asked for.
+- Every word has to be both placed and parsed before a diagram is finished.
+- Diagrams that differ only in their translations or constructions stay open together to the end.
+- A word's construction is the one that its node names, ignoring capitals and spacing, or else its relation.
+- A mistake counts against the construction of the word that it names, and of any main verb or subject that
+  it overlooked, in each open diagram. An attempt counts each construction at most once.
+- Finishing a passage takes one off the count of each of its constructions, in any of its diagrams, that
+  the attempt didn't miss. Answers after that are still judged, but count for nothing.
+- The next sentence is the one that was tried longest ago, with new ones first, among those that have a
+  missed construction, or among all if none has. Ties go to the most missed, and then to the first added.
+  The one that was started last is passed over, unless it's the only one.
+- Starting a passage again replaces the earlier attempt, but not the mistakes that were counted.
+- A revision applies at once to attempts that are under way, but doesn't take back mistakes that were
+  counted. To withdraw a diagram, the instructor removes the passage, which deletes its attempts.
+- The instructor can't see students' work. There's no password reset.
