@@ -70,7 +70,8 @@ are 256 words, 32 readings a word, 64 diagrams and 10,000 passages.
 ## What's proved, and what isn't
 Proved, for every passage and every series of answers:
 - An answer is accepted exactly when it fits an approved diagram together with the earlier accepted ones.
-  Other answers leave those as they were, and some diagram always fits them all.
+  Other answers leave those as they were, and some diagram always fits them all. Whether a diagram's
+  subject is implied is only tested, against a model on random sentences.
 - What an approved diagram says of a word is never judged a mistake, and never adds to a student's missed
   constructions. No part of a listed reading is judged impossible. The feedback's wording is only tested.
 - No question rules out a diagram that's still open: each has something left to answer it with. That the
