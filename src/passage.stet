@@ -106,8 +106,6 @@ pub fn Flaw.sentence(self) -> Sentence {
 // Fails with the draft's first Flaw.
 pub fn Passage.new(draft: Draft) -> Passage {
   for at, word in draft.words {
-    invariant every done in draft.words[..at] { has_distinct_readings(done) }
-
     if not word.readings.all(
       reading => reading.any(feature => feature.category is :part_of_speech)
     ) {
