@@ -40,12 +40,23 @@ pub fn fits(diagram: Diagram, answer: Answer) -> Bool {
 
 // Returns the word that's the main verb's subject. Other verbs' subjects don't count.
 pub fn main_subject(diagram: Diagram) -> Size? {
+  claim if result is some(word) { is_main_subject(diagram, word) }
+  claim if result is none {
+    every word in 0..diagram.nodes.size { not is_main_subject(diagram, word) }
+  }
+
   diagram.nodes.find_where(node => {
     node.relation is :subject
       and node.head is some(head)
       and diagram.nodes.get(head) is some(verb)
       and verb.head is none
   })
+}
+
+pub spec fn is_main_subject(diagram: Diagram, word: Int) -> Bool {
+  diagram.nodes.get(word) is some(node)
+    and node.relation is :subject
+    and any at, verb in diagram.nodes { node.head == at and verb.head is none }
 }
 
 // Whether a student who gave these answers may still be following the diagram.
@@ -136,4 +147,37 @@ pub proof fn approved_readings_are_valid(
       relation: node.relation,
     })).is_mistake
   }
+}
+
+// What each kind of answer means. It shares no code with `fits`, which `judge`'s claims rely on.
+spec fn is_true_of(diagram: Diagram, answer: Answer) -> Bool {
+  nodes = diagram.nodes
+  match answer {
+    :main_verb(verb) => verb.word < nodes.size and nodes[verb.word].relation is :main_verb
+    :form(form) => form.word < nodes.size
+      and every feature in form.parsing { nodes[form.word].parsing.has(feature) }
+    :connection(link) => link.word < nodes.size
+      and nodes[link.word].head == link.head
+      and nodes[link.word].relation == link.relation
+    :implied_subject => every node in nodes {
+      if node.head is some(head) and head < nodes.size and nodes[head].relation is :main_verb {
+        node.relation is not :subject
+      }
+    }
+  }
+}
+
+// `fits` is neither too lax nor too strict, so an answer is accepted exactly when it's true.
+pub proof fn true_answers_are_accepted(passage: Passage, earlier: [Answer], answer: Answer) {
+  require answer.is_within(passage.words.size)
+  claim every diagram in passage.diagrams { fits(diagram, answer) == is_true_of(diagram, answer) }
+  claim (judge(passage, earlier, answer) is :accepted) == any diagram in passage.diagrams {
+    is_true_of(diagram, answer) and every given in earlier { is_true_of(diagram, given) }
+  }
+}
+
+// No answer that an approved diagram has is turned away for naming a word that isn't there.
+pub proof fn true_answers_are_judged(passage: Passage, answer: Answer) {
+  require any diagram in passage.diagrams { is_true_of(diagram, answer) }
+  claim answer.is_within(passage.words.size)
 }
