@@ -105,6 +105,23 @@ pub fn Flaw.sentence(self) -> Sentence {
 
 // Fails with the draft's first Flaw.
 pub fn Passage.new(draft: Draft) -> Passage {
+  // Students are judged by all that the instructor listed, and by nothing else.
+  claim if succeeds {
+    result.words == draft.words
+      and result.diagrams.size == draft.diagrams.size
+      and every number, diagram in result.diagrams {
+        is_as_drafted(diagram, draft.diagrams[number])
+      }
+  }
+
+  claim if succeeds {
+    every name: Text {
+      result.constructions.has(name) == any diagram in result.diagrams {
+        any node in diagram.nodes { node.construction_name() == name }
+      }
+    }
+  }
+
   for at, word in draft.words {
     if not word.readings.all(
       reading => reading.any(feature => feature.category is :part_of_speech)
@@ -126,7 +143,9 @@ pub fn Passage.new(draft: Draft) -> Passage {
 }
 
 fn checked_diagram(draft: DraftDiagram, number: Int, words: [Word]) -> Diagram {
-  claim if succeeds { is_diagram_of(result, words) }
+  claim if succeeds {
+    is_diagram_of(result, words) and is_as_drafted(result, draft)
+  }
 
   if draft.nodes.size != words.size { fail Flaw.wrong_size(number) }
   var nodes = List<Node>()
@@ -141,7 +160,9 @@ fn checked_diagram(draft: DraftDiagram, number: Int, words: [Word]) -> Diagram {
 }
 
 fn checked_node(draft: DraftNode, diagram: Int, at: Int, words: [Word]) -> Node {
-  claim if succeeds { is_node_of(result, at, words) }
+  claim if succeeds {
+    is_node_of(result, at, words) and is_node_as_drafted(result, draft)
+  }
 
   readings = words[at].readings
   chosen = match draft.parsing {
@@ -167,4 +188,20 @@ fn leads_to_main_verb(nodes: [Node], start: Int) -> Bool {
   var at = start
   for _ in 0..nodes.size { at = nodes[at].head else return true }
   false
+}
+
+spec fn is_as_drafted(diagram: Diagram, draft: DraftDiagram) -> Bool {
+  diagram.translation == draft.translation
+    and diagram.nodes.size == draft.nodes.size
+    and every at, node in diagram.nodes { is_node_as_drafted(node, draft.nodes[at]) }
+}
+
+spec fn is_node_as_drafted(node: Node, draft: DraftNode) -> Bool {
+  node.head == draft.head
+    and node.relation == draft.relation
+    and node.construction == draft.construction
+    and if draft.parsing is some(given) {
+      (every feature in given { node.parsing.has(feature) })
+        and (every feature in node.parsing { given.has(feature) })
+    }
 }
