@@ -1,4 +1,6 @@
 // The terms in which instructors and students describe a word's form and its place in a sentence.
+part proofs/grammar
+
 import json { Json }
 
 pub type Category = part_of_speech | tense | voice | mood | person | case | number | gender | degree
@@ -75,9 +77,31 @@ pub fn has_category(parsing: [Feature], category: Category) -> Bool {
 
 // Whether a word with this reading could have all the features, counting those that its instructor
 // may have left out, such as a pronoun's person.
-pub fn allows(reading: [Feature], features: [Feature]) -> Bool {
+pub fn allows(reading: Parsing, features: Parsing) -> Bool {
   claim if includes(reading, features) { result }
+  claim if result { not contradicts(reading, features) }
 
+  // An instructor may list a reading that fits no paradigm, and only the claims above cover that.
+  claim if has_category(reading, :part_of_speech) and Paradigm.all.any(it => it.covers(reading)) {
+    result
+      == (not contradicts(reading, features)
+        and Paradigm.all.any(it => it.covers(reading) and it.covers(features)))
+  }
+
+  if includes(reading, features) { return true }
+  if not reading.has(:verb) or has_category(reading, :mood) { return can_add(reading, features) }
+
+  // What a verb inflects for depends on its mood, so try each one.
+  proof some_mood_suits(reading, features)
+  features.all(feature => reading.has(feature) or not has_category(reading, feature.category))
+    and moods.any(mood => suits(mood, reading) and suits(mood, features))
+}
+
+const moods = [Feature.indicative, :subjunctive, :optative, :imperative, :infinitive, :participle]
+
+fn suits(mood: Feature, features: [Feature]) -> Bool { can_add([:verb, mood], features) }
+
+fn can_add(reading: [Feature], features: [Feature]) -> Bool {
   features.all(
     feature => reading.has(feature)
       or (inflects_for(reading, feature.category) and not has_category(reading, feature.category))
@@ -133,3 +157,10 @@ expect allows([:verb, :participle], [:genitive, :plural])
 expect not allows([:verb, :infinitive], [:plural])
 expect not allows([:verb, :indicative], [:genitive])
 expect not allows([:adjective, :dative], [:comparative])
+
+// A verb whose mood was left out could have any that suits its other features.
+expect allows([:verb, :present], [:participle, :genitive])
+expect allows([:verb, :present], [:genitive])
+expect not allows([:verb, :present], [:indicative, :genitive])
+expect not allows([:verb, :present], [:infinitive, :plural])
+expect not allows([:verb, :third_person], [:participle])
