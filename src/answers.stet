@@ -68,7 +68,7 @@ pub table Verdict  | is_mistake: Bool {
   accepted         | false
   other_reading    | false  // It fits an approved diagram, but one that earlier answers ruled out.
   extra_detail     | false  // It may be true, but has a feature that the instructor left out.
-  possible_form    | true   // The instructor listed it, but no diagram uses it.
+  possible_form    | true   // A listed reading allows it, but no diagram's does.
   impossible_form  | true
   wrong_relation   | true  // The head is right.
   wrong_connection | true
@@ -92,9 +92,24 @@ pub fn judge(passage: Passage, earlier: [Answer], answer: Answer) -> Verdict {
       not includes(reading, form.parsing) and not allows(reading, form.parsing)
     })
 
+  // Of the forms that no diagram has, just those that could be true of one are let off.
+  claim if answer is :form(form)
+      and every diagram in passage.diagrams { not fits(diagram, answer) } {
+    (result is :extra_detail)
+      == any diagram in passage.diagrams { allows(diagram.nodes[form.word].parsing, form.parsing) }
+  }
+
   claim (result is :possible_form)
     == (answer is :form(form)
-      and passage.words[form.word].readings.any(reading => includes(reading, form.parsing))
+      and passage.words[form.word].readings.any(reading => allows(reading, form.parsing))
+      and every diagram in passage.diagrams {
+        not allows(diagram.nodes[form.word].parsing, form.parsing)
+      })
+
+  claim if result is :extra_detail { answer is :form(_) }
+  claim (result is :wrong_relation)
+    == (answer is :connection(link)
+      and (any diagram in passage.diagrams { diagram.nodes[link.word].head == link.head })
       and every diagram in passage.diagrams { not fits(diagram, answer) })
 
   diagrams = passage.diagrams
@@ -106,9 +121,12 @@ pub fn judge(passage: Passage, earlier: [Answer], answer: Answer) -> Verdict {
 
   match answer {
     :form(form) => {
+      if diagrams.any(diagram => allows(diagram.nodes[form.word].parsing, form.parsing)) {
+        return :extra_detail
+      }
+
       readings = passage.words[form.word].readings
-      if readings.any(reading => includes(reading, form.parsing)) { return :possible_form }
-      if readings.any(reading => allows(reading, form.parsing)) { return :extra_detail }
+      if readings.any(reading => allows(reading, form.parsing)) { return :possible_form }
       :impossible_form
     }
     :connection(link) => {

@@ -38,6 +38,21 @@ test "a feature that the instructor left out is only impossible if the word can'
     is :impossible_form
 }
 
+test "an extra feature doesn't excuse a form that no diagram uses" {
+  var draft = samples.draft(samples.light_json)
+  draft.words[0].readings = [[:pronoun, :nominative], [:pronoun, :accusative]]
+  for edit diagram in draft.diagrams { diagram.nodes[0].parsing = [:pronoun, :nominative] }
+  expect judge(Passage(draft), [], form(0, [:third_person, :nominative])) is :extra_detail
+  expect judge(Passage(draft), [], form(0, [:third_person, :accusative])) is :possible_form
+}
+
+test "a feature that may be true here isn't a mistake because an unused reading has it" {
+  var draft = samples.draft(samples.wept_json)
+  draft.words[2].readings = [[:noun, :nominative], [:verb, :participle, :nominative, :masculine]]
+  draft.diagrams[0].nodes[2].parsing = [:noun, :nominative]
+  expect judge(Passage(draft), [], form(2, [:nominative, :masculine])) is :extra_detail
+}
+
 test "a wrong relation isn't confused with a wrong head" {
   expect judge(light(), [], link(2, 1, :subject)) is :wrong_relation
   expect judge(light(), [], link(2, 0, :direct_object)) is :wrong_connection

@@ -80,6 +80,24 @@ fn truths(diagram: Diagram) -> List<Answer> {
   all
 }
 
+// The model's verdict on an answer that no diagram has.
+fn refusal_of(passage: Passage, answer: Answer) -> Verdict {
+  match answer {
+    // Every word has every reading. The verbs have no mood, so they may be participles with a case.
+    :form(said) => {
+      may_be_true = passage.diagrams.any(diagram => {
+        parsing = diagram.nodes[said.word].parsing
+        parsing.has(:verb) and said.parsing.all(it => parsing.has(it) or it.category is :case)
+      })
+
+      if may_be_true { :extra_detail } else { :possible_form }
+    }
+    :connection(said) if passage.diagrams.any(it => it.nodes[said.word].head == said.head) =>
+      :wrong_relation
+    else => :wrong_connection
+  }
+}
+
 test "verdicts agree with a model that lists each diagram's truths" (seed: u32) {
   var rng = random.new(seed)
   passage = random_passage(edit rng)
@@ -103,10 +121,8 @@ test "verdicts agree with a model that lists each diagram's truths" (seed: u32) 
       open.retain(it => it.has(answer))
     } else if approved.any(it => it.has(answer)) {
       expect verdict is :other_reading
-    } else if answer is :form(_) {
-      expect verdict is :possible_form  // Every word has every reading.
     } else {
-      expect verdict is :wrong_relation | :wrong_connection
+      expect verdict == refusal_of(passage, answer)
     }
   }
 }
