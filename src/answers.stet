@@ -139,6 +139,19 @@ pub fn judge(passage: Passage, earlier: [Answer], answer: Answer) -> Verdict {
 
 // Returns the fewest earlier answers that the student would have to give up for this one.
 pub fn conflicts(passage: Passage, earlier: [Answer], answer: Answer) -> List<Answer> {
+  claim every given in result { earlier.has(given) }
+  claim if passage.diagrams.any(diagram => fits(diagram, answer)) {
+    any diagram in passage.diagrams {
+      fits(diagram, answer) and every given in earlier { result.has(given) != fits(diagram, given) }
+    }
+  }
+
+  claim every diagram in passage.diagrams {
+    if fits(diagram, answer) {
+      result.size <= earlier.count(given => not fits(diagram, given))
+    }
+  }
+
   fitting = passage.diagrams.filter(diagram => fits(diagram, answer))
   nearest =
     fitting.min_by(diagram => earlier.count(given => not fits(diagram, given))) else return []

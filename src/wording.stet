@@ -1,5 +1,5 @@
 // Questions and feedback, in English.
-import ./answers { Answer, Verdict, conflicts, fits, is_open }
+import ./answers { Answer, Verdict, conflicts, fits, is_open, judge }
 import ./grammar { Category, has_category }
 import ./passage { Passage }
 import ./questions { Question }
@@ -33,8 +33,30 @@ pub fn missing_categories(passage: Passage, answers: [Answer], word: Size) -> Li
   })
 }
 
-// `earlier` is the answers that the verdict was reached with.
 pub fn feedback(passage: Passage, earlier: [Answer], answer: Answer, verdict: Verdict) -> Text {
+  proved require answer.is_within(passage.words.size) and verdict == judge(passage, earlier, answer)
+
+  // A student is told that a reading is valid exactly when an approved diagram has it.
+  claim (result.starts_with("Yes, ") or result.starts_with("In another approved reading, "))
+    == any diagram in passage.diagrams { fits(diagram, answer) }
+
+  claim result.starts_with("Yes, ") == (verdict is :accepted)
+  claim result.starts_with("That may be so") == (verdict is :extra_detail)
+  claim result.starts_with("That's a possible form") == (verdict is :possible_form)
+  claim result.starts_with("You've found a word that it can depend on")
+    == (verdict is :wrong_relation)
+  claim result.starts_with("There's no approved reading") == (verdict is :wrong_connection)
+  claim result.starts_with("That isn't a possible form") == (verdict is :impossible_form)
+
+  // No part of a listed reading is called impossible.
+  claim if answer is :form(form) {
+    every reading in passage.words[form.word].readings {
+      if every feature in form.parsing { reading.has(feature) } {
+        not result.starts_with("That isn't a possible form")
+      }
+    }
+  }
+
   said = statement(passage, answer)
   match verdict {
     :accepted => {

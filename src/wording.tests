@@ -1,4 +1,5 @@
-import ./answers { judge }
+import random
+import ./model
 import ./samples { form, light, link, search, verb }
 
 fn told(earlier: [Answer], answer: Answer) -> Text {
@@ -43,4 +44,64 @@ test "a possible form is called possible" {
   expect told([], form(0, [:accusative]))
     .starts_with("That's a possible form, but it doesn't fit here.")
   expect told([], form(0, [:dative])).starts_with("That isn't a possible form.")
+}
+
+test "each other refusal says just what's wrong" {
+  expect told([], link(2, 1, :subject))
+    == "You've found a word that it can depend on, but there's no approved reading in which ἄνθρωπον depends on φωτίζει as subject."
+  expect told([], link(2, 0, :direct_object))
+    == "There's no approved reading in which ἄνθρωπον depends on φῶς as direct object."
+  expect told([], verb(3)) == "There's no approved reading in which ἐρχόμενον is the main verb."
+  expect told([], :implied_subject)
+    == "There's no approved reading in which the main verb's subject is implied."
+  expect told([], form(0, [:accusative, :noun]))
+    == "That's a possible form, but it doesn't fit here. There's no approved reading in which φῶς is parsed as noun accusative."
+  expect told([], form(0, [:dative]))
+    == "That isn't a possible form. There's no sentence in which φῶς is parsed as dative."
+}
+
+test "a feature that the instructor left out isn't denied" {
+  passage = Passage(samples.draft(samples.pray_json))
+  expect feedback(passage, [], form(0, [:present]), :extra_detail)
+    == "That may be so, but it says more than your instructor's reading does. Give only the features that you're asked for."
+}
+
+// This reads the feedback as a student would, so it notices if two different answers are worded
+// alike.
+test "feedback never denies what an approved diagram says, or affirms what none does" (seed: u32) {
+  var rng = random.new(seed), accepted = List<Answer>()
+  passage = model.random_passage(edit rng)
+  valid = passage.diagrams.flat_map(it => model.truths(it)).map(it => statement(passage, it))
+  for _ in 0..20 {
+    answer = model.random_answer(edit rng, passage)
+    verdict = model.verdict_on(passage, accepted, answer)
+    (text, said) = (feedback(passage, accepted, answer, verdict), statement(passage, answer))
+    expect valid.has(said) == (verdict is :accepted | :other_reading)
+    match verdict {
+      :accepted => {
+        rules_one_out = passage.diagrams.any(
+          it => model.has_all(it, accepted) and not model.has_all(it, [answer])
+        )
+        rest = if rules_one_out {
+          " Another approved reading differs here, and we'll follow yours."
+        } else {
+          ""
+        }
+
+        expect text == "Yes, {said}.{rest}"
+        accepted.push(answer)
+      }
+      :other_reading => {
+        expect text.starts_with(
+          "In another approved reading, {said}. But you're following one in which "
+        )
+
+        // It names some of their answers, and giving those up would be enough.
+        kept = accepted.filter(it => not text.contains(statement(passage, it)))
+        expect model.verdict_on(passage, kept, answer) is :accepted
+      }
+      :extra_detail => expect not text.contains("no approved reading")
+      else => expect text.ends_with(" in which {said}.")
+    }
+  }
 }
