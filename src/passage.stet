@@ -54,6 +54,7 @@ pub type Passage {
   claim @diagrams.size > 0
   claim every word in @words { has_distinct_readings(word) }
   claim every diagram in @diagrams { is_diagram_of(diagram, @words) }
+  claim every diagram in @diagrams { is_tree(diagram) }
 
 pub Passage is store.Row
 
@@ -64,11 +65,14 @@ fn has_distinct_readings(word: Word) -> Bool {
   word.readings.all(a => word.readings.all(b => is_same(a, b) or not includes(a, b)))
 }
 
-// `Passage.new` also checks that the heads form a tree, which no proof relies on.
 fn is_diagram_of(diagram: Diagram, words: [Word]) -> Bool {
   diagram.nodes.size == words.size
     and diagram.nodes.count(node => node.head is none) == 1
     and every at, node in diagram.nodes { is_node_of(node, at, words) }
+}
+
+fn is_tree(diagram: Diagram) -> Bool {
+  every at in 0..diagram.nodes.size { leads_to_main_verb(diagram.nodes, at) }
 }
 
 fn is_node_of(node: Node, at: Int, words: [Word]) -> Bool {
@@ -144,7 +148,7 @@ pub fn Passage.new(draft: Draft) -> Passage {
 
 fn checked_diagram(draft: DraftDiagram, number: Int, words: [Word]) -> Diagram {
   claim if succeeds {
-    is_diagram_of(result, words) and is_as_drafted(result, draft)
+    is_diagram_of(result, words) and is_tree(result) and is_as_drafted(result, draft)
   }
 
   if draft.nodes.size != words.size { fail Flaw.wrong_size(number) }
@@ -185,9 +189,25 @@ fn checked_node(draft: DraftNode, diagram: Int, at: Int, words: [Word]) -> Node 
 
 // A path that's longer than the sentence has gone round in a circle.
 fn leads_to_main_verb(nodes: [Node], start: Int) -> Bool {
+  claim result == reaches_main_verb(nodes, start, nodes.size)
+
   var at = start
-  for _ in 0..nodes.size { at = nodes[at].head else return true }
+  for done in 0..nodes.size {
+    invariant reaches_main_verb(nodes, at, nodes.size - done)
+      == reaches_main_verb(nodes, start, nodes.size)
+
+    node = nodes.get(at) else return false
+    at = node.head else return true
+  }
+
   false
+}
+
+pub spec fn reaches_main_verb(nodes: [Node], word: Int, steps: Int) -> Bool {
+  if steps <= 0 { return false }
+  node = nodes.get(word) else return false
+  head = node.head else return true
+  reaches_main_verb(nodes, head, steps - 1)
 }
 
 spec fn is_as_drafted(diagram: Diagram, draft: DraftDiagram) -> Bool {

@@ -1,8 +1,10 @@
 // What to ask next. The questions go from the main verb outward, and none of them takes for granted
 // something that's true of only some of the diagrams that are still open.
-import ./answers { Answer, is_open }
+part proofs/questions
+
+import ./answers { Answer, is_main_subject, is_open }
 import ./grammar { includes }
-import ./passage { Diagram, Passage }
+import ./passage { Diagram, Passage, reaches_main_verb }
 import ./sketch { Entry, placement, sketch }
 
 pub type Question =
@@ -18,6 +20,23 @@ pub fn next_question(passage: Passage, answers: [Answer]) -> Question? {
   claim if result is some(question) {
     every diagram in passage.diagrams {
       if is_open(diagram, answers) { has_answer(diagram, sketch(passage, answers), question) }
+    }
+  }
+
+  // The verb comes first, then its form, then its subject, and then the form of each placed word.
+  claim if result is some(question) {
+    every diagram in passage.diagrams {
+      if is_open(diagram, answers) {
+        is_in_turn(diagram, sketch(passage, answers), answers, question)
+      }
+    }
+  }
+
+  // It only asks for a word's head if an open diagram hangs that word on a placed one.
+  claim if result is some(:head(word))
+      and passage.diagrams.any(diagram => is_open(diagram, answers)) {
+    any diagram in passage.diagrams {
+      is_open(diagram, answers) and is_next_to_placed(diagram, sketch(passage, answers), word)
     }
   }
 
@@ -53,6 +72,10 @@ pub fn next_question(passage: Passage, answers: [Answer]) -> Question? {
 
   // The open diagrams disagree about where the sentence goes on, so ask about a word that one of
   // them would put next.
+  prove every diagram in open { hangs_on_placed_word(diagram, entries) } by {
+    some_word_comes_next(passage, diagram, entries, verb, unplaced)
+  }
+
   :head(next_in_any(open, entries) else unplaced)
 }
 
@@ -78,6 +101,13 @@ fn has_unplaced_dependent(diagram: Diagram, entries: [Entry], head: Size) -> Boo
 // Returns the first unplaced word that some diagram hangs on a placed one.
 fn next_in_any(diagrams: [Diagram], entries: [Entry]) -> Size? {
   claim if result is some(word) { word < entries.size and entries[word].place is none }
+  claim if result is some(word) {
+    any diagram in diagrams { is_next_to_placed(diagram, entries, word) }
+  }
+
+  claim if result is none {
+    every diagram in diagrams { not hangs_on_placed_word(diagram, entries) }
+  }
 
   for word, entry in entries {
     if entry.place is none
@@ -112,4 +142,38 @@ spec fn is_copy(entries: [Entry], diagram: Diagram) -> Bool {
       and (every feature in node.parsing { entries[word].parsing.has(feature) })
       and (every feature in entries[word].parsing { node.parsing.has(feature) })
   }
+}
+
+spec fn is_in_turn(
+  diagram: Diagram,
+  entries: [Entry],
+  answers: [Answer],
+  question: Question,
+) -> Bool {
+  nodes = diagram.nodes
+  has_verb = every word, node in nodes { node.head is not none or entries[word].place is not none }
+  has_parsed_verb = has_verb and every word, node in nodes {
+    node.head is not none or includes(entries[word].parsing, node.parsing)
+  }
+
+  has_subject = answers.has(:implied_subject)
+    or any word, entry in entries { entry.place is not none and is_main_subject(diagram, word) }
+  has_parsed_all = every word, entry in entries {
+    entry.place is none or includes(entry.parsing, nodes[word].parsing)
+  }
+
+  match question {
+    :main_verb => not has_verb
+    :form(word) => has_verb
+      and entries[word].place is not none
+      and (nodes[word].head is none or (has_parsed_verb and has_subject))
+    :subject(_) => has_parsed_verb and not has_subject
+    :dependent(head) =>
+      has_parsed_verb and has_subject and has_parsed_all and entries[head].place is not none
+    :head(_) => has_parsed_verb and has_subject and has_parsed_all
+  }
+}
+
+spec fn is_next_to_placed(diagram: Diagram, entries: [Entry], word: Int) -> Bool {
+  diagram.nodes.get(word)?.head is some(head) and entries.get(head)?.place is not none
 }

@@ -17,6 +17,13 @@ pub fn placement(answer: Answer) -> (Size, Place)? {
 }
 
 fn place_of(answers: [Answer], word: Int) -> Place? {
+  claim (result is not none) == has_placed(answers, word)
+  claim if result is some(place) {
+    any answer in answers {
+      placement(answer) is some((at, said)) and at == word and said == place
+    }
+  }
+
   for answer in answers {
     if placement(answer) is some((at, place)) and at == word { return place }
   }
@@ -38,8 +45,29 @@ pub spec fn is_part_of(entry: Entry, node: Node) -> Bool {
       or entry.place is some(place) and place.head == node.head and place.relation == node.relation)
 }
 
+pub spec fn has_placed(answers: [Answer], word: Int) -> Bool {
+  any answer in answers {
+    (answer is :main_verb(verb) and verb.word == word)
+      or (answer is :connection(link) and link.word == word)
+  }
+}
+
+pub spec fn has_said(answers: [Answer], word: Int, feature: Feature) -> Bool {
+  any answer in answers {
+    answer is :form(form) and form.word == word and form.parsing.has(feature)
+  }
+}
+
+// The entry has all that the answers say of the word, and no more.
+pub spec fn is_record_of(entry: Entry, answers: [Answer], word: Int) -> Bool {
+  (entry.place is not none) == has_placed(answers, word) and every feature: Feature {
+    entry.parsing.has(feature) == has_said(answers, word, feature)
+  }
+}
+
 pub fn entry_of(passage: Passage, answers: [Answer], word: Size) -> Entry {
   require word < passage.words.size
+  claim is_record_of(result, answers, word)
   claim every diagram in passage.diagrams {
     if is_open(diagram, answers) { is_part_of(result, diagram.nodes[word]) }
   }
@@ -50,6 +78,7 @@ pub fn entry_of(passage: Passage, answers: [Answer], word: Size) -> Entry {
 // Entry i is about word i, so no word can be left out or appear twice.
 pub fn sketch(passage: Passage, answers: [Answer]) -> List<Entry> {
   claim result.size == passage.words.size
+  claim every word, entry in result { is_record_of(entry, answers, word) }
   claim every diagram in passage.diagrams {
     if is_open(diagram, answers) {
       every word, entry in result { is_part_of(entry, diagram.nodes[word]) }
