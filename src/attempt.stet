@@ -3,6 +3,7 @@ import server/store
 import ./answers { Answer, Verdict, fits, is_open, judge }
 import ./passage { Diagram, Passage }
 import ./questions { next_question }
+import ./sketch { is_new }
 
 // The student's diagram and their next question are worked out from `answers` on each request.
 pub type Attempt {
@@ -28,7 +29,9 @@ pub fn Attempt.answer(edit self, passage: Passage, answer: Answer) -> Verdict {
   require answer.is_within(passage.words.size)
   claim result == judge(passage, old @answers, answer)
   claim if result is not :accepted { @answers == old @answers }
-  claim @answers == old @answers or @answers == old @answers + [answer]
+  claim if result is :accepted {
+    @answers == if is_new(old @answers, answer) { old @answers + [answer] } else { old @answers }
+  }
 
   // An accepted answer rules out just the diagrams that it doesn't fit, and never the last one.
   claim if result is :accepted {
@@ -46,9 +49,9 @@ pub fn Attempt.answer(edit self, passage: Passage, answer: Answer) -> Verdict {
 
 // Returns false if this attempt had already missed the construction.
 pub fn Attempt.note_missed(edit self, construction: Str) -> Bool {
-  is_new = not @missed.has(construction)
+  is_first = not @missed.has(construction)
   @missed.add(construction)
-  is_new
+  is_first
 }
 
 // An answer that says nothing new isn't kept, so an attempt has at most ten or so for each word.
@@ -57,6 +60,10 @@ fn is_repeat(earlier: [Answer], answer: Answer) -> Bool {
     every diagram: Diagram {
       if is_open(diagram, earlier) { fits(diagram, answer) }
     }
+  }
+
+  claim every diagram: Diagram {
+    if is_open(diagram, earlier) and fits(diagram, answer) { result != is_new(earlier, answer) }
   }
 
   :form(form) = answer else return earlier.has(answer)

@@ -125,12 +125,14 @@ spec fn has_answer(diagram: Diagram, entries: [Entry], question: Question) -> Bo
   nodes = diagram.nodes
   match question {
     :main_verb => any word, node in nodes { node.head is none and entries[word].place is none }
-    :form(word) => any feature in nodes[word].parsing { not entries[word].parsing.has(feature) }
-    :subject(verb) => nodes[verb].head is none  // Its subject is then a word, or implied.
+    :form(word) => word < nodes.size
+      and any feature in nodes[word].parsing { not entries[word].parsing.has(feature) }
+    :subject(verb) => verb < nodes.size and nodes[verb].head is none  // `is_in_turn` says more.
     :dependent(head) => any word, node in nodes {
       node.head == head and entries[word].place is none
     }
-    :head(word) => nodes[word].head is not none and entries[word].place is none
+    :head(word) =>
+      word < nodes.size and nodes[word].head is not none and entries[word].place is none
   }
 }
 

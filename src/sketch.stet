@@ -58,6 +58,16 @@ pub spec fn has_said(answers: [Answer], word: Int, feature: Feature) -> Bool {
   }
 }
 
+// Whether the answer adds something to the student's diagram.
+pub spec fn is_new(answers: [Answer], answer: Answer) -> Bool {
+  match answer {
+    :main_verb(verb) => not has_placed(answers, verb.word)
+    :form(form) => any feature in form.parsing { not has_said(answers, form.word, feature) }
+    :connection(link) => not has_placed(answers, link.word)
+    :implied_subject => not answers.has(:implied_subject)
+  }
+}
+
 // The entry has all that the answers say of the word, and no more.
 pub spec fn is_record_of(entry: Entry, answers: [Answer], word: Int) -> Bool {
   (entry.place is not none) == has_placed(answers, word) and every feature: Feature {
