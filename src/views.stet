@@ -4,7 +4,7 @@ import ./answers { Answer, is_open }
 import ./grammar { Category, Feature, Relation }
 import ./passage { Node, Passage }
 import ./questions { Question, next_question }
-import ./sketch { Entry, sketch }
+import ./sketch { Entry, has_placed, has_said, sketch }
 import ./wording
 
 pub data AttemptView is Json {
@@ -45,7 +45,19 @@ pub fn attempt_view(passage: Passage, answers: [Answer]) -> AttemptView {
     shown.word == at and shown.text == passage.words[at].text
   }
 
+  claim result.finished == (next_question(passage, answers) is none)
+  claim (result.question is none) == result.finished
+  claim if next_question(passage, answers) is some(asked) {
+    result.question is some(shown) and asks(shown, asked)
+  }
+
   claim if not result.finished { result.approved is none }
+
+  // Every word that the student has placed or parsed is shown so, and no other is.
+  claim every at, shown in result.words {
+    (shown.relation is not none) == has_placed(answers, at)
+      and every feature: Feature { shown.parsing.has(feature) == has_said(answers, at, feature) }
+  }
 
   // A finished diagram is an approved one.
   claim if result.finished {
@@ -72,6 +84,16 @@ spec fn shows(shown: WordView, node: Node) -> Bool {
     and shown.relation == node.relation
     and (every feature in node.parsing { shown.parsing.has(feature) })
     and (every feature in shown.parsing { node.parsing.has(feature) })
+}
+
+spec fn asks(shown: QuestionView, question: Question) -> Bool {
+  match question {
+    :main_verb => shown.kind is :main_verb and shown.word is none
+    :form(word) => shown.kind is :form and shown.word == word
+    :subject(word) => shown.kind is :subject and shown.word == word
+    :dependent(word) => shown.kind is :dependent and shown.word == word
+    :head(word) => shown.kind is :head and shown.word == word
+  }
 }
 
 fn word_views(passage: Passage, entries: [Entry]) -> List<WordView> {

@@ -23,6 +23,13 @@ test "it doesn't ask for a feature that only some open diagrams have" {
   expect missing_categories(passage, [form(1, [:article])], 1) == [:number]
 }
 
+test "a question about a connection names the word that it starts from" {
+  expect prompt(light(), [], :subject(1))
+    == "Which word is the subject of φωτίζει, or is the subject implied?"
+  expect prompt(light(), [], :dependent(2))
+    == "Which of the remaining words depends on ἄνθρωπον, and how?"
+}
+
 test "a word that's repeated is named with its number" {
   var draft = samples.draft(samples.wept_json)
   draft.words[2].text = "ὁ"
