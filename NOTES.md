@@ -30,7 +30,8 @@
 - Diagrams that differ only in their translations or constructions stay open together to the end.
 - A word's construction is the one that its node names, ignoring capitals and spacing, or else its relation.
 - A mistake counts against the construction of the word that it names, and of any main verb or subject that
-  it overlooked, in each open diagram. An attempt counts each construction at most once.
+  it overlooked, in each open diagram. An attempt counts each construction once, unless other passages
+  have cleared it since.
 - Finishing a passage takes one off the count of each of its constructions, in any of its diagrams, that
   the attempt didn't miss. Answers after that are still judged, but count for nothing.
 - The next sentence is the one that was tried longest ago, with new ones first, among those that have a

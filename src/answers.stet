@@ -25,6 +25,16 @@ pub fn Answer.is_within(self, word_count: Int) -> Bool {
   }
 }
 
+// The word that the answer parses or places.
+pub spec fn word_of(answer: Answer) -> Size? {
+  match answer {
+    :main_verb(verb) => verb.word
+    :form(form) => form.word
+    :connection(link) => link.word
+    :implied_subject => none
+  }
+}
+
 // Whether the answer is true of the diagram.
 pub fn fits(diagram: Diagram, answer: Answer) -> Bool {
   match answer {

@@ -1,6 +1,6 @@
 // Proves that a student can always finish: each question has a reply that's accepted, and each
 // accepted reply leaves less to say. Nothing calls this code.
-import ./answers { Answer, Connection, Form, MainVerb, fits, is_open, judge, main_subject }
+import ./answers { Answer, Connection, Form, MainVerb, fits, is_open, judge, main_subject, word_of }
 import ./passage { Diagram, Node, Passage }
 import ./questions { Question, next_question }
 import ./sketch { has_placed, has_said, is_new }
@@ -110,15 +110,6 @@ pub proof fn each_new_answer_leaves_less(diagram: Diagram, answers: [Answer], an
       it => left_of_word(diagram, after, it),
       it => left_of_word(diagram, answers, it),
     )
-  }
-}
-
-spec fn word_of(answer: Answer) -> Size? {
-  match answer {
-    :main_verb(verb) => verb.word
-    :form(form) => form.word
-    :connection(link) => link.word
-    :implied_subject => none
   }
 }
 

@@ -1,6 +1,6 @@
 // Which constructions a student has missed, across all of their attempts.
 import server/store
-import ./answers { Answer, Verdict, fits, is_open, judge, main_subject }
+import ./answers { Answer, Verdict, fits, is_main_subject, is_open, judge, main_subject, word_of }
 import ./attempt { Attempt }
 import ./passage { Diagram, Passage }
 
@@ -45,15 +45,48 @@ pub fn Progress.answer(
     every name: Text { @need(name) <= (old self).need(name) }
   }
 
+  spec counts = not (old attempt).is_finished(passage)
+
+  claim every name: Text {
+    attempt.missed.has(name)
+      == ((old attempt).missed.has(name)
+        or (counts and result.is_mistake and is_missed(passage, old attempt.answers, answer, name)))
+  }
+
+  // A mistake adds one to each construction that it misread, unless this attempt already has.
+  // Either way, the student then needs practice in it.
+  claim if counts and result.is_mistake {
+    every name: Text {
+      if is_missed(passage, old attempt.answers, answer, name) {
+        @need(name) == raised(old self, old attempt, name)
+      } else {
+        @need(name) == (old self).need(name)
+      }
+    }
+  }
+
+  // Otherwise a need only changes when a passage that has it is finished without missing it.
+  claim if not (counts and result.is_mistake) {
+    every name: Text {
+      @need(name)
+        == if counts
+            and attempt.is_finished(passage)
+            and passage.constructions.has(name)
+            and not (old attempt).missed.has(name) {
+              max((old self).need(name) - 1, 0)
+            } else {
+              (old self).need(name)
+            }
+    }
+  }
+
   // Once the diagram is finished, a student may try other answers freely.
   was_finished = attempt.is_finished(passage)
   verdict = attempt.answer(passage, answer)
   if was_finished { return verdict }
 
   if verdict.is_mistake {
-    for name in missed_by(passage, attempt.answers, answer) {
-      if attempt.note_missed(name) { @needs.increment(name) }
-    }
+    @count_missed(edit attempt, missed_by(passage, attempt.answers, answer))
   } else if attempt.is_finished(passage) {
     // This credits every diagram's constructions, and not only the student's. Otherwise a passage
     // would keep coming back for one that's only in a reading that they never choose.
@@ -65,8 +98,40 @@ pub fn Progress.answer(
   verdict
 }
 
+fn Progress.count_missed(edit self, edit attempt: Attempt, names: Set<Text>) {
+  claim every name: Text {
+    attempt.missed.has(name) == (names.has(name) or (old attempt).missed.has(name))
+      and @need(name)
+        == if names.has(name) { raised(old self, old attempt, name) } else { (old self).need(name) }
+  }
+
+  for construction in names {
+    invariant every name: Text {
+      if names.has(name) and not _rest.has(name) {
+        attempt.missed.has(name) and @need(name) == raised(old self, old attempt, name)
+      } else {
+        attempt.missed.has(name) == (old attempt).missed.has(name)
+          and @need(name) == (old self).need(name)
+      }
+    }
+
+    // Another passage may have cleared it since this attempt first missed it.
+    if attempt.note_missed(construction) or @need(construction) == 0 {
+      @needs[construction] = @need(construction) + 1
+    }
+  }
+}
+
+// The need for a construction after it's missed in the attempt.
+spec fn raised(progress: Progress, attempt: Attempt, name: Str) -> Int {
+  claim result > 0
+
+  if attempt.missed.has(name) { max(progress.need(name), 1) } else { progress.need(name) + 1 }
+}
+
 fn Progress.ease(edit self, construction: Str) {
-  claim every name: Text { @need(name) <= (old self).need(name) }
+  claim @need(construction) == max((old self).need(construction) - 1, 0)
+  claim every name: Text { name == construction or @need(name) == (old self).need(name) }
 
   need = @need(construction)
   if need > 1 { @needs[construction] = need - 1 } else { _ = @needs.swap_remove(construction) }
@@ -74,6 +139,10 @@ fn Progress.ease(edit self, construction: Str) {
 
 // Returns the constructions that a wrong answer misread, in any diagram that's still open.
 fn missed_by(passage: Passage, earlier: [Answer], answer: Answer) -> Set<Text> {
+  claim every name: Text {
+    result.has(name) == is_missed(passage, earlier, answer, name)
+  }
+
   var names = Set<Text>()
   for diagram in passage.diagrams {
     if not is_open(diagram, earlier) { continue }
@@ -93,6 +162,48 @@ fn misreads(answer: Answer, diagram: Diagram, word: Size) -> Bool {
     :form(form) => word == form.word
     :connection(link) => word == link.word
       or (link.relation is :subject and node.relation is :subject and node.head == link.head)
-    :implied_subject => main_subject(diagram) == word
+    :implied_subject =>
+      node.relation is :subject and node.head is some(head) and diagram.nodes[head].head is none
+  }
+}
+
+spec fn is_missed(passage: Passage, earlier: [Answer], answer: Answer, name: Str) -> Bool {
+  any diagram in passage.diagrams {
+    is_open(diagram, earlier) and any word, node in diagram.nodes {
+      node.construction_name() == name
+        and (word_of(answer) == word or overlooks(answer, diagram, word))
+    }
+  }
+}
+
+spec fn overlooks(answer: Answer, diagram: Diagram, word: Int) -> Bool {
+  node = diagram.nodes.get(word) else return false
+  (answer is :main_verb(_) and node.relation is :main_verb)
+    or (answer is :implied_subject and is_main_subject(diagram, word))
+    or (answer is :connection(link)
+      and link.relation is :subject
+      and node.relation is :subject
+      and node.head == link.head)
+}
+
+// No mistake goes without a construction to practice.
+pub proof fn each_mistake_misses_something(
+  passage: Passage,
+  earlier: [Answer],
+  answer: Answer,
+  number: Size,
+) {
+  require answer.is_within(passage.words.size), judge(passage, earlier, answer).is_mistake
+  require number < passage.diagrams.size, is_open(passage.diagrams[number], earlier)
+
+  spec diagram = passage.diagrams[number]
+  claim any word in 0..diagram.nodes.size {
+    word_of(answer) == word or overlooks(answer, diagram, word)
+  }
+
+  prove not fits(diagram, answer)
+  if (word_of(answer) else main_subject(diagram)) is some(word) {
+    prove word < diagram.nodes.size
+      and (word_of(answer) == word or overlooks(answer, diagram, word))
   }
 }

@@ -1,3 +1,4 @@
+import ./passage { DraftNode }
 import ./samples { form, light, link, verb }
 
 // Makes one attempt at the sample about the light.
@@ -46,4 +47,29 @@ test "an attempt counts a construction once, and each clean finish takes one off
 
 test "nothing counts once the diagram is finished" {
   expect missed_after(samples.light_answers() + [verb(0)]).is_empty()
+}
+
+test "a construction that was cleared elsewhere counts again when it's missed again" {
+  var progress = Progress(), attempt = Attempt()
+  _ = progress.answer(edit attempt, samples.wept(), :implied_subject)
+  progress.try_light(samples.light_answers())
+  expect progress.need("subject") == 0
+
+  for _ in 0..2 {
+    _ = progress.answer(edit attempt, samples.wept(), :implied_subject)
+  }
+
+  expect progress.need("subject") == 1
+}
+
+test "calling the subject implied overlooks each of a verb's subjects" {
+  var draft = samples.draft(samples.wept_json), progress = Progress(), attempt = Attempt()
+  draft.diagrams[0].nodes[1] = DraftNode {
+    head: 0,
+    relation: :subject,
+    construction: "substantive",
+  }
+
+  _ = progress.answer(edit attempt, Passage(draft), :implied_subject)
+  expect progress.needs.keys().sorted() == ["subject", "substantive"]
 }
