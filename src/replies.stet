@@ -1,0 +1,91 @@
+// What each of a student's requests does and returns, given the stored data and who is asking.
+import error
+import json { Json }
+import ./access { Student }
+import ./answers { Answer, Verdict }
+import ./attempt { Attempt }
+import ./practice { Candidate }
+import ./progress { Progress }
+import ./state { State }
+import ./views { AttemptView, attempt_view }
+import ./wording
+
+fn attempt_at(state: State, student: Student, id: Str) -> Attempt {
+  stored = state.attempts.get((student.id(), id))
+    else fail error.not_found("you haven't started this passage")
+  student.own(stored)
+}
+
+fn progress_of(state: State, student: Student) -> Progress {
+  stored = state.progress.get(student.id()) else return Progress()
+  student.own(stored)
+}
+
+// This replaces any earlier attempt, which is how a student tries another reading.
+pub fn begin(edit state: State, student: Student, id: Str) -> AttemptView {
+  passage = error.found(state.passages.get(id))
+  var progress = progress_of(state, student)
+  attempt = progress.begin(id)
+  state.save_work(student.id(), id, attempt, progress)
+  attempt_view(passage, [])
+}
+
+pub fn show(state: State, student: Student, id: Str) -> AttemptView {
+  passage = error.found(state.passages.get(id))
+  attempt_view(passage, attempt_at(state, student, id).answers)
+}
+
+pub data Judged is Json { verdict: Verdict, feedback: Text, attempt: AttemptView }
+
+pub fn give_answer(edit state: State, student: Student, id: Str, answer: Answer) -> Judged {
+  passage = error.found(state.passages.get(id))
+  before = attempt_at(state, student, id)
+  if not answer.is_within(passage.words.size) {
+    fail error.bad_request(
+      "the words are numbered 0 to {passage.words.size - 1}",
+      code: "no_such_word",
+    )
+  }
+
+  var attempt = copy before, progress = progress_of(state, student)
+  verdict = progress.answer(edit attempt, passage, answer)
+  state.save_work(student.id(), id, attempt, progress)
+  feedback = wording.feedback(passage, before.answers, answer, verdict)
+  Judged { verdict, feedback, attempt: attempt_view(passage, attempt.answers) }
+}
+
+pub data Missed is Json { construction: Text, need: Int }
+pub data ProgressView is Json { missed: List<Missed>, latest: Text? }
+
+pub fn show_progress(state: State, student: Student) -> ProgressView {
+  progress = progress_of(state, student)
+  missed = progress.needs.map((construction, need) => Missed { construction, need })
+  ProgressView {
+    missed: missed.sorted_by(it => (-it.need, it.construction[..])),
+    latest: if progress.latest is some(id) and state.passages.has(id) { id } else { none },
+  }
+}
+
+// `practices` has the passage's constructions that the student has missed.
+pub data NextPassage is Json { id: Text, reference: Text, text: Text, practices: List<Text> }
+
+pub fn next_passage(state: State, student: Student) -> NextPassage {
+  progress = progress_of(state, student)
+  chosen = practice.choose(candidates(state, student, progress), progress.latest)
+    else fail error.not_found("there are no passages yet")
+  passage = state.passages.get(chosen.id) else panic("a candidate is a passage")
+  NextPassage {
+    id: chosen.id,
+    reference: passage.reference,
+    text: passage.text(),
+    practices: passage.constructions.keys().filter(name => progress.needs.has(name)).sorted(),
+  }
+}
+
+fn candidates(state: State, student: Student, progress: Progress) -> List<Candidate> {
+  state.passages.all().map(row => {
+    id = row.key()
+    tried = state.attempts.read((student.id(), id), stored => student.own(stored).number)
+    Candidate { id, need: progress.need_for(row.value()), last_tried: tried else 0 }
+  })
+}
