@@ -3,6 +3,7 @@ import server/store
 import ./answers { Answer, Verdict, fits, is_main_subject, is_open, judge, main_subject, word_of }
 import ./attempt { Attempt }
 import ./passage { Diagram, Passage }
+import ./sketch { is_new }
 
 // `needs` says how many clean finishes it will take to clear each missed construction.
 pub type Progress {
@@ -19,12 +20,18 @@ pub fn Progress.new() -> Progress { Progress {} }
 pub fn Progress.need(self, construction: Str) -> Int { @needs.get(construction) else 0 }
 
 pub fn Progress.need_for(self, passage: Passage) -> Int {
+  claim result >= 0
+  claim (result > 0) == any name in passage.constructions { @need(name) > 0 }
+
   var total = 0
   for name in passage.constructions { total += @need(name) }
   total
 }
 
 pub fn Progress.begin(edit self, passage_id: Str) -> Attempt {
+  claim @latest == passage_id and identical(@needs, old @needs)
+  claim result.answers.is_empty() and result.missed.is_empty()
+
   @latest = passage_id
   @attempts_begun += 1
   Attempt(@attempts_begun)
@@ -39,6 +46,12 @@ pub fn Progress.answer(
 ) -> Verdict {
   require answer.is_within(passage.words.size)
   claim result == judge(passage, old attempt.answers, answer)
+  claim attempt.answers
+    == if result is :accepted and is_new(old attempt.answers, answer) {
+      old attempt.answers + [answer]
+    } else {
+      old attempt.answers
+    }
 
   // A valid reading is never held against a student.
   claim if passage.diagrams.any(diagram => fits(diagram, answer)) {
@@ -167,7 +180,7 @@ fn misreads(answer: Answer, diagram: Diagram, word: Size) -> Bool {
   }
 }
 
-spec fn is_missed(passage: Passage, earlier: [Answer], answer: Answer, name: Str) -> Bool {
+pub spec fn is_missed(passage: Passage, earlier: [Answer], answer: Answer, name: Str) -> Bool {
   any diagram in passage.diagrams {
     is_open(diagram, earlier) and any word, node in diagram.nodes {
       node.construction_name() == name

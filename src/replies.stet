@@ -70,6 +70,25 @@ pub fn show_progress(state: State, student: Student) -> ProgressView {
 pub data NextPassage is Json { id: Text, reference: Text, text: Text, practices: List<Text> }
 
 pub fn next_passage(state: State, student: Student) -> NextPassage {
+  spec own = progress_of(state, student)
+  claim fails == (state.passages.size() == 0)
+  claim if succeeds {
+    state.passages.row(result.id) is some(chosen) and every name: Text {
+      result.practices.has(name) == (chosen.constructions.has(name) and own.need(name) > 0)
+    }
+  }
+
+  // If another sentence practices a construction that they've missed, so does this one.
+  claim if succeeds {
+    every id: Text {
+      if state.passages.row(id) is some(other) and id != own.latest {
+        result.id != own.latest and every name in other.constructions {
+          own.need(name) == 0 or not result.practices.is_empty()
+        }
+      }
+    }
+  }
+
   progress = progress_of(state, student)
   chosen = practice.choose(candidates(state, student, progress), progress.latest)
     else fail error.not_found("there are no passages yet")
@@ -83,6 +102,18 @@ pub fn next_passage(state: State, student: Student) -> NextPassage {
 }
 
 fn candidates(state: State, student: Student, progress: Progress) -> List<Candidate> {
+  claim result.size == state.passages.size()
+  claim every id: Text {
+    if state.passages.row(id) is not none {
+      any candidate in result { candidate.id == id }
+    }
+  }
+
+  claim every candidate in result {
+    state.passages.row(candidate.id) is some(passage)
+      and (candidate.need > 0) == any name in passage.constructions { progress.need(name) > 0 }
+  }
+
   state.passages.all().map(row => {
     id = row.key()
     tried = state.attempts.read((student.id(), id), stored => student.own(stored).number)
