@@ -2,10 +2,11 @@
 import error
 import json { Json }
 import ./access { Student }
-import ./answers { Answer, Verdict }
+import ./answers { Answer, Verdict, judge }
 import ./attempt { Attempt }
 import ./practice { Candidate }
-import ./progress { Progress }
+import ./progress { Progress, is_missed }
+import ./sketch { is_new }
 import ./state { State }
 import ./views { AttemptView, attempt_view }
 import ./wording
@@ -16,6 +17,10 @@ fn attempt_at(state: State, student: Student, id: Str) -> Attempt {
   student.own(stored)
 }
 
+spec fn saved_attempt(state: State, student: Student, id: Str) -> Attempt? {
+  student.open(try state.attempts.row((student.id(), id)))
+}
+
 fn progress_of(state: State, student: Student) -> Progress {
   stored = state.progress.get(student.id()) else return Progress()
   student.own(stored)
@@ -23,6 +28,14 @@ fn progress_of(state: State, student: Student) -> Progress {
 
 // This replaces any earlier attempt, which is how a student tries another reading.
 pub fn begin(edit state: State, student: Student, id: Str) -> AttemptView {
+  claim succeeds == ((old state).passages.row(id) is not none)
+  claim if succeeds {
+    saved_attempt(state, student, id) is some(attempt)
+      and attempt.answers.is_empty()
+      and progress_of(state, student).latest == id
+      and identical(progress_of(state, student).needs, progress_of(old state, student).needs)
+  }
+
   passage = error.found(state.passages.get(id))
   var progress = progress_of(state, student)
   attempt = progress.begin(id)
@@ -38,6 +51,41 @@ pub fn show(state: State, student: Student, id: Str) -> AttemptView {
 pub data Judged is Json { verdict: Verdict, feedback: Text, attempt: AttemptView }
 
 pub fn give_answer(edit state: State, student: Student, id: Str, answer: Answer) -> Judged {
+  claim succeeds
+    == ((old state).passages.row(id) is some(passage)
+      and (old state).attempts.row((student.id(), id)) is not none
+      and answer.is_within(passage.words.size))
+
+  // The answer is judged by the stored passage and this student's stored answers, and is added to
+  // those if it's accepted and new.
+  claim if succeeds {
+    state.passages.row(id) is some(passage)
+      and saved_attempt(old state, student, id) is some(earlier)
+      and saved_attempt(state, student, id) is some(later)
+      and result.verdict == judge(passage, earlier.answers, answer)
+      and result.feedback == wording.feedback(passage, earlier.answers, answer, result.verdict)
+      and later.answers
+        == if result.verdict is :accepted and is_new(earlier.answers, answer) {
+          earlier.answers + [answer]
+        } else {
+          earlier.answers
+        }
+      and identical(result.attempt, attempt_view(passage, later.answers))
+  }
+
+  // What a mistake misread is saved as something to practice.
+  claim if succeeds
+      and result.verdict.is_mistake
+      and state.passages.row(id) is some(passage)
+      and saved_attempt(old state, student, id) is some(earlier)
+      and not earlier.is_finished(passage) {
+    every name: Text {
+      if is_missed(passage, earlier.answers, answer, name) {
+        progress_of(state, student).need(name) > 0
+      }
+    }
+  }
+
   passage = error.found(state.passages.get(id))
   before = attempt_at(state, student, id)
   if not answer.is_within(passage.words.size) {
