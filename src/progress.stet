@@ -9,7 +9,7 @@ import ./sketch { is_new }
 pub type Progress {
   pub readonly needs: Map<Text, Int> = Map(),
   pub readonly latest: Text? = none,  // the passage that they started last
-  attempts_begun: Size = 0,
+  pub readonly attempts_begun: Size = 0,
 }
   claim every _, need in @needs { need > 0 }
 

@@ -3,7 +3,8 @@
 import server/private_rows { Private }
 import server/saved_state { Tx }
 import server/store
-import ./access
+import ./access { Student }
+import ./answers { Answer }
 import ./attempt { Attempt }
 import ./passage { Passage }
 import ./progress { Progress }
@@ -57,6 +58,26 @@ pub fn State.remove_passage(edit self, id: Str) {
   for key in @attempts.all_with_key(it => it.passage, id).keys() { @attempts.remove(key) }
 }
 
+fn State.has_no_work_by(self, student: Str) -> Bool {
+  not @progress.has(student) and @attempts.count_under(student) == 0
+}
+
+fn State.attempts_begun(self, student: Student) -> Size {
+  stored = @progress.get(student.id()) else return 0
+  student.open(stored)?.attempts_begun else 0
+}
+
+// Whether the attempt is an empty one that this very change began.
+fn is_restart(before: State, after: State, student: Student, attempt: Attempt) -> Bool {
+  attempt.answers.is_empty()
+    and attempt.number == after.attempts_begun(student)
+    and attempt.number > before.attempts_begun(student)
+}
+
+fn extends(later: [Answer], earlier: [Answer]) -> Bool {
+  later.first_items(earlier.size) == earlier
+}
+
 pub State is saved_state.Stored {
   keeps_members = true
 
@@ -100,6 +121,19 @@ pub State is saved_state.Stored {
     })
 
     tx.guard_rule("an attempt's answers all fit one approved diagram", can_go_on)
+
+    none_dropped = attempts.all_changes(before.attempts, ((owner, id), earlier, later) => {
+      old_row = earlier else return true
+      new_row = later else return not passages.has(id) or after.has_no_work_by(owner)
+      student.open(old_row) is some(was)
+        and student.open(new_row) is some(now)
+        and (extends(now.answers, was.answers) or is_restart(before, after, student, now))
+    })
+
+    tx.guard_rule(
+      "accepted answers stay until the passage is started again or removed, or their student leaves",
+      none_dropped,
+    )
 
     none_left = passages.all_changes(
       before.passages,

@@ -1,13 +1,13 @@
 // These tests break each rule in `State.rules` on purpose. The routes never do, so nothing else
 // would notice if a rule were weakened or removed.
-import ./samples
+import ./samples { link, verb }
 
 // Returns whether the rules let a member make this edit to a State that has one passage, which
-// Ann has started. The instructor is called "prof".
+// Ann has started and given two answers to. The instructor is called "prof".
 fn is_allowed(user_id: Str, make_edit: fn(edit State)) -> Bool {
   var before = State {}
   before.passages.put("wept", samples.wept())
-  begin(edit before, "ann")
+  work(edit before, "ann", [verb(0), link(2, 0, :subject)], Progress())
   role = if user_id == "prof" { 1 } else { 0 }
   var after = copy before, tx = saved_state.fake_tx(user_id, Moment.epoch(), role)
   make_edit(edit after)
@@ -17,6 +17,13 @@ fn is_allowed(user_id: Str, make_edit: fn(edit State)) -> Bool {
 
 fn begin(edit state: State, owner: Str) {
   state.attempts.put((owner, "wept"), Private(owner, Attempt()))
+}
+
+// Saves an attempt that's begun from this progress, and then given the answers.
+fn work(edit state: State, owner: Str, answers: [Answer], take from: Progress) {
+  var progress = from, attempt = progress.begin("wept")
+  for answer in answers { _ = attempt.answer(samples.wept(), answer) }
+  state.save_work(owner, "wept", attempt, progress)
 }
 
 test "only an instructor can change a passage" {
@@ -46,14 +53,41 @@ test "only its student can change an attempt" {
 test "an attempt's answers all fit one approved diagram" {
   var attempt = Attempt()
   _ = attempt.answer(samples.light(), samples.verb(1))
-  expect not is_allowed(
-    "ann",
-    state => state.attempts.put(("ann", "wept"), Private("ann", attempt)),
-  )
+  expect not is_allowed("bo", state => state.attempts.put(("bo", "wept"), Private("bo", attempt)))
   expect not is_allowed(
     "ann",
     state => state.attempts.put(("ann", "gone"), Private("ann", Attempt())),
   )
+}
+
+test "accepted answers aren't dropped, swapped or reordered" {
+  (main_verb, subject, article) = (verb(0), link(2, 0, :subject), link(1, 2, :article))
+  expect is_allowed(
+    "ann",
+    state => work(edit state, "ann", [main_verb, subject, article], Progress()),
+  )
+
+  answers: List<Answer> = each([], [main_verb], [main_verb, article], [subject, main_verb])
+  expect not is_allowed("ann", state => work(edit state, "ann", answers, Progress()))
+}
+
+test "starting again takes a new, empty attempt" {
+  var progress = Progress()
+  _ = progress.begin("wept")
+  expect is_allowed("ann", state => work(edit state, "ann", [], progress))
+  expect not is_allowed("ann", state => work(edit state, "ann", [verb(0)], progress))
+  expect not is_allowed(
+    "ann",
+    state => state.attempts.put(("ann", "wept"), Private("ann", Attempt(2))),
+  )
+}
+
+test "a student's attempt is only deleted with the rest of their work" {
+  expect not is_allowed("ann", state => state.attempts.remove(("ann", "wept")))
+  expect is_allowed("ann", state => {
+    state.attempts.remove(("ann", "wept"))
+    state.progress.remove("ann")
+  })
 }
 
 test "a removed passage leaves no attempts" {
