@@ -55,7 +55,14 @@ pub fn State.save_work(
 
 pub fn State.remove_passage(edit self, id: Str) {
   @passages.remove(id)
-  for key in @attempts.all_with_key(it => it.passage, id).keys() { @attempts.remove(key) }
+  keys = @attempts.all_with_key(it => it.passage, id).keys()
+  for done, key in keys {
+    invariant every other: (Text, Text) {
+      if @attempts.row(other) is not none and other.1 == id { keys[done..].has(other) }
+    }
+
+    @attempts.remove(key)
+  }
 }
 
 fn State.has_no_work_by(self, student: Str) -> Bool {
@@ -88,7 +95,8 @@ pub State is saved_state.Stored {
 
     by_instructor =
       passages.all_changes(before.passages, (_, _, _) => access.is_instructor(tx.role))
-    tx.guard_rule("only an instructor can change a passage", by_instructor)
+    kept_by_instructor = tx.keeps_rule("only an instructor can change a passage", by_instructor)
+    proved require kept_by_instructor
 
     none_withdrawn = passages.all_changes(
       before.passages,
@@ -97,7 +105,8 @@ pub State is saved_state.Stored {
         else => true
       },
     )
-    tx.guard_rule("a revision keeps every approved diagram", none_withdrawn)
+    kept_none_withdrawn = tx.keeps_rule("a revision keeps every approved diagram", none_withdrawn)
+    proved require kept_none_withdrawn
 
     tx.guard_rule(
       "the library has at most 10,000 passages",
@@ -110,7 +119,11 @@ pub State is saved_state.Stored {
       none => owner == tx.user_id or not passages.has(id)
     })
 
-    tx.guard_rule("only its student can change an attempt, until its passage is removed", only_own)
+    kept_only_own = tx.keeps_rule(
+      "only its student can change an attempt, until its passage is removed",
+      only_own,
+    )
+    proved require kept_only_own
 
     student = access.writer_for(tx)
     can_go_on = attempts.all_changes(before.attempts, ((_, id), _, row) => {
@@ -125,26 +138,29 @@ pub State is saved_state.Stored {
     none_dropped = attempts.all_changes(before.attempts, ((owner, id), earlier, later) => {
       old_row = earlier else return true
       new_row = later else return not passages.has(id) or after.has_no_work_by(owner)
-      student.open(old_row) is some(was)
-        and student.open(new_row) is some(now)
-        and (extends(now.answers, was.answers) or is_restart(before, after, student, now))
+      now = student.open(new_row) else return false
+      is_restart(before, after, student, now)
+        or (student.open(old_row) is some(was) and extends(now.answers, was.answers))
     })
 
-    tx.guard_rule(
+    kept_none_dropped = tx.keeps_rule(
       "accepted answers stay until the passage is started again or removed, or their student leaves",
       none_dropped,
     )
+    proved require kept_none_dropped
 
     none_left = passages.all_changes(
       before.passages,
       (id, _, _) => passages.has(id) or attempts.count_by(it => it.passage, id) == 0,
     )
-    tx.guard_rule("a removed passage leaves no attempts", none_left)
+    kept_none_left = tx.keeps_rule("a removed passage leaves no attempts", none_left)
+    proved require kept_none_left
 
     own_progress = progress.all_changes(
       before.progress,
       (owner, _, row) => owner == tx.user_id and (row?.owner else owner) == owner,
     )
-    tx.guard_rule("only a student can change their progress", own_progress)
+    kept_own_progress = tx.keeps_rule("only a student can change their progress", own_progress)
+    proved require kept_own_progress
   }
 }
