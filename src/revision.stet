@@ -1,11 +1,18 @@
 // How a passage may change while students are working on it. Attempts are always judged by its
 // latest version, so a reading is valid from the moment that the instructor adds it.
 import ./answers { Answer, is_open }
+import ./attempt { Attempt }
 import ./grammar { is_same }
 import ./passage { Diagram, Passage }
 
 // A revision may change anything else, such as a gloss, a translation or a construction's name.
 pub fn keeps_diagrams(before: Passage, after: Passage) -> Bool {
+  claim if result {
+    every attempt: Attempt {
+      if attempt.can_go_on(before) { attempt.can_go_on(after) }
+    }
+  }
+
   before.diagrams.all(approved => after.diagrams.any(diagram => is_same_reading(approved, diagram)))
 }
 

@@ -85,6 +85,20 @@ fn extends(later: [Answer], earlier: [Answer]) -> Bool {
   later.first_items(earlier.size) == earlier
 }
 
+// Every stored attempt fits an approved diagram of its passage as it is now. The claims about
+// questions and finished diagrams say nothing of an attempt that doesn't.
+spec fn State.is_valid(self) -> Bool {
+  every key: (Text, Text) {
+    if @attempts.row(key) is some(stored) {
+      @passages.row(key.1) is some(passage) and every student: Student {
+        if student.open(stored) is some(attempt) { attempt.can_go_on(passage) }
+      }
+    }
+  }
+}
+
+pub proof fn new_state_is_valid() { claim State {}.is_valid() }
+
 pub State is saved_state.Stored {
   keeps_members = true
 
@@ -162,5 +176,11 @@ pub State is saved_state.Stored {
     )
     kept_own_progress = tx.keeps_rule("only a student can change their progress", own_progress)
     proved require kept_own_progress
+
+    // The tests that break a rule on purpose skip this, and package.stet lets nothing else do so.
+    if not tx.skips_proof {
+      proved require if before.is_valid() { after.is_valid() }
+      proved require if before.is_valid() { can_go_on }
+    }
   }
 }
