@@ -1,9 +1,13 @@
 // What each of a student's requests does and returns, given the stored data and who is asking.
+part proofs/privacy
+
 import error
 import json { Json }
+import server/store
 import ./access { Student }
 import ./answers { Answer, Verdict, judge }
 import ./attempt { Attempt }
+import ./passage { Passage }
 import ./practice { Candidate }
 import ./progress { Progress, is_missed }
 import ./sketch { is_new }
@@ -149,22 +153,39 @@ pub fn next_passage(state: State, student: Student) -> NextPassage {
   }
 }
 
+// The privacy proof can follow a read of the attempts in a list's `map`, but not in a table's.
 fn candidates(state: State, student: Student, progress: Progress) -> List<Candidate> {
-  claim result.size == state.passages.size()
-  claim every id: Text {
-    if state.passages.row(id) is not none {
-      any candidate in result { candidate.id == id }
+  claim are_candidates(result, state.passages, progress)
+
+  untried_candidates(state.passages, progress)
+    .map(it => Candidate { ..it, last_tried: last_tried(state, student, it.id) })
+}
+
+fn untried_candidates(passages: store.Table<Text, Passage>, progress: Progress) -> List<Candidate> {
+  claim are_candidates(result, passages, progress)
+
+  passages.all()
+    .map(row => Candidate { id: row.key(), need: progress.need_for(row.value()), last_tried: 0 })
+}
+
+fn last_tried(state: State, student: Student, id: Str) -> Size {
+  state.attempts.read((student.id(), id), stored => student.own(stored).number) else 0
+}
+
+// Every passage is there, and has a need exactly when it has a missed construction.
+spec fn are_candidates(
+  all: [Candidate],
+  passages: store.Table<Text, Passage>,
+  progress: Progress,
+) -> Bool {
+  all.size == passages.size()
+    and (every id: Text {
+      if passages.row(id) is not none {
+        any candidate in all { candidate.id == id }
+      }
+    })
+    and every candidate in all {
+      passages.row(candidate.id) is some(passage)
+        and (candidate.need > 0) == any name in passage.constructions { progress.need(name) > 0 }
     }
-  }
-
-  claim every candidate in result {
-    state.passages.row(candidate.id) is some(passage)
-      and (candidate.need > 0) == any name in passage.constructions { progress.need(name) > 0 }
-  }
-
-  state.passages.all().map(row => {
-    id = row.key()
-    tried = state.attempts.read((student.id(), id), stored => student.own(stored).number)
-    Candidate { id, need: progress.need_for(row.value()), last_tried: tried else 0 }
-  })
 }
