@@ -237,11 +237,14 @@ test "whatever fails, an answer that was accepted is kept" with scenarios {
 
 // The access test and the request search find each route by themselves, starting from these
 // requests.
+// A student saves no text, so their name goes in what only their own work shows them: a
+// construction that they miss, and the translation that they see on finishing.
 fn set_up_student(name: Str) -> Customer {
   (student, spare, instructor) = (sign_up(name), log_in(name), log_in("prof"))
-  id = instructor.post("/passages", samples.light_json).text_at("id")
-  _ = instructor.put("/passages/{id}", samples.light_json)
-  _ = begin(student, id)
+  body = samples.light_json.replace("attributive", name).replace("a person", name)
+  (id, _) = (instructor.post("/passages", body).text_at("id"), instructor.post("/passages", body))
+  _ = instructor.put("/passages/{id}", body)
+  _ = (begin(student, id), give(student, id, form(3, [:dative])))
   for answer in samples.light_answers() + [:implied_subject] { _ = give(student, id, answer) }
 
   Customer {
@@ -258,8 +261,8 @@ test "each route keeps students apart" with scenarios {
   // All students share the library, so a passage's id works for each of them.
   access_test.run(with_server, set_up_student, [
     :shared_reply("GET /passages"),
-    :shared_reply("GET /next"),
-    :shared_input("/passages/:id/*", "id"),
+    :shared_input("POST /passages/:id/attempt", "id"),
+    :shared_input("POST /passages/:id/answers", "id"),
   ])
 }
 
@@ -272,6 +275,43 @@ test "nobody else can tell that Ann has worked on a passage" with scenarios {
       _ = give(ann, id, form(0, [:noun]))
       give(ann, id, verb(0))
     })
+  })
+}
+
+// Bo is partway through the same passage, and has a choice of next sentence, so Ann's reading, her
+// mistake and her finish each have somewhere to show.
+test "another student can't tell which reading Ann followed, or what she missed" with scenarios {
+  two_worlds.run(with_server, worlds => {
+    (id, other) = (add_passage(samples.word_json), add_passage(samples.pray_json))
+    _ = add_passage(samples.word_json)
+    (ann, bo) = (sign_up("ann"), sign_up("bo"))
+    _ = (begin(bo, id), give(bo, id, verb(0)))
+    _ = worlds.secretly(owner: ann, outsiders: [bo], () => {
+      _ = (begin(ann, other), begin(ann, id), give(ann, id, link(1, 0, :modifier)))
+      _ = (
+        give(ann, id, link(1, 0, :subject)),
+        give(ann, id, verb(0)),
+        give(ann, id, form(0, [:verb])),
+      )
+      give(ann, id, form(1, [:noun]))
+    })
+
+    _ = give(bo, id, link(1, 0, :direct_object))
+  })
+}
+
+test "the instructor can't tell that Ann has started a passage" with scenarios {
+  two_worlds.run(with_server, worlds => {
+    (id, ann, instructor) = (add_passage(samples.word_json), sign_up("ann"), log_in("prof"))
+    _ = worlds.secretly(owner: ann, outsiders: [instructor], () => {
+      _ = (begin(ann, id), give(ann, id, link(1, 0, :modifier)))
+      give(ann, id, link(1, 0, :subject))
+    })
+
+    // The first of these would withdraw the diagram that she's following.
+    _ = instructor.put("/passages/{id}", samples.word_json.replace("subject", "address"))
+    _ = instructor.put("/passages/{id}", samples.word_json)
+    _ = instructor.post("/passages", samples.pray_json)
   })
 }
 

@@ -95,6 +95,21 @@ pub const pray_json = `
   }
   `
 
+// The shortest that has two diagrams: either the word saves, or someone saves it.
+pub const word_json = `
+  {
+    "reference": "invented",
+    "words": [
+      {"text": "σῴζει", "readings": [["verb"]]},
+      {"text": "ῥῆμα", "readings": [["noun"]]}
+    ],
+    "diagrams": [
+      {"nodes": [{"relation": "main_verb"}, {"head": 0, "relation": "subject"}]},
+      {"nodes": [{"relation": "main_verb"}, {"head": 0, "relation": "direct_object"}]}
+    ]
+  }
+  `
+
 pub fn draft(text: Str) -> Draft { json.decode<Draft>(text) }
 
 pub fn wept() -> Passage { Passage(draft(wept_json)) }
