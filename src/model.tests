@@ -15,7 +15,7 @@ const readings: List<Parsing> = [
 
 pub fn pick<T: Copy>(edit rng: random.Rng, choices: [T]) -> T { choices[rng.below(choices.size)] }
 
-fn random_diagram(edit rng: random.Rng, size: Size) -> DraftDiagram {
+pub fn random_diagram(edit rng: random.Rng, size: Size) -> DraftDiagram {
   var order = List.filled_by(size, word => word)
   if rng.below(3) == 0 { rng.shuffle(edit order) }
   var nodes = List.filled(size, DraftNode { parsing: readings[rng.below(2)], relation: :main_verb })
