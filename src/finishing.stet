@@ -96,11 +96,6 @@ pub proof fn each_new_answer_leaves_less(diagram: Diagram, answers: [Answer], an
 
   after = answers + [answer]
   words = range_list(0, diagram.nodes.size)
-  prove every word in words {
-    left_of_word(diagram, after, word) <= left_of_word(diagram, answers, word)
-  } by {
-    word_has_less(diagram, answers, answer, word)
-  }
 
   if word_of(answer) is some(word) {
     word_has_less(diagram, answers, answer, word)
@@ -118,10 +113,6 @@ proof fn sum_is_less(items: [Int], at: Int, f: fn(Int) -> Int, g: fn(Int) -> Int
     f(items[at]) < g(items[at]),
     every item in items { f(item) <= g(item) }
   claim items.sum(f) < items.sum(g)
-
-  sum_without(items, at, f)
-  sum_without(items, at, g)
-  sum_le(items.without(at), f, g)
 }
 
 proof fn word_has_less(diagram: Diagram, answers: [Answer], answer: Answer, word: Int) {

@@ -213,10 +213,4 @@ pub proof fn each_mistake_misses_something(
   claim any word in 0..diagram.nodes.size {
     word_of(answer) == word or overlooks(answer, diagram, word)
   }
-
-  prove not fits(diagram, answer)
-  if (word_of(answer) else main_subject(diagram)) is some(word) {
-    prove word < diagram.nodes.size
-      and (word_of(answer) == word or overlooks(answer, diagram, word))
-  }
 }

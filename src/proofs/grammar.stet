@@ -38,7 +38,6 @@ proof fn some_mood_suits(reading: Parsing, features: Parsing) {
   claim moods.any(mood => suits(mood, reading) and suits(mood, features))
     == Paradigm.all.any(it => it.covers(reading) and it.covers(features))
 
-  prove features.count(feature => feature.category == Category.mood) <= 1
   prove every a in features {
     every b in features {
       if a.category is :mood and b.category is :mood { a == b }
@@ -53,14 +52,6 @@ proof fn some_mood_suits(reading: Parsing, features: Parsing) {
     suits(mood, features)
       == (paradigm_of(mood).covers(features)
         and every feature in features { feature.category is not :mood or feature == mood })
-  } by {
-    suits_paradigm(mood, features)
-  }
-
-  prove if Paradigm.finite_verb.covers(reading) and Paradigm.finite_verb.covers(features) {
-    [Feature.indicative, :subjunctive, :optative, :imperative].any(
-      mood => suits(mood, reading) and suits(mood, features)
-    )
   }
 }
 
