@@ -48,6 +48,14 @@ pub fn begin(edit state: State, student: Student, id: Str) -> AttemptView {
 }
 
 pub fn show(state: State, student: Student, id: Str) -> AttemptView {
+  claim succeeds
+    == (state.passages.row(id) is not none and state.attempts.row((student.id(), id)) is not none)
+  claim if succeeds {
+    state.passages.row(id) is some(passage)
+      and saved_attempt(state, student, id) is some(attempt)
+      and identical(result, attempt_view(passage, attempt.answers))
+  }
+
   passage = error.found(state.passages.get(id))
   attempt_view(passage, attempt_at(state, student, id).answers)
 }
