@@ -26,6 +26,8 @@
   readings, and an answer that gives both voices is refused without counting as a mistake.
 - Each of a word's readings has a part of speech, and none is only part of another. Dictionary forms and
   glosses aren't asked for.
+- A word is judged by its own readings alone, even if the sentence has the same form again with others.
+- A reading may leave out features, even a verb's mood, but one with no degree is the positive.
 - Every word has to be both placed and parsed before a diagram is finished.
 - Diagrams that differ only in their translations or constructions stay open together to the end.
 - A word's construction is the one that its node names, ignoring capitals and spacing, or else its relation.

@@ -63,27 +63,46 @@ are 256 words, 32 readings a word, 64 diagrams and 10,000 passages.
 | `other_reading` | It fits an approved diagram that earlier answers ruled out | no |
 | `extra_detail` | It may be true of an approved diagram, but has a feature that the instructor left out, such as a pronoun's person | no |
 | `possible_form` | The word can have that form, but doesn't here | yes |
-| `impossible_form` | None of the word's readings has that form | yes |
+| `impossible_form` | None of the word's readings could have that form | yes |
 | `wrong_relation` | The head is right in some diagram, but the relation isn't | yes |
 | `wrong_connection` | No diagram has that main verb, head or implied subject | yes |
 
 ## What's proved, and what isn't
-Proved, for every passage and every series of answers:
-- An answer is accepted exactly when it fits an approved diagram together with the earlier accepted ones.
-  Other answers leave those as they were, and some diagram always fits them all. Whether a diagram's
-  subject is implied is only tested, against a model on random sentences.
-- What an approved diagram says of a word is never judged a mistake, and never adds to a student's missed
-  constructions. No part of a listed reading is judged impossible. The feedback's wording is only tested.
-- No question rules out a diagram that's still open: each has something left to answer it with. That the
-  questions come in outward order, and come to an end, is only tested.
-- A finished diagram shows each word exactly once, with the parsing, head and relation of an approved one.
-- The next sentence isn't the last one again if there's another, and has a missed construction if any
-  other does. Counting mistakes, and finding the sentences that have a construction, are only tested.
-- After a revision that keeps the diagrams, accepted answers still fit one.
-- A student's saved work is only read for that student. This trusts signing in.
+The numbers are those of the rules in NOTES.md. The proofs cover every passage and every series of
+answers, in calls that don't panic. They trust signing in and the store, and stop short of the JSON.
+That each route passes its caller and inputs on to the proved code is only tested.
 
-Checked on every change: a diagram is a tree under one main verb, only the instructor changes a passage,
-a revision keeps its diagrams, and only a student changes their own work, until its passage is removed.
+1. **Answers.** A saved passage has just the readings and diagrams that its instructor sent. Once a
+   student has started it, any answer about its words is judged. It's accepted exactly when it's true of
+   an approved diagram together with their stored answers. That a good passage isn't refused is only
+   tested.
+2. **Feedback.** What an approved diagram says is never judged a mistake, and never adds to a student's
+   missed constructions. Each verdict is given just when the table above says. Feedback opens with the
+   words for its verdict, so it calls a reading valid exactly when a diagram has it, and calls no part of
+   a listed reading impossible. The rest of its wording is only tested, on random sentences too.
+   - Which features an instructor may have left out is proved against a table of Greek paradigms, in
+     src/proofs/grammar.stet. For a reading that fits none of them, such as an adverb with a case, it's
+     only proved that its own features are allowed, and that none which contradicts them is.
+3. **Questions.** In each open diagram, the next question has a reply that's accepted and says something
+   new. Each such reply leaves less to say, so the questions come to an end. They ask for the main verb,
+   its form and its subject, in that order. After that, they ask for the form of any word that's placed,
+   and otherwise about a placed word or one that an open diagram hangs on it. The order among those words,
+   and the prompts' wording, are only tested.
+4. **Diagrams.** A finished diagram shows each word exactly once, with the parsing, head and relation of
+   an approved one. Every approved diagram is a tree, which is checked when it's sent and when it's loaded.
+5. **Practice.** After a mistake in an unfinished attempt, each construction that it misread is saved as
+   missed, and there's at least one. The counts rise and fall just as NOTES.md says. The next sentence isn't
+   the last one again if there's another, and has a missed construction if any other does. The order
+   among those that are as useful, how a construction's name is normalized, and what `GET /progress` lists
+   are only tested.
+6. **Access.** No route lets anyone but the instructor change a passage, or anyone but a student change
+   their work, until its passage is removed. A student's rows are only read for that student. No reply or
+   refusal about an attempt, an answer, progress or the next sentence depends on anyone else's work. That
+   the library's routes give nothing away, even to the instructor, is only tested. Timing isn't covered.
+7. **Keeping answers.** No route drops an accepted answer, unless its student starts the passage again,
+   all of their work is deleted or the passage is removed. A revision keeps every approved diagram, and
+   every stored attempt always fits one. That answers survive crashes, disk faults and races is only
+   tested.
 
-Only tested: the routes and their JSON, answers that race, and that accepted answers survive crashes and
-disk faults. test/largest.py runs the built server at the limits above.
+The store also checks the rules about changes in 6 and 7 before it saves each one. The limit of 10,000
+passages is only checked there. test/largest.py runs the built server at the limits above.
