@@ -26,6 +26,15 @@ test "a form that doesn't fit here isn't confused with an impossible one" {
   expect judge(light(), [], form(3, [:nominative, :masculine])) is :impossible_form
 }
 
+test "a reading that's listed for a form is possible wherever the sentence has that form" {
+  var draft = samples.draft(samples.darkness_json)
+  draft.words[0].text = each("τὸ", "Τὸ", "τό")
+  passage = Passage(draft)
+  expect judge(passage, [], form(3, [:article, :nominative])) is :possible_form
+  expect judge(passage, [], form(3, [:article, :dative])) is :impossible_form
+  expect judge(passage, [], form(4, [:noun, :nominative])) is :impossible_form
+}
+
 test "a feature that the instructor left out is only impossible if the word can't have it" {
   var draft = samples.draft(samples.wept_json)
   draft.words[2].readings = [[:pronoun, :nominative, :singular]]

@@ -110,6 +110,27 @@ pub const word_json = `
   }
   `
 
+// The article comes twice, and only the first lists both of its readings.
+pub const darkness_json = `
+  {
+    "reference": "invented",
+    "words": [
+      {"text": "τὸ", "readings": [["article", "nominative"], ["article", "accusative"]]},
+      {"text": "φῶς", "readings": [["noun", "nominative"]]},
+      {"text": "φωτίζει", "readings": [["verb"]]},
+      {"text": "τὸ", "readings": [["article", "accusative"]]},
+      {"text": "σκότος", "readings": [["noun", "accusative"]]}
+    ],
+    "diagrams": [{"nodes": [
+      {"head": 1, "relation": "article", "parsing": ["article", "nominative"]},
+      {"head": 2, "relation": "subject"},
+      {"relation": "main_verb"},
+      {"head": 4, "relation": "article"},
+      {"head": 2, "relation": "direct_object"}
+    ]}]
+  }
+  `
+
 pub fn draft(text: Str) -> Draft { json.decode<Draft>(text) }
 
 pub fn wept() -> Passage { Passage(draft(wept_json)) }
