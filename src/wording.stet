@@ -4,6 +4,7 @@ import ./grammar { Category, has_category }
 import ./passage { Passage }
 import ./questions { Question }
 import ./sketch { entry_of }
+import ./spelling { form_key }
 
 pub fn prompt(passage: Passage, answers: [Answer], question: Question) -> Text {
   match question {
@@ -48,11 +49,15 @@ pub fn feedback(passage: Passage, earlier: [Answer], answer: Answer, verdict: Ve
   claim result.starts_with("There's no approved reading") == (verdict is :wrong_connection)
   claim result.starts_with("That isn't a possible form") == (verdict is :impossible_form)
 
-  // No part of a listed reading is called impossible.
+  // No part of a reading is called impossible if it's listed for that form anywhere in the passage.
   claim if answer is :form(form) {
-    every reading in passage.words[form.word].readings {
-      if every feature in form.parsing { reading.has(feature) } {
-        not result.starts_with("That isn't a possible form")
+    every word in passage.words {
+      if form_key(word.text) == form_key(passage.words[form.word].text) {
+        every reading in word.readings {
+          if every feature in form.parsing { reading.has(feature) } {
+            not result.starts_with("That isn't a possible form")
+          }
+        }
       }
     }
   }
