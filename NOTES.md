@@ -26,7 +26,9 @@
   readings, and an answer that gives both voices is refused without counting as a mistake.
 - Each of a word's readings has a part of speech, and none is only part of another. Dictionary forms and
   glosses aren't asked for.
-- A word is judged by its own readings alone, even if the sentence has the same form again with others.
+- If a passage has a form twice, a reading that's listed for either is possible for both. Words are the
+  same form if they differ only in capitals, punctuation at either end, a grave for an acute, a second
+  accent from an enclitic, or Unicode encoding. A diagram's parsing has to be listed for that very word.
 - A reading may leave out features, even a verb's mood, but one with no degree is the positive.
 - Every word has to be both placed and parsed before a diagram is finished.
 - Diagrams that differ only in their translations or constructions stay open together to the end.

@@ -63,7 +63,7 @@ are 256 words, 32 readings a word, 64 diagrams and 10,000 passages.
 | `other_reading` | It fits an approved diagram that earlier answers ruled out | no |
 | `extra_detail` | It may be true of an approved diagram, but has a feature that the instructor left out, such as a pronoun's person | no |
 | `possible_form` | The word can have that form, but doesn't here | yes |
-| `impossible_form` | None of the word's readings could have that form | yes |
+| `impossible_form` | No reading that the passage lists for that word, wherever it occurs, could have that form | yes |
 | `wrong_relation` | The head is right in some diagram, but the relation isn't | yes |
 | `wrong_connection` | No diagram has that main verb, head or implied subject | yes |
 

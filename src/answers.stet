@@ -2,6 +2,7 @@
 import json { Json }
 import ./grammar { Parsing, Relation, allows, includes }
 import ./passage { Diagram, Passage }
+import ./spelling { form_key }
 
 // An answer is a whole statement, which means the same whichever question it follows. So it can't
 // be misjudged by arriving late or twice, and a student may run ahead of the questions.
@@ -96,11 +97,17 @@ pub fn judge(passage: Passage, earlier: [Answer], answer: Answer) -> Verdict {
   claim (result is :accepted | :other_reading)
     == any diagram in passage.diagrams { fits(diagram, answer) }
 
-  // A form is impossible exactly when no listed reading allows it.
+  // A form is impossible exactly when no reading allows it that's listed for a word of that form.
   claim (result is :impossible_form)
-    == (answer is :form(form) and every reading in passage.words[form.word].readings {
-      not includes(reading, form.parsing) and not allows(reading, form.parsing)
-    })
+    == (answer is :form(form)
+      and (every reading in passage.words[form.word].readings {
+        not includes(reading, form.parsing) and not allows(reading, form.parsing)
+      })
+      and every word in passage.words {
+        if form_key(word.text) == form_key(passage.words[form.word].text) {
+          every reading in word.readings { not allows(reading, form.parsing) }
+        }
+      })
 
   // Of the forms that no diagram has, just those that could be true of one are let off.
   claim if answer is :form(form)
@@ -111,7 +118,7 @@ pub fn judge(passage: Passage, earlier: [Answer], answer: Answer) -> Verdict {
 
   claim (result is :possible_form)
     == (answer is :form(form)
-      and passage.words[form.word].readings.any(reading => allows(reading, form.parsing))
+      and result is not :impossible_form
       and every diagram in passage.diagrams {
         not allows(diagram.nodes[form.word].parsing, form.parsing)
       })
@@ -135,8 +142,15 @@ pub fn judge(passage: Passage, earlier: [Answer], answer: Answer) -> Verdict {
         return :extra_detail
       }
 
-      readings = passage.words[form.word].readings
-      if readings.any(reading => allows(reading, form.parsing)) { return :possible_form }
+      // A reading that's listed for a word counts wherever the passage has the same form.
+      key = form_key(passage.words[form.word].text)
+      for word in passage.words {
+        if word.readings.any(reading => allows(reading, form.parsing))
+            and form_key(word.text) == key {
+          return :possible_form
+        }
+      }
+
       :impossible_form
     }
     :connection(link) => {

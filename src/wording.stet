@@ -35,7 +35,9 @@ pub fn missing_categories(passage: Passage, answers: [Answer], word: Size) -> Li
 }
 
 pub fn feedback(passage: Passage, earlier: [Answer], answer: Answer, verdict: Verdict) -> Text {
-  proved require answer.is_within(passage.words.size) and verdict == judge(passage, earlier, answer)
+  proved require answer.is_within(passage.words.size)
+  proved require judge(passage, earlier, answer) returns _
+  proved require verdict == judge(passage, earlier, answer)
 
   // A student is told that a reading is valid exactly when an approved diagram has it.
   claim (result.starts_with("Yes, ") or result.starts_with("In another approved reading, "))
