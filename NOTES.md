@@ -8,12 +8,15 @@
   as its `coordinate`.
 - **Is an answer right if it fits an approved diagram, but not the student's earlier answers?** It isn't
   accepted, but it's called valid, and it doesn't count as a mistake.
+- **Does a reading that's listed in one passage count in the others?** No. If one passage lists φῶς only
+  as nominative, "accusative" is called impossible there, even if another passage has it. Sharing them
+  would cover such omissions, but would spread one passage's slip to all.
 
 ## What must always hold
 1. My answer is accepted exactly when it fits an approved diagram together with my earlier accepted
    answers.
-2. I'm never told that a reading is wrong if my instructor listed it as valid. A listed form is never
-   called impossible, and an answer from an approved diagram is never a mistake.
+2. I'm never told that a reading is wrong if my instructor listed it as valid. A form that the passage
+   lists is never called impossible, and an answer from an approved diagram is never a mistake.
 3. I can always finish. Whichever approved reading I'm following, the next question has an answer in it.
 4. My finished diagram has every word exactly once, and is one that my instructor approved.
 5. If another sentence practices a construction that I've missed, my next sentence does.

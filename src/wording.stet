@@ -81,7 +81,7 @@ pub fn feedback(passage: Passage, earlier: [Answer], answer: Answer, verdict: Ve
     }
     :extra_detail => "That may be so, but it says more than your instructor's reading does. Give only the features that you're asked for."
     :possible_form => "That's a possible form, but it doesn't fit here. There's no approved reading in which {said}."
-    :impossible_form => "That isn't a possible form. There's no sentence in which {said}."
+    :impossible_form => "That isn't a possible form. This passage lists no reading in which {said}."
     :wrong_relation =>
       "You've found a word that it can depend on, but there's no approved reading in which {said}."
     :wrong_connection => "There's no approved reading in which {said}."

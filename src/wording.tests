@@ -64,7 +64,7 @@ test "each other refusal says just what's wrong" {
   expect told([], form(0, [:accusative, :noun]))
     == "That's a possible form, but it doesn't fit here. There's no approved reading in which φῶς is parsed as noun accusative."
   expect told([], form(0, [:dative]))
-    == "That isn't a possible form. There's no sentence in which φῶς is parsed as dative."
+    == "That isn't a possible form. This passage lists no reading in which φῶς is parsed as dative."
 }
 
 test "a feature that the instructor left out isn't denied" {
