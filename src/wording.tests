@@ -36,6 +36,16 @@ test "a word that's repeated is named with its number" {
   expect prompt(Passage(draft), [], :head(2)) == "Which word does ὁ (word 2) depend on, and how?"
 }
 
+test "a repeated word has its number even if it was typed in two ways" {
+  var draft = samples.draft(samples.darkness_json)
+  draft.words[3].text = "το\u{300}"
+  passage = Passage(draft)
+  expect feedback(passage, [], link(0, 1, :article), :accepted)
+    == "Yes, τὸ (word 0) depends on φῶς as article."
+  expect feedback(passage, [], link(3, 1, :article), :wrong_connection)
+    == "There's no approved reading in which το\u{300} (word 3) depends on φῶς as article."
+}
+
 test "an accepted answer says when it chose between readings" {
   expect told([], verb(1)) == "Yes, φωτίζει is the main verb."
   expect told([], link(3, 0, :modifier))
