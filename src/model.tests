@@ -13,6 +13,17 @@ const readings: List<Parsing> = [
   [:noun, :accusative, :plural],
 ]
 
+// Some of these look alike, as they do when a passage is pasted from several sources.
+const spellings: List<Text> = [
+  "λ\u{3cc}γος",
+  "λ\u{1f79}γος",
+  "λο\u{301}γος",
+  "φῶς",
+  "φῶς\u{a0}",
+  "\u{feff}φῶς",
+  "ζωή",
+]
+
 pub fn pick<T: Copy>(edit rng: random.Rng, choices: [T]) -> T { choices[rng.below(choices.size)] }
 
 pub fn random_diagram(edit rng: random.Rng, size: Size) -> DraftDiagram {
@@ -35,7 +46,7 @@ pub fn random_draft(edit rng: random.Rng) -> Draft {
   Draft {
     reference: "random",
     words: List.filled_by(size, _ => Word {
-      text: pick(edit rng, ["λόγος", "φῶς", "ζωή"]),
+      text: pick(edit rng, spellings),
       readings,
     }),
     diagrams: List.filled_by(1 + rng.below(5), _ => random_diagram(edit rng, size)),

@@ -1,4 +1,5 @@
 import random
+import unicode
 import ./model
 import ./samples { form, light, link, search, verb }
 
@@ -83,17 +84,32 @@ test "a feature that the instructor left out isn't denied" {
     == "That may be so, but it says more than your instructor's reading does. Give only the features that you're asked for."
 }
 
+// What a student sees, who can't tell encodings apart, or see spacing and invisible characters.
+fn as_seen(text: Str) -> List<Char> {
+  unicode.nfc(text)
+    .char_list()
+    .filter(it => not it.is_space() and not unicode.is_default_ignorable(it))
+}
+
+test "no two words are asked about in a way that looks the same" (seed: u32) {
+  var rng = random.new(seed)
+  passage = model.random_passage(edit rng)
+  prompts = List.filled_by(passage.words.size, word => as_seen(prompt(passage, [], :head(word))))
+  expect Set.of(prompts).size == prompts.size
+}
+
 // This reads the feedback as a student would, so it notices if two different answers are worded
 // alike.
 test "feedback never denies what an approved diagram says, or affirms what none does" (seed: u32) {
   var rng = random.new(seed), accepted = List<Answer>()
   passage = model.random_passage(edit rng)
-  valid = passage.diagrams.flat_map(it => model.truths(it)).map(it => statement(passage, it))
+  valid =
+    passage.diagrams.flat_map(it => model.truths(it)).map(it => as_seen(statement(passage, it)))
   for _ in 0..20 {
     answer = model.random_answer(edit rng, passage)
     verdict = model.verdict_on(passage, accepted, answer)
     (text, said) = (feedback(passage, accepted, answer, verdict), statement(passage, answer))
-    expect valid.has(said) == (verdict is :accepted | :other_reading)
+    expect valid.has(as_seen(said)) == (verdict is :accepted | :other_reading)
     match verdict {
       :accepted => {
         rules_one_out = passage.diagrams.any(
