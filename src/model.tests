@@ -45,10 +45,7 @@ pub fn random_draft(edit rng: random.Rng) -> Draft {
   size = 1 + rng.below(5)
   Draft {
     reference: "random",
-    words: List.filled_by(size, _ => Word {
-      text: pick(edit rng, spellings),
-      readings,
-    }),
+    words: List.filled_by(size, _ => Word { text: pick(edit rng, spellings), readings }),
     diagrams: List.filled_by(1 + rng.below(5), _ => random_diagram(edit rng, size)),
   }
 }

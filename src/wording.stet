@@ -7,20 +7,20 @@ import ./sketch { entry_of }
 import ./spelling { form_key }
 
 pub fn prompt(passage: Passage, answers: [Answer], question: Question) -> Text {
+  names = names_of(passage)
   match question {
     :main_verb => "Which word is the main verb?"
     :form(word) => {
       missing = missing_categories(passage, answers, word).map(category => spaced(category.name))
       if missing.is_empty() {
-        return "What else can you say about the form of {name(passage, word)}?"
+        return "What else can you say about the form of {names[word]}?"
       }
 
-      "Parse {name(passage, word)}: give its {listed(missing)}."
+      "Parse {names[word]}: give its {listed(missing)}."
     }
-    :subject(verb) =>
-      "Which word is the subject of {name(passage, verb)}, or is the subject implied?"
-    :dependent(head) => "Which of the remaining words depends on {name(passage, head)}, and how?"
-    :head(word) => "Which word does {name(passage, word)} depend on, and how?"
+    :subject(verb) => "Which word is the subject of {names[verb]}, or is the subject implied?"
+    :dependent(head) => "Which of the remaining words depends on {names[head]}, and how?"
+    :head(word) => "Which word does {names[word]} depend on, and how?"
   }
 }
 
@@ -64,7 +64,8 @@ pub fn feedback(passage: Passage, earlier: [Answer], answer: Answer, verdict: Ve
     }
   }
 
-  said = statement(passage, answer)
+  names = names_of(passage)
+  said = statement(names, answer)
   match verdict {
     :accepted => {
       is_choice =
@@ -76,7 +77,7 @@ pub fn feedback(passage: Passage, earlier: [Answer], answer: Answer, verdict: Ve
       }
     }
     :other_reading => {
-      against = conflicts(passage, earlier, answer).map(given => statement(passage, given))
+      against = conflicts(passage, earlier, answer).map(given => statement(names, given))
       "In another approved reading, {said}. But you're following one in which {listed(against)}. Start the passage again to try the other."
     }
     :extra_detail => "That may be so, but it says more than your instructor's reading does. Give only the features that you're asked for."
@@ -88,24 +89,26 @@ pub fn feedback(passage: Passage, earlier: [Answer], answer: Answer, verdict: Ve
   }
 }
 
-fn statement(passage: Passage, answer: Answer) -> Text {
+fn statement(names: [Text], answer: Answer) -> Text {
   match answer {
-    :main_verb(verb) => "{name(passage, verb.word)} is the main verb"
+    :main_verb(verb) => "{names[verb.word]} is the main verb"
     :form(form) => {
       features =
         form.parsing.sorted_by(feature => Int(feature)).map(feature => spaced(feature.name))
-      "{name(passage, form.word)} is parsed as {features.join(" ")}"
+      "{names[form.word]} is parsed as {features.join(" ")}"
     }
-    :connection(link) =>
-      "{name(passage, link.word)} depends on {name(passage, link.head)} as {link.relation.label}"
+    :connection(link) => "{names[link.word]} depends on {names[link.head]} as {link.relation.label}"
     :implied_subject => "the main verb's subject is implied"
   }
 }
 
-// A word that the sentence repeats is told apart by its number.
-fn name(passage: Passage, word: Size) -> Text {
-  text = passage.words[word].text
-  if passage.words.count(other => other.text == text) > 1 { "{text} (word {word})" } else { text }
+// What to call each word. A form that the sentence repeats is told apart by its number.
+fn names_of(passage: Passage) -> List<Text> {
+  keys = passage.words.map(word => form_key(word.text))
+  List.filled_by(passage.words.size, word => {
+    text = passage.words[word].text
+    if keys.count(key => key == keys[word]) > 1 { "{text} (word {word})" } else { text }
+  })
 }
 
 fn spaced(term: Str) -> Text { term.replace("_", " ") }

@@ -103,12 +103,12 @@ test "no two words are asked about in a way that looks the same" (seed: u32) {
 test "feedback never denies what an approved diagram says, or affirms what none does" (seed: u32) {
   var rng = random.new(seed), accepted = List<Answer>()
   passage = model.random_passage(edit rng)
-  valid =
-    passage.diagrams.flat_map(it => model.truths(it)).map(it => as_seen(statement(passage, it)))
+  names = names_of(passage)
+  valid = passage.diagrams.flat_map(it => model.truths(it)).map(it => as_seen(statement(names, it)))
   for _ in 0..20 {
     answer = model.random_answer(edit rng, passage)
     verdict = model.verdict_on(passage, accepted, answer)
-    (text, said) = (feedback(passage, accepted, answer, verdict), statement(passage, answer))
+    (text, said) = (feedback(passage, accepted, answer, verdict), statement(names, answer))
     expect valid.has(as_seen(said)) == (verdict is :accepted | :other_reading)
     match verdict {
       :accepted => {
@@ -130,7 +130,7 @@ test "feedback never denies what an approved diagram says, or affirms what none 
         )
 
         // It names some of their answers, and giving those up would be enough.
-        kept = accepted.filter(it => not text.contains(statement(passage, it)))
+        kept = accepted.filter(it => not text.contains(statement(names, it)))
         expect model.verdict_on(passage, kept, answer) is :accepted
       }
       :extra_detail => expect not text.contains("no approved reading")
