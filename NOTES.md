@@ -3,6 +3,9 @@
 ## Open questions about the spec
 - **Who is an instructor?** The spec doesn't say. Whoever runs the server names the instructor in its
   settings, anyone may sign up as a student, and all students share one library of passages.
+- **Should naming a new instructor end the old one's rights?** It doesn't, and nothing else does unless
+  they delete their own account. So a former instructor can still remove passages, along with students'
+  attempts. Ending those rights at startup would rule out having two instructors.
 - **What about a sentence with no verb, or with two main verbs?** A diagram has exactly one main verb.
   The instructor supplies an implied one as a word, such as `[ἐστιν]`, and hangs a second on the first
   as its `coordinate`.
@@ -11,6 +14,18 @@
 - **Does a reading that's listed in one passage count in the others?** No. If one passage lists φῶς only
   as nominative, "accusative" is called impossible there, even if another passage has it. Sharing them
   would cover such omissions, but would spread one passage's slip to all.
+- **Should a missed construction follow its name through a revision?** It doesn't. If "genitve absolute"
+  is corrected, or its last passage is removed, students who missed it keep the old name in their progress,
+  and no sentence practices or clears it. Carrying it over would have an instructor change students' work.
+- **Should an instructor be able to correct a diagram?** Even adding a gender that was left out counts as
+  withdrawing it, which takes deleting the passage and its attempts. A word's text can be changed freely,
+  though, and accepted answers then apply to the new word in that place.
+- **Can a form be both positive and comparative?** Not if the readings are otherwise alike, as with πρότερον
+  listed as an adverb and as a comparative adverb. That passage is refused. Allowing it would take a
+  `positive` feature, which students would then have to give.
+- **Should a reading that the student didn't follow affect their counts?** It does, in their favor. Finishing
+  John 5:39 as a statement clears a missed "command", since otherwise it would keep coming back. And a wrong
+  gender is `extra_detail`, and no mistake, if a diagram that they ruled out leaves the gender open.
 
 ## What must always hold
 1. My answer is accepted exactly when it fits an approved diagram together with my earlier accepted
@@ -32,6 +47,7 @@
 - If a passage has a form twice, a reading that's listed for either is possible for both. Words are the
   same form if they differ only in capitals, punctuation at either end, a grave for an acute, a second
   accent from an enclitic, or Unicode encoding. A diagram's parsing has to be listed for that very word.
+- Questions and feedback give a word's number if its passage has that form more than once.
 - A reading may leave out features, even a verb's mood, but one with no degree is the positive.
 - Every word has to be both placed and parsed before a diagram is finished.
 - Diagrams that differ only in their translations or constructions stay open together to the end.

@@ -10,7 +10,9 @@ student pursues, and chooses later sentences for the constructions that they mis
     INSTRUCTOR_NAME=prof INSTRUCTOR_PASSWORD='a long password' tmp/main
 
 That creates the instructor's account, listens on 127.0.0.1:8080 and saves in data/. `HOST`, `PORT`
-and `DATA` change those, and `HOSTS` lists the server's public names. In another shell:
+and `DATA` change those, and `HOSTS` lists the server's public names. Each instructor's name is used just once, so
+a later start doesn't change their password or bring back a deleted account. A new name adds another
+instructor, and the earlier ones keep their rights. In another shell:
 
     field() { python3 -c "import json, sys; print(json.load(sys.stdin)['$1'])"; }
     url=127.0.0.1:8080
@@ -47,7 +49,8 @@ and `DATA` change those, and `HOSTS` lists the server's public names. In another
 **A passage** looks like [the example](examples/john-5-39.json). Words are numbered from 0. A diagram has
 one node for each word, in order, with its `relation`, the `head` that it depends on, and its `parsing` if
 the word has several readings. A node may name a `construction`, such as "genitive absolute". The limits
-are 256 words, 32 readings a word, 64 diagrams and 10,000 passages.
+are 256 words, 32 readings a word, 64 diagrams, 8 MiB of JSON and 10,000 passages. List every reading that
+a form could have in any sentence, since the others are called impossible.
 
 | A question's `type` | Asks for | Answer with |
 |-|-|-|
@@ -79,7 +82,8 @@ That each route passes its caller and inputs on to the proved code is only teste
 2. **Feedback.** What an approved diagram says is never judged a mistake, and never adds to a student's
    missed constructions. Each verdict is given just when the table above says. Feedback opens with the
    words for its verdict, so it calls a reading valid exactly when a diagram has it, and calls no part of
-   a listed reading impossible. The rest of its wording is only tested, on random sentences too.
+   a reading impossible that the passage lists for that form. Which spellings are the same form is only
+   tested. So is the rest of the wording, on random sentences too.
    - Which features an instructor may have left out is proved against a table of Greek paradigms, in
      src/proofs/grammar.stet. For a reading that fits none of them, such as an adverb with a case, it's
      only proved that its own features are allowed, and that none which contradicts them is.
@@ -95,7 +99,7 @@ That each route passes its caller and inputs on to the proved code is only teste
    the last one again if there's another, and has a missed construction if any other does. The order
    among those that are as useful, how a construction's name is normalized, and what `GET /progress` lists
    are only tested.
-6. **Access.** No route lets anyone but the instructor change a passage, or anyone but a student change
+6. **Access.** No route lets anyone but an instructor change a passage, or anyone but a student change
    their work, until its passage is removed. A student's rows are only read for that student. No reply or
    refusal about an attempt, an answer, progress or the next sentence depends on anyone else's work. That
    the library's routes give nothing away, even to the instructor, is only tested. Timing isn't covered.
@@ -105,4 +109,5 @@ That each route passes its caller and inputs on to the proved code is only teste
    tested.
 
 The store also checks the rules about changes in 6 and 7 before it saves each one. The limit of 10,000
-passages is only checked there. test/largest.py runs the built server at the limits above.
+passages is only checked there. test/largest.py runs the built server at the limits on words, readings,
+diagrams and passages.
