@@ -98,6 +98,7 @@ pub proof fn each_new_answer_leaves_less(diagram: Diagram, answers: [Answer], an
   words = range_list(0, diagram.nodes.size)
 
   if word_of(answer) is some(word) {
+    // The word that the answer is about has less left, and no other word has more.
     word_has_less(diagram, answers, answer, word)
     sum_is_less(
       words,
