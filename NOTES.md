@@ -1,31 +1,15 @@
 # Notes
 
 ## Open questions about the spec
-- **Who is an instructor?** The spec doesn't say. Whoever runs the server names the instructor in its
-  settings, anyone may sign up as a student, and all students share one library of passages.
 - **Should naming a new instructor end the old one's rights?** It doesn't, and nothing else does unless
   they delete their own account. So a former instructor can still remove passages, along with students'
   attempts. Ending those rights at startup would rule out having two instructors.
-- **What about a sentence with no verb, or with two main verbs?** A diagram has exactly one main verb.
-  The instructor supplies an implied one as a word, such as `[ἐστιν]`, and hangs a second on the first
-  as its `coordinate`.
-- **Is an answer right if it fits an approved diagram, but not the student's earlier answers?** It isn't
-  accepted, but it's called valid, and it doesn't count as a mistake.
 - **Does a reading that's listed in one passage count in the others?** No. If one passage lists φῶς only
   as nominative, "accusative" is called impossible there, even if another passage has it. Sharing them
   would cover such omissions, but would spread one passage's slip to all.
 - **Should a missed construction follow its name through a revision?** It doesn't. If "genitve absolute"
   is corrected, or its last passage is removed, students who missed it keep the old name in their progress,
   and no sentence practices or clears it. Carrying it over would have an instructor change students' work.
-- **Should an instructor be able to correct a diagram?** Even adding a gender that was left out counts as
-  withdrawing it, which takes deleting the passage and its attempts. A word's text can be changed freely,
-  though, and accepted answers then apply to the new word in that place.
-- **Can a form be both positive and comparative?** Not if the readings are otherwise alike, as with πρότερον
-  listed as an adverb and as a comparative adverb. That passage is refused. Allowing it would take a
-  `positive` feature, which students would then have to give.
-- **Should a reading that the student didn't follow affect their counts?** It does, in their favor. Finishing
-  John 5:39 as a statement clears a missed "command", since otherwise it would keep coming back. And a wrong
-  gender is `extra_detail`, and no mistake, if a diagram that they ruled out leaves the gender open.
 
 ## What must always hold
 1. My answer is accepted exactly when it fits an approved diagram together with my earlier accepted
@@ -39,6 +23,12 @@
 7. An answer that was accepted stays accepted, even if the server crashes or the passage is revised.
 
 ## Other rules that a user would notice
+- Whoever runs the server names the instructor, anyone may sign up as a student, and all students share
+  one library of passages.
+- A diagram has exactly one main verb. The instructor supplies an implied one as a word, such as `[ἐστιν]`,
+  and hangs a second on the first as its `coordinate`.
+- An answer that fits an approved diagram, but not the student's earlier answers, is `other_reading`. It
+  isn't accepted, but it's called valid, and is no mistake.
 - A student may answer ahead of the questions, or repeat an answer. It's judged the same way.
 - A form is a set of features, with at most one of each category. A form that's middle or passive has two
   readings, and an answer that gives both voices is refused without counting as a mistake.
@@ -48,7 +38,8 @@
   same form if they differ only in capitals, punctuation at either end, a grave for an acute, a second
   accent from an enclitic, or Unicode encoding. A diagram's parsing has to be listed for that very word.
 - Questions and feedback give a word's number if its passage has that form more than once.
-- A reading may leave out features, even a verb's mood, but one with no degree is the positive.
+- A reading may leave out features, even a verb's mood, but one with no degree is the positive. So a word
+  that's listed as both positive and comparative, in readings that are otherwise alike, is refused.
 - Every word has to be both placed and parsed before a diagram is finished.
 - Diagrams that differ only in their translations or constructions stay open together to the end.
 - A word's construction is the one that its node names, ignoring capitals and spacing, or else its relation.
@@ -57,10 +48,15 @@
   have cleared it since.
 - Finishing a passage takes one off the count of each of its constructions, in any of its diagrams, that
   the attempt didn't miss. Answers after that are still judged, but count for nothing.
+- A reading that the student didn't follow may count in their favor. Finishing John 5:39 as a statement
+  clears a missed "command", and a wrong gender is `extra_detail` if a diagram that they ruled out leaves
+  the gender open.
 - The next sentence is the one that was tried longest ago, with new ones first, among those that have a
   missed construction, or among all if none has. Ties go to the most missed, and then to the first added.
   The one that was started last is passed over, unless it's the only one.
 - Starting a passage again replaces the earlier attempt, but not the mistakes that were counted.
 - A revision applies at once to attempts that are under way, but doesn't take back mistakes that were
-  counted. To withdraw a diagram, the instructor removes the passage, which deletes its attempts.
+  counted. To withdraw or correct a diagram, even by adding a gender, the instructor removes the passage,
+  which deletes its attempts. A word's text may be corrected freely, and accepted answers then apply to
+  the new word in that place.
 - The instructor can't see students' work. There's no password reset.

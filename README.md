@@ -50,7 +50,8 @@ instructor, and the earlier ones keep their rights. In another shell:
 one node for each word, in order, with its `relation`, the `head` that it depends on, and its `parsing` if
 the word has several readings. A node may name a `construction`, such as "genitive absolute". The limits
 are 256 words, 32 readings a word, 64 diagrams, 8 MiB of JSON and 10,000 passages. List every reading that
-a form could have in any sentence, since the others are called impossible.
+a form could have in any sentence, since the others are called impossible. A word can't be listed as both
+positive and comparative in readings that are otherwise alike, as πρότερον might be: that passage gets 422.
 
 | A question's `type` | Asks for | Answer with |
 |-|-|-|

@@ -22,6 +22,11 @@ test "each reading has a part of speech, and isn't part of another" {
   ]) fails :overlapping_readings(0)
 }
 
+test "a word can't be both positive and comparative, in readings that are otherwise alike" {
+  both: Readings = [[:adverb], [:adverb, :comparative]]
+  expect edited(draft => draft.words[2].readings = both) fails :overlapping_readings(2)
+}
+
 test "a diagram has each word exactly once" {
   expect edited(draft => draft.diagrams[1].nodes.truncate(3)) fails :wrong_size(1)
   extra = DraftNode { head: 1, relation: :particle }
