@@ -9,6 +9,7 @@ import server/scenarios {
 }
 import server/two_worlds
 import ./answers { Answer }
+import ./grammar { Feature }
 import ./model
 import ./passage { Draft, Passage }
 import ./samples { form, link, verb }
@@ -174,6 +175,53 @@ test "a reading that the instructor adds is accepted in an attempt that's under 
     // Now it can't be taken from under her.
     expect instructor.put("/passages/{id}", json.encode(narrow)).text_at("error")
       == "diagram_withdrawn"
+  })
+}
+
+fn verdict_on_light(student: TestClient, shines: Str, case: Feature) -> Text {
+  give(student, shines, form(1, [case])).text_at("verdict")
+}
+
+test "a reading that another passage lists is possible at once, and after a restart"
+    with scenarios {
+  with_server(() => {
+    (shines, ann) = (add_passage(samples.shines_json), sign_up("ann"))
+    _ = begin(ann, shines)
+    expect verdict_on_light(ann, shines, :accusative) == "impossible_form"
+
+    _ = add_passage(samples.hates_json)
+    possible = give(ann, shines, form(1, [:accusative]))
+    expect possible.text_at("verdict") == "possible_form"
+    expect possible.text_at("feedback")
+      == "That's a possible form, but it doesn't fit here. There's no approved reading in which φῶς is parsed as accusative."
+    expect verdict_on_light(ann, shines, :dative) == "impossible_form"
+    expect verdict_on_light(ann, shines, :nominative) == "accepted"
+
+    start([])
+    expect verdict_on_light(ann, shines, :accusative) == "possible_form"
+  })
+}
+
+test "another passage's reading counts only until it's revised out or removed" with scenarios {
+  with_server(() => {
+    (shines, hates) = (add_passage(samples.shines_json), add_passage(samples.hates_json))
+    (ann, instructor) = (sign_up("ann"), log_in("prof"))
+    _ = begin(ann, shines)
+
+    var wider = samples.draft(samples.hates_json)
+    wider.words[2].readings.push([:noun, :vocative, :singular, :neuter])
+    expect instructor.put("/passages/{hates}", json.encode(wider)).status() == 200
+    expect verdict_on_light(ann, shines, :vocative) == "possible_form"
+    expect instructor.put("/passages/{hates}", samples.hates_json).status() == 200
+    expect verdict_on_light(ann, shines, :vocative) == "impossible_form"
+
+    // A diagram can't borrow another passage's reading.
+    var borrowing = samples.draft(samples.shines_json)
+    borrowing.diagrams[0].nodes[1].parsing = [:noun, :accusative, :singular, :neuter]
+    expect instructor.post("/passages", json.encode(borrowing)).status() == 422
+
+    expect instructor.delete("/passages/{hates}").status() == 204
+    expect verdict_on_light(ann, shines, :accusative) == "impossible_form"
   })
 }
 

@@ -131,6 +131,42 @@ pub const darkness_json = `
   }
   `
 
+// This and the next have the same form, φῶς, and each lists only the reading that it uses.
+pub const shines_json = `
+  {
+    "reference": "John 1:5, shortened",
+    "words": [
+      {"text": "τὸ", "readings": [["article", "nominative", "singular", "neuter"]]},
+      {"text": "φῶς", "readings": [["noun", "nominative", "singular", "neuter"]]},
+      {"text": "φαίνει",
+       "readings": [["verb", "present", "active", "indicative", "third_person", "singular"]]}
+    ],
+    "diagrams": [{"nodes": [
+      {"head": 1, "relation": "article"},
+      {"head": 2, "relation": "subject"},
+      {"relation": "main_verb"}
+    ]}]
+  }
+  `
+
+pub const hates_json = `
+  {
+    "reference": "John 3:20, shortened",
+    "words": [
+      {"text": "μισεῖ",
+       "readings": [["verb", "present", "active", "indicative", "third_person", "singular"]]},
+      {"text": "τὸ", "readings": [["article", "accusative", "singular", "neuter"]]},
+      {"text": "Φῶς.", "readings": [["noun", "accusative", "singular", "neuter"]]}
+    ],
+    "diagrams": [{"nodes": [
+      {"relation": "main_verb"},
+      {"head": 2, "relation": "article"},
+      {"head": 0, "relation": "direct_object",
+       "parsing": ["noun", "accusative", "singular", "neuter"]}
+    ]}]
+  }
+  `
+
 pub fn draft(text: Str) -> Draft { json.decode<Draft>(text) }
 
 pub fn wept() -> Passage { Passage(draft(wept_json)) }
