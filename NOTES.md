@@ -4,9 +4,6 @@
 - **Should naming a new instructor end the old one's rights?** It doesn't, and nothing else does unless
   they delete their own account. So a former instructor can still remove passages, along with students'
   attempts. Ending those rights at startup would rule out having two instructors.
-- **Does a reading that's listed in one passage count in the others?** No. If one passage lists φῶς only
-  as nominative, "accusative" is called impossible there, even if another passage has it. Sharing them
-  would cover such omissions, but would spread one passage's slip to all.
 - **Should a missed construction follow its name through a revision?** It doesn't. If "genitve absolute"
   is corrected, or its last passage is removed, students who missed it keep the old name in their progress,
   and no sentence practices or clears it. Carrying it over would have an instructor change students' work.
@@ -14,8 +11,9 @@
 ## What must always hold
 1. My answer is accepted exactly when it fits an approved diagram together with my earlier accepted
    answers.
-2. I'm never told that a reading is wrong if my instructor listed it as valid. A form that the passage
-   lists is never called impossible, and an answer from an approved diagram is never a mistake.
+2. I'm never told that a reading is wrong if my instructor listed it as valid. A reading that's listed
+   for a form, in any passage, is never called impossible, and an answer from an approved diagram is never
+   a mistake.
 3. I can always finish. Whichever approved reading I'm following, the next question has an answer in it.
 4. My finished diagram has every word exactly once, and is one that my instructor approved.
 5. If another sentence practices a construction that I've missed, my next sentence does.
@@ -34,9 +32,12 @@
   readings, and an answer that gives both voices is refused without counting as a mistake.
 - Each of a word's readings has a part of speech, and none is only part of another. Dictionary forms and
   glosses aren't asked for.
-- If a passage has a form twice, a reading that's listed for either is possible for both. Words are the
-  same form if they differ only in capitals, punctuation at either end, a grave for an acute, a second
-  accent from an enclitic, or Unicode encoding. A diagram's parsing has to be listed for that very word.
+- A reading that's listed for a form is possible wherever the library has that form. Adding, revising or
+  removing a passage changes that at once, for attempts under way too, but changes no other verdict in
+  another passage. No feedback names another passage.
+- Words are the same form if they differ only in capitals, punctuation at either end, a grave for an acute,
+  a second accent from an enclitic, or Unicode encoding. A diagram's parsing has to be listed for that very
+  word.
 - Questions and feedback give a word's number if its passage has that form more than once.
 - A reading may leave out features, even a verb's mood, but one with no degree is the positive. So a word
   that's listed as both positive and comparative, in readings that are otherwise alike, is refused.

@@ -50,8 +50,9 @@ instructor, and the earlier ones keep their rights. In another shell:
 one node for each word, in order, with its `relation`, the `head` that it depends on, and its `parsing` if
 the word has several readings. A node may name a `construction`, such as "genitive absolute". The limits
 are 256 words, 32 readings a word, 64 diagrams, 8 MiB of JSON and 10,000 passages. List every reading that
-a form could have in any sentence, since the others are called impossible. A word can't be listed as both
-positive and comparative in readings that are otherwise alike, as πρότερον might be: that passage gets 422.
+a form could have in any sentence, since one that no passage lists is called impossible. A word can't be
+listed as both positive and comparative in readings that are otherwise alike, as πρότερον might be: that
+passage gets 422.
 
 | A question's `type` | Asks for | Answer with |
 |-|-|-|
@@ -67,7 +68,7 @@ positive and comparative in readings that are otherwise alike, as πρότερο
 | `other_reading` | It fits an approved diagram that earlier answers ruled out | no |
 | `extra_detail` | It may be true of an approved diagram, but has a feature that the instructor left out, such as a pronoun's person | no |
 | `possible_form` | The word can have that form, but doesn't here | yes |
-| `impossible_form` | No reading that the passage lists for that word, wherever it occurs, could have that form | yes |
+| `impossible_form` | No reading that's listed for that word, in any passage in the library, could have that form | yes |
 | `wrong_relation` | The head is right in some diagram, but the relation isn't | yes |
 | `wrong_connection` | No diagram has that main verb, head or implied subject | yes |
 
@@ -81,10 +82,11 @@ That each route passes its caller and inputs on to the proved code is only teste
    an approved diagram together with their stored answers. That a good passage isn't refused is only
    tested.
 2. **Feedback.** What an approved diagram says is never judged a mistake, and never adds to a student's
-   missed constructions. Each verdict is given just when the table above says. Feedback opens with the
-   words for its verdict, so it calls a reading valid exactly when a diagram has it, and calls no part of
-   a reading impossible that the passage lists for that form. Which spellings are the same form is only
-   tested. So is the rest of the wording, on random sentences too.
+   missed constructions. Each verdict is given just when the table above says, so long as the search of
+   the other passages (src/catalog.stet) is right. Feedback opens with the words for its verdict, so it
+   calls a reading valid exactly when a diagram has it, and calls no part of a reading impossible that
+   this passage lists for that form. That search is only tested, on libraries that change at random. Which
+   spellings are the same form is only tested too, and so is the rest of the wording, on random sentences.
    - Which features an instructor may have left out is proved against a table of Greek paradigms, in
      src/proofs/grammar.stet. For a reading that fits none of them, such as an adverb with a case, it's
      only proved that its own features are allowed, and that none which contradicts them is.

@@ -1,5 +1,6 @@
 // What a student may say about a sentence, and whether it's right.
 import json { Json }
+import ./catalog { Catalog, is_possible }
 import ./grammar { Parsing, Relation, allows, includes }
 import ./passage { Diagram, Passage }
 import ./spelling { form_key }
@@ -87,7 +88,8 @@ pub table Verdict  | is_mistake: Bool {
 
 pub Verdict is Json
 
-pub fn judge(passage: Passage, earlier: [Answer], answer: Answer) -> Verdict {
+// The rest of the library only decides whether a wrong form is possible or impossible.
+pub fn judge(library: Catalog, passage: Passage, earlier: [Answer], answer: Answer) -> Verdict {
   require answer.is_within(passage.words.size)
   claim (result is :accepted) == any diagram in passage.diagrams {
     fits(diagram, answer) and every given in earlier { fits(diagram, given) }
@@ -97,17 +99,19 @@ pub fn judge(passage: Passage, earlier: [Answer], answer: Answer) -> Verdict {
   claim (result is :accepted | :other_reading)
     == any diagram in passage.diagrams { fits(diagram, answer) }
 
-  // A form is impossible exactly when no reading allows it that's listed for a word of that form.
+  // A form is impossible exactly when no reading allows it that's listed for a word of that form,
+  // here or in the rest of the library.
   claim (result is :impossible_form)
     == (answer is :form(form)
       and (every reading in passage.words[form.word].readings {
         not includes(reading, form.parsing) and not allows(reading, form.parsing)
       })
-      and every word in passage.words {
+      and (every word in passage.words {
         if form_key(word.text) == form_key(passage.words[form.word].text) {
           every reading in word.readings { not allows(reading, form.parsing) }
         }
       })
+      and not is_possible(library, form_key(passage.words[form.word].text), form.parsing))
 
   // Of the forms that no diagram has, just those that could be true of one are let off.
   claim if answer is :form(form)
@@ -151,7 +155,17 @@ pub fn judge(passage: Passage, earlier: [Answer], answer: Answer) -> Verdict {
         }
       }
 
-      :impossible_form
+      prove every word in passage.words {
+        if form_key(word.text) == key {
+          every reading in word.readings { not allows(reading, form.parsing) }
+        }
+      }
+
+      prove every reading in passage.words[form.word].readings {
+        not includes(reading, form.parsing) and not allows(reading, form.parsing)
+      }
+
+      if is_possible(library, key, form.parsing) { :possible_form } else { :impossible_form }
     }
     :connection(link) => {
       has_head = diagrams.any(diagram => diagram.nodes[link.word].head == link.head)
@@ -185,6 +199,7 @@ pub fn conflicts(passage: Passage, earlier: [Answer], answer: Answer) -> List<An
 // Whatever the student said before, what a diagram says of a word is never called wrong. Unlike
 // `judge`'s claims, this would notice if `fits` were too strict.
 pub proof fn approved_readings_are_valid(
+  library: Catalog,
   passage: Passage,
   earlier: [Answer],
   number: Size,
@@ -193,10 +208,10 @@ pub proof fn approved_readings_are_valid(
   require number < passage.diagrams.size, word < passage.words.size
 
   spec node = passage.diagrams[number].nodes[word]
-  claim not judge(passage, earlier, :form(Form { word, parsing: node.parsing })).is_mistake
+  claim not judge(library, passage, earlier, :form(Form { word, parsing: node.parsing })).is_mistake
   claim match node.head {
-    none => not judge(passage, earlier, :main_verb(MainVerb { word })).is_mistake
-    some(head) => not judge(passage, earlier, :connection(Connection {
+    none => not judge(library, passage, earlier, :main_verb(MainVerb { word })).is_mistake
+    some(head) => not judge(library, passage, earlier, :connection(Connection {
       word,
       head,
       relation: node.relation,
@@ -223,11 +238,18 @@ spec fn is_true_of(diagram: Diagram, answer: Answer) -> Bool {
 }
 
 // `fits` is neither too lax nor too strict, so an answer is accepted exactly when it's true.
-pub proof fn true_answers_are_accepted(passage: Passage, earlier: [Answer], answer: Answer) {
+pub proof fn true_answers_are_accepted(
+  library: Catalog,
+  passage: Passage,
+  earlier: [Answer],
+  answer: Answer,
+) {
   require answer.is_within(passage.words.size)
   claim every diagram in passage.diagrams { fits(diagram, answer) == is_true_of(diagram, answer) }
-  claim (judge(passage, earlier, answer) is :accepted) == any diagram in passage.diagrams {
-    is_true_of(diagram, answer) and every given in earlier { is_true_of(diagram, given) }
+  claim if judge(library, passage, earlier, answer) returns verdict {
+    (verdict is :accepted) == any diagram in passage.diagrams {
+      is_true_of(diagram, answer) and every given in earlier { is_true_of(diagram, given) }
+    }
   }
 }
 

@@ -1,49 +1,49 @@
 import ./samples { form, light, link, search, verb, wept }
 
 test "either approved reading is accepted at first" {
-  expect judge(light(), [], link(3, each(0, 2), :modifier)) is :accepted
-  expect judge(search(), [], form(0, [each(:indicative, :imperative)])) is :accepted
+  expect judge(Catalog(), light(), [], link(3, each(0, 2), :modifier)) is :accepted
+  expect judge(Catalog(), search(), [], form(0, [each(:indicative, :imperative)])) is :accepted
 }
 
 test "an answer that both readings share keeps both open" {
   earlier = [verb(1), form(3, [:participle, :singular])]
-  expect judge(light(), earlier, form(3, [each(:neuter, :masculine)])) is :accepted
+  expect judge(Catalog(), light(), earlier, form(3, [each(:neuter, :masculine)])) is :accepted
 }
 
 test "the other reading is valid, and the answers that rule it out are named" {
   earlier = [verb(1), form(3, [:masculine])]
-  expect judge(light(), earlier, link(3, 2, :modifier)) is :accepted
-  expect judge(light(), earlier, link(3, 0, :modifier)) is :other_reading
+  expect judge(Catalog(), light(), earlier, link(3, 2, :modifier)) is :accepted
+  expect judge(Catalog(), light(), earlier, link(3, 0, :modifier)) is :other_reading
   expect conflicts(light(), earlier, link(3, 0, :modifier)) == [form(3, [:masculine])]
 }
 
 test "a form that doesn't fit here isn't confused with an impossible one" {
-  expect judge(light(), [], form(0, [:noun, :accusative])) is :possible_form
-  expect judge(light(), [], form(0, [:noun, :dative])) is :impossible_form
+  expect judge(Catalog(), light(), [], form(0, [:noun, :accusative])) is :possible_form
+  expect judge(Catalog(), light(), [], form(0, [:noun, :dative])) is :impossible_form
 
   // Each of these features is in some diagram, so only their combination can be wrong.
-  expect judge(light(), [], form(3, [:accusative, :neuter])) is :possible_form
-  expect judge(light(), [], form(3, [:nominative, :masculine])) is :impossible_form
+  expect judge(Catalog(), light(), [], form(3, [:accusative, :neuter])) is :possible_form
+  expect judge(Catalog(), light(), [], form(3, [:nominative, :masculine])) is :impossible_form
 }
 
 test "a reading that's listed for a form is possible wherever the sentence has that form" {
   var draft = samples.draft(samples.darkness_json)
   draft.words[0].text = each("τὸ", "Τὸ", "τό")
   passage = Passage(draft)
-  expect judge(passage, [], form(3, [:article, :nominative])) is :possible_form
-  expect judge(passage, [], form(3, [:article, :dative])) is :impossible_form
-  expect judge(passage, [], form(4, [:noun, :nominative])) is :impossible_form
+  expect judge(Catalog(), passage, [], form(3, [:article, :nominative])) is :possible_form
+  expect judge(Catalog(), passage, [], form(3, [:article, :dative])) is :impossible_form
+  expect judge(Catalog(), passage, [], form(4, [:noun, :nominative])) is :impossible_form
 }
 
 test "a feature that the instructor left out is only impossible if the word can't have it" {
   var draft = samples.draft(samples.wept_json)
   draft.words[2].readings = [[:pronoun, :nominative, :singular]]
   passage = Passage(draft)
-  expect judge(passage, [], form(2, [:pronoun, :third_person, :nominative, :singular]))
+  expect judge(Catalog(), passage, [], form(2, [:pronoun, :third_person, :nominative, :singular]))
     is :extra_detail
-  expect judge(passage, [], form(2, [:third_person, :nominative])) is :extra_detail
-  expect judge(passage, [], form(2, [:third_person, :dative])) is :impossible_form
-  expect judge(passage, [], form(2, [:pronoun, :aorist, :nominative, :singular]))
+  expect judge(Catalog(), passage, [], form(2, [:third_person, :nominative])) is :extra_detail
+  expect judge(Catalog(), passage, [], form(2, [:third_person, :dative])) is :impossible_form
+  expect judge(Catalog(), passage, [], form(2, [:pronoun, :aorist, :nominative, :singular]))
     is :impossible_form
 }
 
@@ -51,29 +51,31 @@ test "an extra feature doesn't excuse a form that no diagram uses" {
   var draft = samples.draft(samples.light_json)
   draft.words[0].readings = [[:pronoun, :nominative], [:pronoun, :accusative]]
   for edit diagram in draft.diagrams { diagram.nodes[0].parsing = [:pronoun, :nominative] }
-  expect judge(Passage(draft), [], form(0, [:third_person, :nominative])) is :extra_detail
-  expect judge(Passage(draft), [], form(0, [:third_person, :accusative])) is :possible_form
+  expect judge(Catalog(), Passage(draft), [], form(0, [:third_person, :nominative]))
+    is :extra_detail
+  expect judge(Catalog(), Passage(draft), [], form(0, [:third_person, :accusative]))
+    is :possible_form
 }
 
 test "a feature that may be true here isn't a mistake because an unused reading has it" {
   var draft = samples.draft(samples.wept_json)
   draft.words[2].readings = [[:noun, :nominative], [:verb, :participle, :nominative, :masculine]]
   draft.diagrams[0].nodes[2].parsing = [:noun, :nominative]
-  expect judge(Passage(draft), [], form(2, [:nominative, :masculine])) is :extra_detail
+  expect judge(Catalog(), Passage(draft), [], form(2, [:nominative, :masculine])) is :extra_detail
 }
 
 test "a wrong relation isn't confused with a wrong head" {
-  expect judge(light(), [], link(2, 1, :subject)) is :wrong_relation
-  expect judge(light(), [], link(2, 0, :direct_object)) is :wrong_connection
-  expect judge(light(), [], verb(3)) is :wrong_connection
+  expect judge(Catalog(), light(), [], link(2, 1, :subject)) is :wrong_relation
+  expect judge(Catalog(), light(), [], link(2, 0, :direct_object)) is :wrong_connection
+  expect judge(Catalog(), light(), [], verb(3)) is :wrong_connection
 }
 
 test "the subject is implied only if the main verb has none" {
-  expect judge(search(), [], :implied_subject) is :accepted
-  expect judge(wept(), [], :implied_subject) is :wrong_connection
+  expect judge(Catalog(), search(), [], :implied_subject) is :accepted
+  expect judge(Catalog(), wept(), [], :implied_subject) is :wrong_connection
 
   var draft = samples.draft(samples.light_json)
   draft.diagrams[0].nodes[0].head = 3
   draft.diagrams[0].nodes[3].head = 1
-  expect judge(Passage(draft), [], :implied_subject) is :accepted
+  expect judge(Catalog(), Passage(draft), [], :implied_subject) is :accepted
 }

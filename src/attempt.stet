@@ -1,6 +1,7 @@
 // One student's work on one passage.
 import server/store
 import ./answers { Answer, Verdict, fits, is_open, judge }
+import ./catalog { Catalog }
 import ./passage { Diagram, Passage }
 import ./questions { next_question }
 import ./sketch { is_new }
@@ -25,9 +26,9 @@ pub fn Attempt.is_finished(self, passage: Passage) -> Bool {
   next_question(passage, @answers) is none
 }
 
-pub fn Attempt.answer(edit self, passage: Passage, answer: Answer) -> Verdict {
+pub fn Attempt.answer(edit self, library: Catalog, passage: Passage, answer: Answer) -> Verdict {
   require answer.is_within(passage.words.size)
-  claim result == judge(passage, old @answers, answer)
+  claim result == judge(library, passage, old @answers, answer)
   claim if result is not :accepted { @answers == old @answers }
   claim if result is :accepted {
     @answers == if is_new(old @answers, answer) { old @answers + [answer] } else { old @answers }
@@ -42,7 +43,7 @@ pub fn Attempt.answer(edit self, passage: Passage, answer: Answer) -> Verdict {
 
   claim if (old self).can_go_on(passage) { @can_go_on(passage) }
 
-  verdict = judge(passage, @answers, answer)
+  verdict = judge(library, passage, @answers, answer)
   if verdict is :accepted and not is_repeat(@answers, answer) { @answers.push(answer) }
   verdict
 }

@@ -14,7 +14,7 @@ test "only an accepted answer that says something new is kept" {
     form(3, [:singular]),
     link(3, 2, :modifier),
   ] {
-    _ = attempt.answer(light(), answer)
+    _ = attempt.answer(Catalog(), light(), answer)
   }
 
   expect attempt.answers == [verb(1), form(3, [:neuter, :singular])]
@@ -27,7 +27,7 @@ test "verdicts agree with a model that lists each diagram's truths" (seed: u32) 
   for _ in 0..20 {
     answer = model.random_answer(edit rng, passage)
     expected = model.verdict_on(passage, accepted, answer)
-    expect attempt.answer(passage, answer) == expected
+    expect attempt.answer(Catalog(), passage, answer) == expected
     if expected is :accepted { accepted.push(answer) }
   }
 }
@@ -53,7 +53,7 @@ test "a student who follows any one diagram ends with that diagram" (seed: u32) 
       replies = fresh.filter(answer => replies_to(answer, question))
       expect not replies.is_empty()
       answer = pick(edit rng, if rng.below(5) == 0 { fresh } else { replies })  // Some run ahead.
-      expect attempt.answer(passage, answer) is :accepted
+      expect attempt.answer(Catalog(), passage, answer) is :accepted
     }
 
     entries = sketch(passage, attempt.answers)

@@ -2,6 +2,7 @@
 import server/store
 import ./answers { Answer, Verdict, fits, is_main_subject, is_open, judge, main_subject, word_of }
 import ./attempt { Attempt }
+import ./catalog { Catalog }
 import ./passage { Diagram, Passage }
 import ./sketch { is_new }
 
@@ -41,11 +42,12 @@ pub fn Progress.begin(edit self, passage_id: Str) -> Attempt {
 pub fn Progress.answer(
   edit self,
   edit attempt: Attempt,
+  library: Catalog,
   passage: Passage,
   answer: Answer,
 ) -> Verdict {
   require answer.is_within(passage.words.size)
-  claim result == judge(passage, old attempt.answers, answer)
+  claim result == judge(library, passage, old attempt.answers, answer)
   claim attempt.answers
     == if result is :accepted and is_new(old attempt.answers, answer) {
       old attempt.answers + [answer]
@@ -95,7 +97,7 @@ pub fn Progress.answer(
 
   // Once the diagram is finished, a student may try other answers freely.
   was_finished = attempt.is_finished(passage)
-  verdict = attempt.answer(passage, answer)
+  verdict = attempt.answer(library, passage, answer)
   if was_finished { return verdict }
 
   if verdict.is_mistake {
@@ -201,12 +203,13 @@ spec fn overlooks(answer: Answer, diagram: Diagram, word: Int) -> Bool {
 
 // No mistake goes without a construction to practice.
 pub proof fn each_mistake_misses_something(
+  library: Catalog,
   passage: Passage,
   earlier: [Answer],
   answer: Answer,
   number: Size,
 ) {
-  require answer.is_within(passage.words.size), judge(passage, earlier, answer).is_mistake
+  require answer.is_within(passage.words.size), judge(library, passage, earlier, answer).is_mistake
   require number < passage.diagrams.size, is_open(passage.diagrams[number], earlier)
 
   spec diagram = passage.diagrams[number]

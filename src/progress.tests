@@ -4,7 +4,7 @@ import ./samples { form, light, link, verb }
 // Makes one attempt at the sample about the light.
 fn Progress.try_light(edit self, answers: [Answer]) {
   var attempt = Attempt()
-  for answer in answers { _ = @answer(edit attempt, light(), answer) }
+  for answer in answers { _ = @answer(edit attempt, Catalog(), light(), answer) }
 }
 
 fn missed_after(answers: [Answer]) -> List<Text> {
@@ -51,12 +51,12 @@ test "nothing counts once the diagram is finished" {
 
 test "a construction that was cleared elsewhere counts again when it's missed again" {
   var progress = Progress(), attempt = Attempt()
-  _ = progress.answer(edit attempt, samples.wept(), :implied_subject)
+  _ = progress.answer(edit attempt, Catalog(), samples.wept(), :implied_subject)
   progress.try_light(samples.light_answers())
   expect progress.need("subject") == 0
 
   for _ in 0..2 {
-    _ = progress.answer(edit attempt, samples.wept(), :implied_subject)
+    _ = progress.answer(edit attempt, Catalog(), samples.wept(), :implied_subject)
   }
 
   expect progress.need("subject") == 1
@@ -70,6 +70,6 @@ test "calling the subject implied overlooks each of a verb's subjects" {
     construction: "substantive",
   }
 
-  _ = progress.answer(edit attempt, Passage(draft), :implied_subject)
+  _ = progress.answer(edit attempt, Catalog(), Passage(draft), :implied_subject)
   expect progress.needs.keys().sorted() == ["subject", "substantive"]
 }

@@ -3,11 +3,10 @@ part proofs/privacy
 
 import error
 import json { Json }
-import server/store
 import ./access { Student }
 import ./answers { Answer, Verdict, judge }
 import ./attempt { Attempt }
-import ./passage { Passage }
+import ./catalog { Catalog }
 import ./practice { Candidate }
 import ./progress { Progress, is_missed }
 import ./sketch { is_new }
@@ -74,8 +73,9 @@ pub fn give_answer(edit state: State, student: Student, id: Str, answer: Answer)
     state.passages.row(id) is some(passage)
       and saved_attempt(old state, student, id) is some(earlier)
       and saved_attempt(state, student, id) is some(later)
-      and result.verdict == judge(passage, earlier.answers, answer)
-      and result.feedback == wording.feedback(passage, earlier.answers, answer, result.verdict)
+      and result.verdict == judge(state.passages, passage, earlier.answers, answer)
+      and result.feedback
+        == wording.feedback(state.passages, passage, earlier.answers, answer, result.verdict)
       and later.answers
         == if result.verdict is :accepted and is_new(earlier.answers, answer) {
           earlier.answers + [answer]
@@ -108,9 +108,9 @@ pub fn give_answer(edit state: State, student: Student, id: Str, answer: Answer)
   }
 
   var attempt = copy before, progress = progress_of(state, student)
-  verdict = progress.answer(edit attempt, passage, answer)
+  verdict = progress.answer(edit attempt, state.passages, passage, answer)
   state.save_work(student.id(), id, attempt, progress)
-  feedback = wording.feedback(passage, before.answers, answer, verdict)
+  feedback = wording.feedback(state.passages, passage, before.answers, answer, verdict)
   Judged { verdict, feedback, attempt: attempt_view(passage, attempt.answers) }
 }
 
@@ -169,7 +169,7 @@ fn candidates(state: State, student: Student, progress: Progress) -> List<Candid
     .map(it => Candidate { ..it, last_tried: last_tried(state, student, it.id) })
 }
 
-fn untried_candidates(passages: store.Table<Text, Passage>, progress: Progress) -> List<Candidate> {
+fn untried_candidates(passages: Catalog, progress: Progress) -> List<Candidate> {
   claim are_candidates(result, passages, progress)
 
   passages.all()
@@ -181,11 +181,7 @@ fn last_tried(state: State, student: Student, id: Str) -> Size {
 }
 
 // Every passage is there, and has a need exactly when it has a missed construction.
-spec fn are_candidates(
-  all: [Candidate],
-  passages: store.Table<Text, Passage>,
-  progress: Progress,
-) -> Bool {
+spec fn are_candidates(all: [Candidate], passages: Catalog, progress: Progress) -> Bool {
   all.size == passages.size()
     and (every id: Text {
       if passages.row(id) is not none {

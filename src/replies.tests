@@ -5,7 +5,7 @@ import server/saved_state
 import ./access
 import ./grammar { Feature, Parsing }
 import ./model { pick }
-import ./passage { Draft, DraftDiagram, DraftNode, Word }
+import ./passage { Draft, DraftDiagram, DraftNode, Passage, Word }
 import ./samples { form }
 
 // Each row is one form. The second differs from the first by an accent, and the third begins it.

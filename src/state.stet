@@ -6,7 +6,7 @@ import server/store
 import ./access { Student }
 import ./answers { Answer }
 import ./attempt { Attempt }
-import ./passage { Passage }
+import ./catalog { Catalog }
 import ./progress { Progress }
 import ./revision { keeps_diagrams }
 
@@ -20,7 +20,7 @@ pub AttemptIndexes is store.Indexes<(Text, Text), Private<Attempt>> {
 }
 
 pub type State {
-  pub passages: store.Table<Text, Passage> = store.Table(),
+  pub passages: Catalog = store.Table(),
 
   // By student and passage. Only a student's latest attempt at each passage is kept.
   pub attempts: store.Table<(Text, Text), Private<Attempt>, store.InMemory, AttemptIndexes> =

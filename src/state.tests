@@ -31,7 +31,7 @@ fn begin(edit state: State, owner: Str) {
 // Saves an attempt that's begun from this progress, and then given the answers.
 fn work(edit state: State, owner: Str, answers: [Answer], take from: Progress) {
   var progress = from, attempt = progress.begin("wept")
-  for answer in answers { _ = attempt.answer(samples.wept(), answer) }
+  for answer in answers { _ = attempt.answer(Catalog(), samples.wept(), answer) }
   state.save_work(owner, "wept", attempt, progress)
 }
 
@@ -73,7 +73,7 @@ test "only its student can change an attempt" {
 
 test "an attempt's answers all fit one approved diagram" {
   var attempt = Attempt()
-  _ = attempt.answer(samples.light(), samples.verb(1))
+  _ = attempt.answer(Catalog(), samples.light(), samples.verb(1))
   expect breaks(
     "answers all fit",
     "bo",

@@ -1,5 +1,6 @@
 // Questions and feedback, in English.
 import ./answers { Answer, Verdict, conflicts, fits, is_open, judge }
+import ./catalog { Catalog }
 import ./grammar { Category, has_category }
 import ./passage { Passage }
 import ./questions { Question }
@@ -34,10 +35,16 @@ pub fn missing_categories(passage: Passage, answers: [Answer], word: Size) -> Li
   })
 }
 
-pub fn feedback(passage: Passage, earlier: [Answer], answer: Answer, verdict: Verdict) -> Text {
+pub fn feedback(
+  library: Catalog,
+  passage: Passage,
+  earlier: [Answer],
+  answer: Answer,
+  verdict: Verdict,
+) -> Text {
   proved require answer.is_within(passage.words.size)
-  proved require judge(passage, earlier, answer) returns _
-  proved require verdict == judge(passage, earlier, answer)
+  proved require judge(library, passage, earlier, answer) returns _
+  proved require verdict == judge(library, passage, earlier, answer)
 
   // A student is told that a reading is valid exactly when an approved diagram has it.
   claim (result.starts_with("Yes, ") or result.starts_with("In another approved reading, "))
@@ -82,7 +89,7 @@ pub fn feedback(passage: Passage, earlier: [Answer], answer: Answer, verdict: Ve
     }
     :extra_detail => "That may be so, but it says more than your instructor's reading does. Give only the features that you're asked for."
     :possible_form => "That's a possible form, but it doesn't fit here. There's no approved reading in which {said}."
-    :impossible_form => "That isn't a possible form. This passage lists no reading in which {said}."
+    :impossible_form => "That isn't a possible form. Your instructor lists no reading, in any passage, in which {said}."
     :wrong_relation =>
       "You've found a word that it can depend on, but there's no approved reading in which {said}."
     :wrong_connection => "There's no approved reading in which {said}."

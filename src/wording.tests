@@ -4,7 +4,7 @@ import ./model
 import ./samples { form, light, link, search, verb }
 
 fn told(earlier: [Answer], answer: Answer) -> Text {
-  feedback(light(), earlier, answer, judge(light(), earlier, answer))
+  feedback(Catalog(), light(), earlier, answer, judge(Catalog(), light(), earlier, answer))
 }
 
 test "a question about a form names what's still missing" {
@@ -41,9 +41,9 @@ test "a repeated word has its number even if it was typed in two ways" {
   var draft = samples.draft(samples.darkness_json)
   draft.words[3].text = "το\u{300}"
   passage = Passage(draft)
-  expect feedback(passage, [], link(0, 1, :article), :accepted)
+  expect feedback(Catalog(), passage, [], link(0, 1, :article), :accepted)
     == "Yes, τὸ (word 0) depends on φῶς as article."
-  expect feedback(passage, [], link(3, 1, :article), :wrong_connection)
+  expect feedback(Catalog(), passage, [], link(3, 1, :article), :wrong_connection)
     == "There's no approved reading in which το\u{300} (word 3) depends on φῶς as article."
 }
 
@@ -75,12 +75,12 @@ test "each other refusal says just what's wrong" {
   expect told([], form(0, [:accusative, :noun]))
     == "That's a possible form, but it doesn't fit here. There's no approved reading in which φῶς is parsed as noun accusative."
   expect told([], form(0, [:dative]))
-    == "That isn't a possible form. This passage lists no reading in which φῶς is parsed as dative."
+    == "That isn't a possible form. Your instructor lists no reading, in any passage, in which φῶς is parsed as dative."
 }
 
 test "a feature that the instructor left out isn't denied" {
   passage = Passage(samples.draft(samples.pray_json))
-  expect feedback(passage, [], form(0, [:present]), :extra_detail)
+  expect feedback(Catalog(), passage, [], form(0, [:present]), :extra_detail)
     == "That may be so, but it says more than your instructor's reading does. Give only the features that you're asked for."
 }
 
@@ -108,7 +108,8 @@ test "feedback never denies what an approved diagram says, or affirms what none 
   for _ in 0..20 {
     answer = model.random_answer(edit rng, passage)
     verdict = model.verdict_on(passage, accepted, answer)
-    (text, said) = (feedback(passage, accepted, answer, verdict), statement(names, answer))
+    (text, said) =
+      (feedback(Catalog(), passage, accepted, answer, verdict), statement(names, answer))
     expect valid.has(as_seen(said)) == (verdict is :accepted | :other_reading)
     match verdict {
       :accepted => {

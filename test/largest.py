@@ -99,7 +99,8 @@ def fill_library(instructor, student):
     def add(number, status=201):
         nodes = [{"relation": "main_verb", "construction": f"construction {number % 100}"}]
         nodes += [{"head": 0, "relation": "complement"}] * 19
-        words = [{"text": "λέγειν", "readings": [["verb", "present", "active", "infinitive"]]}] * 20
+        tense = {PASSAGES - 1: "aorist", PASSAGES: "future"}.get(number, "present")
+        words = [{"text": "λέγειν", "readings": [["verb", tense, "active", "infinitive"]]}] * 20
         passage = {"reference": str(number), "words": words, "diagrams": [{"nodes": nodes}]}
         return call(instructor, "POST", "/passages", passage, status=status).get("id")
 
@@ -109,6 +110,14 @@ def fill_library(instructor, student):
 
     call(student, "POST", "/passages/:id/attempt", id=ids[41], status=201)
     call(student, "POST", "/passages/:id/answers", {"type": "main_verb", "word": 1}, ids[41])
+    return ids[41]
+
+
+def check_shared_readings(student, id):
+    """Every short passage has this form. Just one lists an aorist, and the one that was refused a future."""
+    for tense, verdict in [("aorist", "possible_form"), ("future", "impossible_form")]:
+        answer = {"type": "form", "word": 0, "parsing": [tense]}
+        assert call(student, "POST", "/passages/:id/answers", answer, id)["verdict"] == verdict
 
 
 server = start()
@@ -122,12 +131,14 @@ try:
     passage["diagrams"].reverse()
     call(instructor, "PUT", "/passages/:id", passage, id)
     finished = work_through(student, id, passage["diagrams"][0]["nodes"])
-    fill_library(instructor, student)
+    short = fill_library(instructor, student)
+    check_shared_readings(student, short)
 
     server.kill()
     server.wait()
     server = start()
     assert call(student, "GET", "/passages/:id/attempt", id=id) == finished
+    check_shared_readings(student, short)
     assert call(instructor, "GET", "/passages/:id", id=id) == passage
     assert len(call(student, "GET", "/passages?limit=200")["passages"]) == 200
     assert len(call(student, "GET", "/progress")["missed"]) == DIAGRAMS * WORDS // 16 + 2

@@ -1,0 +1,47 @@
+// The library's passages, indexed by what they list. The store keeps the indexes up to date with
+// each change, and builds them again at each start.
+import server/store
+import ./grammar { Feature, Parsing, allows }
+import ./passage { Passage }
+import ./spelling { form_key }
+
+pub type Catalog = store.Table<Text, Passage, store.InMemory, PassageIndexes>
+
+// A reading's key is its word's `form_key`, and its features as bits.
+pub data PassageIndexes { reading: store.Index<(Text, u64)> }
+
+pub PassageIndexes is store.Indexes<Text, Passage> {
+  fn add_keys(edit self, _id: Text, passage: Passage) {
+    for word in passage.words {
+      form = form_key(word.text)
+      for reading in word.readings { @reading.add((form, to_bits(reading))) }
+    }
+  }
+}
+
+// Whether any passage lists a reading that could have the features, for a word whose `form_key` is
+// `form`.
+pub fn is_possible(library: Catalog, form: Str, features: Parsing) -> Bool {
+  // Most passages have καί, so each step skips the rest of those that list the same reading.
+  var bits: u64 = 0
+  while library.all_by(it => it.reading).under(form).after((form, bits)).first() is some(row) {
+    bits = row.walk_key().1
+    if allows(from_bits(bits), features) { return true }
+  }
+
+  false
+}
+
+// A reading has a feature, so this is never 0.
+fn to_bits(reading: Parsing) -> u64 { reading.sum(feature => bit_for(feature)) }
+
+fn from_bits(bits: u64) -> Parsing {
+  Parsing.of(Feature.all.filter(feature => (bits & bit_for(feature)) != 0))
+    else panic("the index only has readings")
+}
+
+fn bit_for(feature: Feature) -> u64 { u64(1) << Int(feature) }
+
+test "a reading is the same after a trip through the index" (reading: Parsing) {
+  expect to_bits(reading) > 0 and grammar.is_same(from_bits(to_bits(reading)), reading)
+}
