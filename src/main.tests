@@ -37,6 +37,62 @@ test "only the instructor can add a passage" with scenarios {
   })
 }
 
+// Starts the server again. With "", no instructor is named.
+fn restart_naming(name: Str, password: Str) {
+  start(["INSTRUCTOR_NAME={name}", "INSTRUCTOR_PASSWORD={password}"])
+}
+
+fn login_status(name: Str, password: Str) -> Int {
+  body = json.object().put("name", name).put("password", password).finish()
+  anonymous().post("/login", body).status()
+}
+
+test "a start with no name, a student's or a used one changes nobody's rights or password"
+    with scenarios {
+  with_server(() => {
+    path = "/passages/{add_passage(samples.shines_json)}"
+    (ann, prof) = (sign_up("ann"), log_in("prof"))
+    for name in ["", "ann", "prof"] {
+      restart_naming(name, "a new password")
+      expect prof.get(path).status() == 200 and ann.get(path).status() == 403
+      for member in ["ann", "prof"] {
+        expect login_status(member, "{member} password") == 200
+        expect login_status(member, "a new password") == 401
+      }
+    }
+  })
+}
+
+test "a new instructor makes the old one a student for good, who keeps their work" with scenarios {
+  with_server(() => {
+    id = add_passage(samples.shines_json)
+    (ann, prof, path) = (sign_up("ann"), log_in("prof"), "/passages/{id}")
+    for student in [ann, prof] {
+      _ = (begin(student, id), give(student, id, verb(2)), give(student, id, :implied_subject))
+    }
+
+    work = [ann, prof].map(it => it.get("{path}/attempt").body + it.get("/progress").body)
+    restart_naming("dean", "dean password")
+    dean = log_in("dean")
+    expect dean.get(path).status() == 200
+    for former in [prof, log_in("prof")] {
+      expect former.delete(path).status() == 403
+      expect former.get(path).status() == 403
+      expect former.put(path, samples.shines_json).status() == 403
+      expect former.post("/passages", samples.hates_json).status() == 403
+    }
+
+    expect [ann, prof].map(it => it.get("{path}/attempt").body + it.get("/progress").body) == work
+    expect give(prof, id, link(1, 2, :subject)).text_at("verdict") == "accepted"
+
+    for name in ["prof", ""] {
+      restart_naming(name, "prof password")
+      expect dean.post("/passages", samples.hates_json).status() == 201
+      expect prof.post("/passages", samples.hates_json).status() == 403
+    }
+  })
+}
+
 test "a passage with a bad diagram is refused, with the reason" with scenarios {
   with_server(() => {
     looped = samples.wept_json.replace(`"head": 0`, `"head": 1`)
