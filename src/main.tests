@@ -93,6 +93,73 @@ test "a new instructor makes the old one a student for good, who keeps their wor
   })
 }
 
+// What each of the instructor's routes says to this member. It leaves the library as it was.
+fn library_statuses(member: TestClient, id: Str) -> [Int; 4] {
+  added = member.post("/passages", samples.pray_json)
+  spare = if added.status() == 201 { added.text_at("id") } else { id }
+  [
+    added.status(),
+    member.get("/passages/{id}").status(),
+    member.put("/passages/{id}", samples.pray_json).status(),
+    member.delete("/passages/{spare}").status(),
+  ]
+}
+
+const allowed = [201, 200, 200, 204]
+const forbidden = [403; 4]
+
+test "whatever names the server starts with, just the last instructor that it created has rights" (
+  seed: u32,
+) with scenarios {
+  set_time_limit(120s)
+  with_server(() => {
+    var rng = random.new(seed), instructor: Text? = "prof", used = Set.of<Text>(["prof"])
+    var accounts = Map.of_pairs<Text, TestClient>([("prof", log_in("prof"))])
+    id = add_passage(samples.pray_json)
+    for _ in 0..10 {
+      name: Text = model.pick(edit rng, ["prof", "dean", "ann", "bo"])
+      match rng.below(6) {
+        0 => if not accounts.has(name) { accounts[name] = sign_up(name) }
+        1 => if accounts.swap_remove(name) is some(leaver) {
+          expect leaver.call("DELETE", "/me", `{"password":"` + name + ` password"}`).status()
+            == 204
+          if instructor == name { instructor = none }
+        }
+        2 => restart_naming("", "")
+        else => {
+          power_loss()
+          restart_naming(name, "{name} password")
+          if not accounts.has(name) and not used.has(name) {
+            used.add(name)
+            accounts[name] = log_in(name)
+            instructor = name
+          }
+        }
+      }
+
+      for member, client in accounts {
+        expect library_statuses(client, id)
+          == if instructor == member { allowed } else { forbidden }
+      }
+    }
+  })
+}
+
+test "whatever fails as a new instructor is created, the old one doesn't keep their rights too"
+    with scenarios {
+  with_server(() => {
+    (id, prof) = (add_passage(samples.pray_json), log_in("prof"))
+    simulate(() => restart_naming("dean", "dean password"))
+
+    // The server goes on without the new one if it couldn't save them.
+    is_created = login_status("dean", "dean password") == 200
+    expect library_statuses(prof, id) == if is_created { forbidden } else { allowed }
+    start([])
+    expect library_statuses(log_in("dean"), id) == allowed
+    expect library_statuses(prof, id) == forbidden
+  })
+}
+
 test "a passage with a bad diagram is refused, with the reason" with scenarios {
   with_server(() => {
     looped = samples.wept_json.replace(`"head": 0`, `"head": 1`)
