@@ -1,9 +1,9 @@
 # Notes
 
 ## Open questions about the spec
-- **Should naming a new instructor end the old one's rights?** It doesn't, and nothing else does unless
-  they delete their own account. So a former instructor can still remove passages, along with students'
-  attempts. Ending those rights at startup would rule out having two instructors.
+- **Should an upgrade retire instructors who were replaced under an older version?** It doesn't, since a
+  start with no name or a used one changes nobody's rights. Data that already has several instructors
+  keeps them all until the server is started with one more new name, which retires them all.
 - **Should a missed construction follow its name through a revision?** It doesn't. If "genitve absolute"
   is corrected, or its last passage is removed, students who missed it keep the old name in their progress,
   and no sentence practices or clears it. Carrying it over would have an instructor change students' work.
@@ -17,7 +17,8 @@
 3. I can always finish. Whichever approved reading I'm following, the next question has an answer in it.
 4. My finished diagram has every word exactly once, and is one that my instructor approved.
 5. If another sentence practices a construction that I've missed, my next sentence does.
-6. Only the instructor can change a passage, and only I can see or change my work.
+6. Only the instructor can change a passage, and only I can see or change my work. Once a new instructor
+   is created, no earlier one can change a passage or fetch its answer key.
 7. An answer that was accepted stays accepted, even if the server crashes or the passage is revised.
 
 ## Other rules that a user would notice

@@ -10,9 +10,7 @@ student pursues, and chooses later sentences for the constructions that they mis
     INSTRUCTOR_NAME=prof INSTRUCTOR_PASSWORD='a long password' tmp/main
 
 That creates the instructor's account, listens on 127.0.0.1:8080 and saves in data/. `HOST`, `PORT`
-and `DATA` change those, and `HOSTS` lists the server's public names. Each instructor's name is used just once, so
-a later start doesn't change their password or bring back a deleted account. A new name adds another
-instructor, and the earlier ones keep their rights. In another shell:
+and `DATA` change those, and `HOSTS` lists the server's public names. In another shell:
 
     field() { python3 -c "import json, sys; print(json.load(sys.stdin)['$1'])"; }
     url=127.0.0.1:8080
@@ -29,6 +27,13 @@ instructor, and the earlier ones keep their rights. In another shell:
     say '{"type": "form", "word": 0, "parsing": ["subjunctive"]}'  # possible, but not here
     say '{"type": "form", "word": 0, "parsing": ["imperative"]}'   # accepted
     say '{"type": "form", "word": 0, "parsing": ["indicative"]}'   # the other approved reading
+
+**If the instructor's password is lost or has leaked, name a new instructor:** restart with a new
+`INSTRUCTOR_NAME` and `INSTRUCTOR_PASSWORD`. That makes every earlier instructor an ordinary student for good,
+even with the tokens that they already have. They keep their account and their own work, and the passages stay.
+A start with no name, a name that was used before or a student's name changes nobody's rights or password, and
+nor does one whose password is refused, so check that the new instructor can log in. If you replaced an
+instructor under an older version, they kept their rights, so name a new one once more.
 
 ## Routes
 | Route | For | What it does |
@@ -106,6 +111,8 @@ That each route passes its caller and inputs on to the proved code is only teste
    their work, until its passage is removed. A student's rows are only read for that student. No reply or
    refusal about an attempt, an answer, progress or the next sentence depends on anyone else's work. That
    the library's routes give nothing away, even to the instructor, is only tested. Timing isn't covered.
+   That a new instructor ends the earlier ones' rights is only tested, on random series of starts and with
+   crashes and disk faults.
 7. **Keeping answers.** No route drops an accepted answer, unless its student starts the passage again,
    all of their work is deleted or the passage is removed. A revision keeps every approved diagram, and
    every stored attempt always fits one. That answers survive crashes, disk faults and races is only

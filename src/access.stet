@@ -4,7 +4,7 @@ import server/http
 import server/private_rows { Private, Reader }
 import server/saved_state { Tx }
 
-// Everyone who signs up is a student, whose role is 0.
+pub const student_role = 0  // Everyone who signs up has this.
 pub const instructor_role = 1
 
 pub fn is_instructor(role: Int) -> Bool { role >= instructor_role }

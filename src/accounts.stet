@@ -1,8 +1,10 @@
-// Signing up, logging in and leaving.
+// Signing up, logging in, leaving, and naming the instructor.
 import server/account
 import server/http { Anyone, NoLimit, Request, Response, SignedIn }
 import server/members
+import server/saved_state { Tx }
 import server/verbs { Verbs }
+import ./access
 import ./state { database, State }
 
 pub fn add_routes(edit router: http.Router<Text>) {
@@ -16,6 +18,28 @@ pub fn add_routes(edit router: http.Router<Text>) {
   })
 
   members.on_removed(edit router, database, State.remove_member)
+}
+
+// Creates the instructor whom the settings name, unless that name is taken or has been used. The
+// earlier ones are retired in the same change, so a crash can't leave them their rights.
+pub fn add_instructor_from_env() {
+  members.add_admin_from_env_with(
+    "INSTRUCTOR_NAME",
+    "INSTRUCTOR_PASSWORD",
+    database,
+    access.instructor_role,
+    (draft, added) => retire_instructors(edit draft.tx, added.id),
+  )
+}
+
+// Makes every other instructor a student. A role is read on each request, so this covers the tokens
+// that they already have.
+fn retire_instructors(edit tx: Tx, successor: Str) {
+  for member in tx.members.list().items {
+    if access.is_instructor(member.role) and member.id != successor {
+      members.set_role(edit tx, member.id, access.student_role, members.allowed_by_app(), database)
+    }
+  }
 }
 
 // server/members limits these two itself.

@@ -48,12 +48,7 @@ fn main() {
   // Check the settings first, since opening the data may upgrade it, and that can't be undone.
   http_config.validate(host)
   with saved_state.Store = database.open() {
-    members.add_admin_from_env(
-      "INSTRUCTOR_NAME",
-      "INSTRUCTOR_PASSWORD",
-      database,
-      access.instructor_role,
-    )
+    accounts.add_instructor_from_env()
 
     // Up to four cores serve requests. They share what's provided above, and each has its own
     // copy of anything that's created inside this call.

@@ -63,6 +63,14 @@ test "a start with no name, a student's or a used one changes nobody's rights or
   })
 }
 
+test "the instructor stays if the new one's password is refused" with scenarios {
+  with_server(() => {
+    prof = log_in("prof")
+    restart_naming("dean", "")
+    expect prof.post("/passages", samples.shines_json).status() == 201
+  })
+}
+
 test "a new instructor makes the old one a student for good, who keeps their work" with scenarios {
   with_server(() => {
     id = add_passage(samples.shines_json)
