@@ -252,6 +252,30 @@ test "a student's mistakes are counted by construction, and outlast a crash" wit
   })
 }
 
+test "a missed construction is listed only while a passage has it, and its count is kept"
+    with scenarios {
+  with_server(() => {
+    (id, bob, instructor) = (add_passage(samples.mute_json), sign_up("bob"), log_in("prof"))
+    _ = (begin(bob, id), give(bob, id, link(0, 3, :subject)))
+    both = `[{"construction":"genitve absolute","need":1},{"construction":"substantival adjective","need":1}]`
+    expect bob.get("/progress").json_at("missed") == both
+
+    corrected = samples.mute_json.replace("genitve", "genitive")
+    expect instructor.put("/passages/{id}", corrected).status() == 200
+    expect bob.get("/progress").json_at("missed")
+      == `[{"construction":"substantival adjective","need":1}]`
+
+    expect instructor.put("/passages/{id}", samples.mute_json).status() == 200
+    expect bob.get("/progress").json_at("missed") == both
+    expect instructor.delete("/passages/{id}").status() == 204
+    expect bob.get("/progress").json_at("missed") == "[]"
+
+    start([])
+    _ = add_passage(samples.mute_json)
+    expect bob.get("/progress").json_at("missed") == both
+  })
+}
+
 test "later sentences are chosen for what was missed, until it's cleared" with scenarios {
   with_server(() => {
     (ann, bo) = (sign_up("ann"), sign_up("bo"))

@@ -167,6 +167,29 @@ pub const hates_json = `
   }
   `
 
+// One construction's name is misspelled.
+pub const mute_json = `
+  {
+    "reference": "Matthew 9:33",
+    "words": [
+      {"text": "ἐκβληθέντος", "readings": [["verb", "aorist", "participle", "genitive"]]},
+      {"text": "τοῦ", "readings": [["article", "genitive"]]},
+      {"text": "δαιμονίου", "readings": [["noun", "genitive"]]},
+      {"text": "ἐλάλησεν", "readings": [["verb", "aorist", "indicative"]]},
+      {"text": "ὁ", "readings": [["article", "nominative"]]},
+      {"text": "κωφός", "readings": [["adjective", "nominative"]]}
+    ],
+    "diagrams": [{"nodes": [
+      {"head": 3, "relation": "adverbial", "construction": "genitve absolute"},
+      {"head": 2, "relation": "article"},
+      {"head": 0, "relation": "subject"},
+      {"relation": "main_verb"},
+      {"head": 5, "relation": "article"},
+      {"head": 3, "relation": "subject", "construction": "substantival adjective"}
+    ]}]
+  }
+  `
+
 pub fn draft(text: Str) -> Draft { json.decode<Draft>(text) }
 
 pub fn wept() -> Passage { Passage(draft(wept_json)) }
