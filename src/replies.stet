@@ -118,6 +118,24 @@ pub data Missed is Json { construction: Text, need: Int }
 pub data ProgressView is Json { missed: List<Missed>, latest: Text? }
 
 pub fn show_progress(state: State, student: Student) -> ProgressView {
+  spec own = progress_of(state, student)
+
+  // Whatever is listed has the student's own count, and some passage practices it.
+  claim every listed in result.missed {
+    listed.need > 0 and listed.need == own.need(listed.construction) and any id: Text {
+      state.passages.row(id) is some(passage) and passage.constructions.has(listed.construction)
+    }
+  }
+
+  // Whatever they've missed that a passage practices is listed.
+  claim every id: Text {
+    if state.passages.row(id) is some(passage) {
+      every name in passage.constructions {
+        own.need(name) == 0 or any listed in result.missed { listed.construction == name }
+      }
+    }
+  }
+
   progress = progress_of(state, student)
   missed = progress.needs.map((construction, need) => Missed { construction, need })
   ProgressView {
