@@ -4,9 +4,6 @@
 - **Should an upgrade retire instructors who were replaced under an older version?** It doesn't, since a
   start with no name or a used one changes nobody's rights. Data that already has several instructors
   keeps them all until the server is started with one more new name, which retires them all.
-- **Should a missed construction follow its name through a revision?** It doesn't. If "genitve absolute"
-  is corrected, or its last passage is removed, students who missed it keep the old name in their progress,
-  and no sentence practices or clears it. Carrying it over would have an instructor change students' work.
 
 ## What must always hold
 1. My answer is accepted exactly when it fits an approved diagram together with my earlier accepted
@@ -50,6 +47,8 @@
   have cleared it since.
 - Finishing a passage takes one off the count of each of its constructions, in any of its diagrams, that
   the attempt didn't miss. Answers after that are still judged, but count for nothing.
+- A missed construction is listed only while some passage has it. Its count is kept, and shows again if the
+  name comes back. It isn't carried over to another name.
 - A reading that the student didn't follow may count in their favor. Finishing John 5:39 as a statement
   clears a missed "command", and a wrong gender is `extra_detail` if a diagram that they ruled out leaves
   the gender open.

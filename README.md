@@ -46,7 +46,7 @@ instructor under an older version, they kept their rights, so name a new one onc
 | `POST /passages/:id/attempt` | members | Starts a passage, or starts it again |
 | `GET /passages/:id/attempt` | members | Shows their `words` so far and the `question`, or once `finished`, all `approved` diagrams |
 | `POST /passages/:id/answers` | members | Returns a `verdict`, `feedback` and the `attempt` |
-| `GET /progress` | members | Lists their `missed` constructions, and the `latest` passage that they started |
+| `GET /progress` | members | Lists their `missed` constructions that some passage has, and the `latest` passage that they started |
 | `POST /passages` | instructor | Adds a passage, or says with 422 what's wrong with it |
 | `GET`, `PUT`, `DELETE /passages/:id` | instructor | Shows, revises or removes one |
 | `GET /healthz` | anyone | Says that the server is up |
@@ -104,9 +104,9 @@ That each route passes its caller and inputs on to the proved code is only teste
    an approved one. Every approved diagram is a tree, which is checked when it's sent and when it's loaded.
 5. **Practice.** After a mistake in an unfinished attempt, each construction that it misread is saved as
    missed, and there's at least one. The counts rise and fall just as NOTES.md says. The next sentence isn't
-   the last one again if there's another, and has a missed construction if any other does. The order
-   among those that are as useful, how a construction's name is normalized, and what `GET /progress` lists
-   are only tested.
+   the last one again if there's another, and has a missed construction if any other does. Progress lists
+   just the missed constructions that some passage has, each with its count. The order of that list, the
+   order among sentences that are as useful, and how a construction's name is normalized are only tested.
 6. **Access.** No route lets anyone but an instructor change a passage, or anyone but a student change
    their work, until its passage is removed. A student's rows are only read for that student. No reply or
    refusal about an attempt, an answer, progress or the next sentence depends on anyone else's work. That

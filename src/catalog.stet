@@ -8,15 +8,28 @@ import ./spelling { form_key }
 pub type Catalog = store.Table<Text, Passage, store.InMemory, PassageIndexes>
 
 // A reading's key is its word's `form_key`, and its features as bits.
-pub data PassageIndexes { reading: store.Index<(Text, u64)> }
+pub data PassageIndexes { reading: store.Index<(Text, u64)>, construction: store.Index<Text> }
 
 pub PassageIndexes is store.Indexes<Text, Passage> {
   fn add_keys(edit self, _id: Text, passage: Passage) {
+    claim every name: Text {
+      @construction.has(name) == ((old @construction).has(name) or passage.constructions.has(name))
+    }
+
+    for name in passage.constructions { @construction.add(name) }
     for word in passage.words {
       form = form_key(word.text)
       for reading in word.readings { @reading.add((form, to_bits(reading))) }
     }
   }
+}
+
+pub fn has_construction(library: Catalog, name: Str) -> Bool {
+  claim result == any id: Text {
+    library.row(id) is some(passage) and passage.constructions.has(name)
+  }
+
+  library.count_by(it => it.construction, name) > 0
 }
 
 // Whether any passage lists a reading that could have the features, for a word whose `form_key` is

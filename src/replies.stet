@@ -6,7 +6,7 @@ import json { Json }
 import ./access { Student }
 import ./answers { Answer, Verdict, judge }
 import ./attempt { Attempt }
-import ./catalog { Catalog }
+import ./catalog { Catalog, has_construction }
 import ./practice { Candidate }
 import ./progress { Progress, is_missed }
 import ./sketch { is_new }
@@ -137,7 +137,9 @@ pub fn show_progress(state: State, student: Student) -> ProgressView {
   }
 
   progress = progress_of(state, student)
-  missed = progress.needs.map((construction, need) => Missed { construction, need })
+  missed = progress.needs
+    .map((construction, need) => Missed { construction, need })
+    .filter(it => has_construction(state.passages, it.construction))
   ProgressView {
     missed: missed.sorted_by(it => (-it.need, it.construction[..])),
     latest: if progress.latest is some(id) and state.passages.has(id) { id } else { none },
