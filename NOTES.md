@@ -17,6 +17,7 @@
 6. Only the instructor can change a passage, and only I can see or change my work. Once a new instructor
    is created, no earlier one can change a passage or fetch its answer key.
 7. An answer that was accepted stays accepted, even if the server crashes or the passage is revised.
+8. Changing the library never changes my counts, though it may hide one.
 
 ## Other rules that a user would notice
 - Whoever runs the server names the instructor, anyone may sign up as a student, and all students share

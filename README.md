@@ -117,7 +117,8 @@ That each route passes its caller and inputs on to the proved code is only teste
    all of their work is deleted or the passage is removed. A revision keeps every approved diagram, and
    every stored attempt always fits one. That answers survive crashes, disk faults and races is only
    tested.
+8. **Keeping counts.** No change to the library changes anyone's saved progress.
 
-The store also checks the rules about changes in 6 and 7 before it saves each one. The limit of 10,000
+The store also checks the rules about changes in 6 to 8 before it saves each one. The limit of 10,000
 passages is only checked there. test/largest.py runs the built server at the limits on words, readings,
 diagrams and passages.

@@ -177,6 +177,12 @@ pub State is saved_state.Stored {
     kept_own_progress = tx.keeps_rule("only a student can change their progress", own_progress)
     proved require kept_own_progress
 
+    // The rule above would let an instructor's change to the library touch their own counts.
+    counts_kept = passages.all_changes(before.passages, (_, _, _) => false)
+      or progress.all_changes(before.progress, (_, _, _) => false)
+    kept_counts = tx.keeps_rule("changing the library changes nobody's progress", counts_kept)
+    proved require kept_counts
+
     // The tests that break a rule on purpose skip this, and package.stet lets nothing else do so.
     if not tx.skips_proof {
       proved require if before.is_valid() { after.is_valid() }

@@ -136,6 +136,14 @@ test "only a student can change their progress" {
   )
 }
 
+test "changing the library changes nobody's progress, not even the instructor's" {
+  expect is_allowed("prof", state => state.progress.put("prof", Private("prof", Progress())))
+  expect breaks("changing the library", "prof", state => {
+    state.remove_passage("wept")
+    state.progress.put("prof", Private("prof", Progress()))
+  })
+}
+
 test "a removed member's work is deleted, and nobody else's is" {
   var state = State {}, tx = saved_state.fake_tx("ann", Moment.epoch())
   for owner in ["ann", "bo"] {
