@@ -121,4 +121,5 @@ That each route passes its caller and inputs on to the proved code is only teste
 
 The store also checks the rules about changes in 6 to 8 before it saves each one. The limit of 10,000
 passages is only checked there. test/largest.py runs the built server at the limits on words, readings,
-diagrams and passages.
+diagrams and passages. Judging a wrong form takes about a microsecond for each different reading that the
+library lists for that word, however many passages list it.

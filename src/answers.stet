@@ -146,7 +146,8 @@ pub fn judge(library: Catalog, passage: Passage, earlier: [Answer], answer: Answ
         return :extra_detail
       }
 
-      // A reading that's listed for a word counts wherever the passage has the same form.
+      // A reading that's listed for a word counts for every word of the same form. This passage is
+      // read directly, so the claims about its own readings don't rest on the library's index.
       key = form_key(passage.words[form.word].text)
       for word in passage.words {
         if word.readings.any(reading => allows(reading, form.parsing))
