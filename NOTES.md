@@ -21,7 +21,8 @@
 
 ## Other rules that a user would notice
 - Whoever runs the server names the instructor, anyone may sign up as a student, and all students share
-  one library of passages.
+  one library of passages. A name that was given at a start counts as used, even if it was a student's, so
+  it can't become the instructor's once that account is deleted.
 - A diagram has exactly one main verb. The instructor supplies an implied one as a word, such as `[ἐστιν]`,
   and hangs a second on the first as its `coordinate`.
 - An answer that fits an approved diagram, but not the student's earlier answers, is `other_reading`. It

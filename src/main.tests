@@ -138,10 +138,11 @@ test "whatever names the server starts with, just the last instructor that it cr
           power_loss()
           restart_naming(name, "{name} password")
           if not accounts.has(name) and not used.has(name) {
-            used.add(name)
             accounts[name] = log_in(name)
             instructor = name
           }
+
+          used.add(name)  // even if it was a student's
         }
       }
 
