@@ -159,6 +159,7 @@ test "whatever fails as a new instructor is created, the old one doesn't keep th
   with_server(() => {
     (id, prof) = (add_passage(samples.pray_json), log_in("prof"))
     simulate(() => restart_naming("dean", "dean password"))
+    wait(1m)  // A store that started on a full disk is read-only until it next finds room.
 
     // The server goes on without the new one if it couldn't save them.
     is_created = login_status("dean", "dean password") == 200
