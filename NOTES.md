@@ -1,9 +1,13 @@
 # Notes
 
 ## Open questions about the spec
-- **Should an upgrade retire instructors who were replaced under an older version?** It doesn't, since a
-  start with no name or a used one changes nobody's rights. Data that already has several instructors
-  keeps them all until the server is started with one more new name, which retires them all.
+- **Should a corrected name reopen a diagram that it had ruled out?** It doesn't, even if that diagram now has
+  the very name that the student gave, since that could move them to another reading. They can start again.
+- **Which accepted names fit a diagram that a revision adds?** An answer is taken as corrected along with its
+  diagrams, so it fits the new one if that names the word as one of them now does. After "objective genitive"
+  is corrected to "genitive of object", it fits a new diagram with the second name, but not one with the first.
+- **May a choice that's over 100 characters be sent back?** It may, though any other name of that length gets
+  400. Lower case and NFC lengthen a few letters, such as İ, and refusing a choice would break rule 3.
 
 ## What must always hold
 1. My answer is accepted exactly when it fits an approved diagram together with my earlier accepted
@@ -18,11 +22,17 @@
    is created, no earlier one can change a passage or fetch its answer key.
 7. An answer that was accepted stays accepted, even if the server crashes or the passage is revised.
 8. Changing the library never changes my counts, though it may hide one.
+9. A name that an approved diagram gives a word is never a mistake for that word, and each open diagram's
+   name is among my choices.
+10. Correcting a name never costs me an accepted answer, or moves me to another reading.
+11. Finishing clears a named construction only if my own diagram shows it.
 
 ## Other rules that a user would notice
 - Whoever runs the server names the instructor, anyone may sign up as a student, and all students share
   one library of passages. A name that was given at a start counts as used, even if it was a student's, so
   it can't become the instructor's once that account is deleted.
+- An upgrade retires no instructor. Data that has several keeps them all until the server is started with one
+  more new name.
 - A diagram has exactly one main verb. The instructor supplies an implied one as a word, such as `[ἐστιν]`,
   and hangs a second on the first as its `coordinate`.
 - An answer that fits an approved diagram, but not the student's earlier answers, is `other_reading`. It
@@ -41,19 +51,31 @@
 - Questions and feedback give a word's number if its passage has that form more than once.
 - A reading may leave out features, even a verb's mood, but one with no degree is the positive. So a word
   that's listed as both positive and comparative, in readings that are otherwise alike, is refused.
-- Every word has to be both placed and parsed before a diagram is finished.
-- Diagrams that differ only in their translations or constructions stay open together to the end.
-- A word's construction is the one that its node names, ignoring capitals and spacing, or else its relation.
+- Every word has to be both placed and parsed. The student is then asked about the first word that some open
+  diagram names, and that has neither `construction` nor `no_construction` accepted. The attempt is finished
+  when there's none.
+- The choices are the names that any passage gives to a word of the same kind, once each and sorted. A word's
+  kind, as its diagram parses it, is its mood, or else its case, or else its part of speech. Past 100, they're
+  the open diagrams' names for the word, filled up to 100 with the first of the others.
+- A name that fits no diagram is no mistake if no passage gives it to any word, or if an open diagram names
+  none for that word. Feedback on a wrong one doesn't give the answer away.
+- Once it's answered, a word shows the construction that the first open diagram names, if any.
+- Diagrams that differ only in their translations stay open together to the end.
+- Names are compared and shown in lower case, with single spaces. In progress and practice, a word that has no
+  name counts under its relation. In answers and choices, a relation doesn't stand in for a name.
 - A mistake counts against the construction of the word that it names, and of any main verb or subject that
   it overlooked, in each open diagram. An attempt counts each construction once, unless other passages
   have cleared it since.
-- Finishing a passage takes one off the count of each of its constructions, in any of its diagrams, that
-  the attempt didn't miss. Answers after that are still judged, but count for nothing.
+- The answer that finishes an attempt takes one off the count of each name that the student's words show, and
+  of each relation that stands in for a name in any of the diagrams, unless the attempt missed it. Answers
+  after that are still judged, but count for nothing.
+- An attempt that an answer has finished stays finished, as does one that was finished before names were asked
+  for. One that a revision leaves with nothing to ask shows as finished and clears nothing, and is asked again
+  if a later revision gives it a question.
 - A missed construction is listed only while some passage has it. Its count is kept, and shows again if the
   name comes back. It isn't carried over to another name.
-- A reading that the student didn't follow may count in their favor. Finishing John 5:39 as a statement
-  clears a missed "command", and a wrong gender is `extra_detail` if a diagram that they ruled out leaves
-  the gender open.
+- A reading that the student didn't follow may count in their favor. Its relations are cleared, and a wrong
+  gender is `extra_detail` if a diagram that they ruled out leaves the gender open.
 - The next sentence is the one that was tried longest ago, with new ones first, among those that have a
   missed construction, or among all if none has. Ties go to the most missed, and then to the first added.
   The one that was started last is passed over, unless it's the only one.
@@ -62,4 +84,9 @@
   counted. To withdraw or correct a diagram, even by adding a gender, the instructor removes the passage,
   which deletes its attempts. A word's text may be corrected freely, and accepted answers then apply to
   the new word in that place.
+- In a revision, an old diagram lives on as every revised one with the same heads, relations, parsings and
+  names. Failing that, it lives on as the one at its position, if that differs only in names and no old diagram
+  lives on as it by the first rule. Otherwise the revision gets 409.
+- An accepted answer goes on fitting whatever its diagrams live on as, through any number of revisions, and
+  isn't asked for again. New answers, even repeats, are judged by the new names.
 - The instructor can't see students' work. There's no password reset.
