@@ -1,14 +1,17 @@
 // The library's passages, indexed by what they list. The store keeps the indexes up to date with
 // each change, and builds them again at each start.
 import server/store
-import ./grammar { Feature, Parsing, allows }
+import ./grammar { Feature, Parsing, allows, kind_of }
 import ./passage { Passage }
 import ./spelling { form_key }
 
 pub type Catalog = store.Table<Text, Passage, store.InMemory, PassageIndexes>
 
-// A reading's key is its word's `form_key`, and its features as bits.
-pub data PassageIndexes { reading: store.Index<(Text, u64)>, construction: store.Index<Text> }
+pub data PassageIndexes {
+  reading: store.Index<(Text, u64)>,  // a word's `form_key`, and a reading's features as bits
+  construction: store.Index<Text>,    // names, and the relations that stand in for them
+  name: store.Index<(Text, Text)>,    // a word's kind, and the name that a diagram gives it
+}
 
 pub PassageIndexes is store.Indexes<Text, Passage> {
   fn add_keys(edit self, _id: Text, passage: Passage) {
@@ -17,6 +20,12 @@ pub PassageIndexes is store.Indexes<Text, Passage> {
     }
 
     for name in passage.constructions { @construction.add(name) }
+    for diagram in passage.diagrams {
+      for node in diagram.nodes {
+        if node.name() is some(name) { @name.add((kind_of(node.parsing).name, name)) }
+      }
+    }
+
     for word in passage.words {
       form = form_key(word.text)
       for reading in word.readings { @reading.add((form, to_bits(reading))) }
@@ -30,6 +39,25 @@ pub fn has_construction(library: Catalog, name: Str) -> Bool {
   }
 
   library.count_by(it => it.construction, name) > 0
+}
+
+// Whether any passage gives any word this name. A relation that stands in for one doesn't count.
+pub fn has_name(library: Catalog, name: Str) -> Bool {
+  Feature.all.any(kind => library.count_by(it => it.name, (kind.name, name)) > 0)
+}
+
+// Returns the first `limit` of the names that passages give to words of this kind, in order.
+pub fn first_names(library: Catalog, kind: Feature, limit: Size) -> List<Text> {
+  // Thousands of passages may share a name, so each step skips the rest of those.
+  var names = List<Text>(), last = ""
+  while names.size < limit
+      and library.all_by(it => it.name).under(kind.name).after((kind.name, last)).first()
+        is some(row) {
+    last = row.walk_key().1
+    names.push(last)
+  }
+
+  names
 }
 
 // Whether any passage lists a reading that could have the features, for a word whose `form_key` is

@@ -75,6 +75,14 @@ pub fn has_category(parsing: [Feature], category: Category) -> Bool {
   parsing.any(feature => feature.category == category)
 }
 
+// Words of one kind are offered the same constructions.
+pub fn kind_of(parsing: [Feature]) -> Feature {
+  parsing.first_where(feature => feature.category is :mood)
+    else parsing.first_where(feature => feature.category is :case)
+    else parsing.first_where(feature => feature.category is :part_of_speech)
+    else panic("every reading has a part of speech")
+}
+
 // Whether a word with this reading could have all the features, counting those that its instructor
 // may have left out, such as a pronoun's person.
 pub fn allows(reading: Parsing, features: Parsing) -> Bool {
@@ -152,6 +160,9 @@ expect Parsing.of([]) is none
 expect Parsing.of([:verb, :middle, :passive]) is none
 expect includes([:noun, :dative, :plural], [:plural, :noun])
 expect not includes([:noun, :dative], [:noun, :plural])
+expect kind_of([:verb, :genitive, :participle]) is :participle
+expect kind_of([:noun, :plural, :genitive]) is :genitive
+expect kind_of([:present, :verb]) is :verb
 expect allows([:verb, :imperative], [:present, :second_person, :plural])
 expect allows([:verb, :participle], [:genitive, :plural])
 expect not allows([:verb, :infinitive], [:plural])

@@ -39,11 +39,13 @@ pub data Diagram is Json { translation: Translation?, nodes: List<Node> }
 // `head` is the word that this one depends on. Only the main verb has none.
 pub data Node is Json { parsing: Parsing, head: Size?, relation: Relation, construction: Label? }
 
+// A construction's name, as it's compared and shown.
+pub fn normalized(name: Str) -> Text { unicode.words(unicode.nfc(unicode.lower(name))).join(" ") }
+
+pub fn Node.name(self) -> Text? { normalized(try @construction) }
+
 // What the word gives practice in: the instructor's name for it, or else its relation.
-pub fn Node.construction_name(self) -> Text {
-  label = @construction else return @relation.label
-  unicode.words(unicode.nfc(unicode.lower(label))).join(" ")
-}
+pub fn Node.construction_name(self) -> Text { @name() else @relation.label }
 
 pub type Passage {
   pub readonly reference: Label,

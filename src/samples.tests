@@ -1,6 +1,7 @@
 // Passages and answers that the tests share.
 import json
 import ./answers { Answer, Connection, DependentRelation, Form, MainVerb }
+import ./catalog { Catalog }
 import ./grammar { Parsing }
 import ./passage { Draft, Passage }
 
@@ -190,11 +191,84 @@ pub const mute_json = `
   }
   `
 
+// The two diagrams differ only in their translations, and in what they call Χριστοῦ.
+pub const love_json = `
+  {
+    "reference": "2 Corinthians 5:14",
+    "words": [
+      {"text": "ἡ", "readings": [["article", "nominative"]]},
+      {"text": "ἀγάπη", "readings": [["noun", "nominative"]]},
+      {"text": "τοῦ", "readings": [["article", "genitive"]]},
+      {"text": "Χριστοῦ", "readings": [["noun", "genitive"]]},
+      {"text": "συνέχει", "readings": [["verb", "present", "indicative"]]},
+      {"text": "ἡμᾶς", "readings": [["pronoun", "accusative"]]}
+    ],
+    "diagrams": [
+      {"translation": "Christ's love controls us.", "nodes": [
+        {"head": 1, "relation": "article"},
+        {"head": 4, "relation": "subject"},
+        {"head": 3, "relation": "article"},
+        {"head": 1, "relation": "modifier", "construction": "subjective genitive"},
+        {"relation": "main_verb"},
+        {"head": 4, "relation": "direct_object"}
+      ]},
+      {"translation": "Love for Christ controls us.", "nodes": [
+        {"head": 1, "relation": "article"},
+        {"head": 4, "relation": "subject"},
+        {"head": 3, "relation": "article"},
+        {"head": 1, "relation": "modifier", "construction": "objective genitive"},
+        {"relation": "main_verb"},
+        {"head": 4, "relation": "direct_object"}
+      ]}
+    ]
+  }
+  `
+
+pub const kingdom_json = `
+  {
+    "reference": "Mark 1:15",
+    "words": [
+      {"text": "ἤγγικεν", "readings": [["verb", "perfect", "indicative"]]},
+      {"text": "ἡ", "readings": [["article", "nominative"]]},
+      {"text": "βασιλεία", "readings": [["noun", "nominative"]]},
+      {"text": "τοῦ", "readings": [["article", "genitive"]]},
+      {"text": "θεοῦ", "readings": [["noun", "genitive"]]}
+    ],
+    "diagrams": [{"nodes": [
+      {"relation": "main_verb"},
+      {"head": 2, "relation": "article"},
+      {"head": 0, "relation": "subject"},
+      {"head": 4, "relation": "article"},
+      {"head": 2, "relation": "modifier", "construction": "possessive genitive"}
+    ]}]
+  }
+  `
+
+// Four passages that name constructions, each under the letter that tests call it by.
+pub fn named_drafts() -> Map<Text, Draft> {
+  var command = draft(search_json)
+  command.diagrams[1].nodes[0].construction = "command"
+  Map.of_pairs<Text, Draft>([
+    ("C", draft(love_json)),
+    ("K", draft(kingdom_json)),
+    ("M", draft(mute_json.replace("genitve", "genitive"))),
+    ("J", command),
+  ])
+}
+
+pub fn named_library() -> Catalog {
+  var library = Catalog()
+  for id, it in named_drafts() { library.put(id, Passage(it)) }
+  library
+}
+
 pub fn draft(text: Str) -> Draft { json.decode<Draft>(text) }
 
 pub fn wept() -> Passage { Passage(draft(wept_json)) }
 
 pub fn light() -> Passage { Passage(draft(light_json)) }
+
+pub fn love() -> Passage { Passage(draft(love_json)) }
 
 pub fn search() -> Passage { Passage(draft(search_json)) }
 
