@@ -5,7 +5,7 @@ import server/http { Created, Reply, Request, Response, SignedIn, Staff }
 import server/verbs { Verbs }
 import ./grammar { Category, Feature, Relation }
 import ./passage { Diagram, Draft, Passage, Word }
-import ./revision { keeps_diagrams }
+import ./revision { revised }
 import ./state { database }
 
 pub fn add_routes(edit router: http.Router<Text>) {
@@ -78,14 +78,12 @@ fn add(caller: Staff<Text>, request: Request, draft: Draft) -> Response {
 fn revise(caller: Staff<Text>, request: Request, id: Str, draft: Draft) -> Response {
   passage = checked(draft)
   database.write(request, caller, (state, _) => {
-    if not keeps_diagrams(error.found(state.passages.get(id)), passage) {
-      fail error.conflict(
-        "a revision has to keep every approved diagram, so remove the passage and add it anew",
-        code: "diagram_withdrawn",
-      )
-    }
+    latest = revised(error.found(state.passages.get(id)), passage) else fail error.conflict(
+      "a revision has to keep every approved diagram, and in its place if its names change, so remove the passage and add it anew",
+      code: "diagram_withdrawn",
+    )
 
-    state.passages.put(id, passage)
+    state.passages.put(id, latest)
     http.json_of(200, listing(id, passage))
   })
 }

@@ -36,6 +36,8 @@ pub data DraftNode is Json {
 // One approved reading of the whole sentence. Node i is about word i.
 pub data Diagram is Json { translation: Translation?, nodes: List<Node> }
 
+pub fn Diagram.names(self) -> List<Text?> { @nodes.map(node => node.name()) }
+
 // `head` is the word that this one depends on. Only the main verb has none.
 pub data Node is Json { parsing: Parsing, head: Size?, relation: Relation, construction: Label? }
 

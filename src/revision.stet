@@ -5,7 +5,35 @@ import ./attempt { Attempt }
 import ./grammar { is_same }
 import ./passage { Diagram, Passage }
 
-// A revision may change anything else, such as a gloss, a translation or a construction's name.
+// Returns none if one of the old diagrams doesn't live on.
+pub fn revised(before: Passage, take after: Passage) -> Passage? {
+  forebears = forebears_in(before, after)
+  if any old_at in 0..before.diagrams.size { not forebears.any(it => it.has(old_at)) } {
+    return none
+  }
+
+  after
+}
+
+// For each revised diagram, returns the positions of the old ones that live on as it.
+fn forebears_in(before: Passage, after: Passage) -> List<List<Size>> {
+  (olds, news) = (before.diagrams, after.diagrams)
+  (old_names, new_names) = (olds.map(it => it.names()), news.map(it => it.names()))
+  positions = List.filled_by(olds.size, at => Size(at))
+  unchanged = List.filled_by(news.size, at => positions.filter(old_at => {
+    old_names[old_at] == new_names[at] and is_same_reading(olds[old_at], news[at])
+  }))
+
+  List.filled_by(news.size, at => {
+    is_renamed = at < olds.size
+      and unchanged[at].is_empty()
+      and not unchanged.any(it => it.has(at))
+      and is_same_reading(olds[at], news[at])
+    if is_renamed { [at] } else { unchanged[at] }
+  })
+}
+
+// What the store checks of every change to a passage.
 pub fn keeps_diagrams(before: Passage, after: Passage) -> Bool {
   claim if result {
     every attempt: Attempt {

@@ -1,10 +1,10 @@
 import ./passage { Draft }
-import ./samples
+import ./samples { love_named }
 
 fn may_revise(change: fn(edit Draft)) -> Bool {
   var draft = samples.draft(samples.light_json)
   change(edit draft)
-  keeps_diagrams(samples.light(), Passage(draft))
+  revised(samples.light(), Passage(draft)) is not none
 }
 
 test "a revision may add and reorder diagrams, and change what describes them" {
@@ -21,4 +21,32 @@ test "it may not drop or alter a diagram" {
   expect not may_revise(draft => draft.diagrams[0].nodes[3].relation = :adverbial)
   expect not may_revise(draft => draft.diagrams[0].nodes[0].parsing = draft.words[0].readings[1])
   expect not keeps_diagrams(samples.light(), samples.wept())
+  expect revised(samples.light(), samples.wept()) is none
+}
+
+fn forebears(before: [Text], after: [Text]) -> List<List<Size>> {
+  forebears_in(love_named(before), love_named(after))
+}
+
+test "a diagram lives on as each one that's just like it, wherever that is" {
+  expect forebears(["a", "b"], ["b", " A", "c", "a"]) == [[1], [0], [], [0]]
+  expect forebears(["a", "a"], ["c", "a"]) == [[], [0, 1]]
+}
+
+test "failing that, it lives on as the one in its place, whose names were corrected" {
+  expect forebears(["a", "b"], ["a", "c"]) == [[0], [1]]
+  expect forebears(["a", "", "c"], ["", "c", "c"]) == [[1], [2], [2]]
+  expect forebears(["a", "b"], ["", ""]) == [[0], [1]]
+}
+
+test "a diagram is withdrawn if its place is gone, or another lives on there" {
+  after: List<Text> = each(["a"], ["b"], ["a", "a"], ["b", "c"])
+  expect revised(love_named(["a", "b"]), love_named(after)) is none
+}
+
+test "a diagram can't be renamed and moved at once" {
+  expect not may_revise(draft => {
+    draft.diagrams[0].nodes[3].construction = "temporal participle"
+    draft.diagrams.reverse()
+  })
 }

@@ -3,7 +3,7 @@ import json
 import ./answers { Answer, Connection, DependentRelation, Form, MainVerb }
 import ./catalog { Catalog }
 import ./grammar { Parsing }
-import ./passage { Draft, Passage }
+import ./passage { Draft, Label, Passage }
 
 // It has one diagram, and each word has one reading.
 pub const wept_json = `
@@ -269,6 +269,18 @@ pub fn wept() -> Passage { Passage(draft(wept_json)) }
 pub fn light() -> Passage { Passage(draft(light_json)) }
 
 pub fn love() -> Passage { Passage(draft(love_json)) }
+
+// The sample about love, with a diagram for each of these names of Χριστοῦ. "" names nothing.
+pub fn love_named(names: [Text]) -> Passage {
+  var love = draft(love_json)
+  love.diagrams = names.map(name => {
+    var diagram = copy love.diagrams[0]
+    diagram.nodes[3].construction = Label.of(name)
+    diagram
+  })
+
+  Passage(love)
+}
 
 pub fn search() -> Passage { Passage(draft(search_json)) }
 
