@@ -4,6 +4,7 @@ import json { Json }
 import unicode
 import server/store
 import ./grammar { Parsing, Relation, includes, is_same }
+import ./marks { Mark, assign_marks }
 
 // The longest sentence in the New Testament has a little over 200 words.
 const max_words = 256
@@ -33,8 +34,14 @@ pub data DraftNode is Json {
   construction: Label? = none,
 }
 
-// One approved reading of the whole sentence. Node i is about word i.
-pub data Diagram is Json { translation: Translation?, nodes: List<Node> }
+// One approved reading of the whole sentence. Node i and `marks[i]` are about word i.
+pub data Diagram { translation: Translation?, nodes: List<Node>, marks: List<List<Mark>> = [] }
+pub Diagram is Json { skip marks }
+pub Diagram is store.Row
+
+pub fn Diagram.has_mark(self, word: Int, mark: Mark) -> Bool {
+  @marks.get(word) is some(marks) and marks.has(mark)
+}
 
 pub fn Diagram.names(self) -> List<Text?> { @nodes.map(node => node.name()) }
 
@@ -60,7 +67,52 @@ pub type Passage {
   claim every diagram in @diagrams { is_diagram_of(diagram, @words) }
   claim every diagram in @diagrams { is_tree(diagram) }
 
-pub Passage is store.Row
+pub Passage is store.Row {
+  version = 2
+
+  fn upgrade(take old: PassageV1) -> Passage {
+    Passage {
+      reference: old.reference,
+      words: old.words,
+      diagrams: with_marks(old.diagrams, old.words.size, (_, _) => none),
+      constructions: old.constructions,
+    }
+  }
+}
+
+// A passage as it was saved before its diagrams had marks.
+type PassageV1 { reference: Label, words: Words, diagrams: List<Diagram>, constructions: Set<Text> }
+  claim @diagrams.size > 0
+  claim every word in @words { has_distinct_readings(word) }
+  claim every diagram in @diagrams { is_diagram_of(diagram, @words) }
+  claim every diagram in @diagrams { is_tree(diagram) }
+
+pub PassageV1 is store.Row
+
+// `inherited` returns the marks that a diagram gets on a word from an earlier version of the
+// passage, or none if the diagram is new.
+pub fn Passage.inheriting(self, inherited: fn(Size, Size) -> List<Mark>?) -> Passage {
+  Passage { ..self, diagrams: with_marks(@diagrams, @words.size, inherited) }
+}
+
+fn with_marks(
+  diagrams: [Diagram],
+  word_count: Size,
+  inherited: fn(Size, Size) -> List<Mark>?,
+) -> List<Diagram> {
+  by_word = List.filled_by(
+    word_count,
+    word => assign_marks(
+      diagrams.map(diagram => diagram.nodes[word].name()),
+      List.filled_by(diagrams.size, at => inherited(at, word)),
+    ),
+  )
+
+  List.filled_by(diagrams.size, at => Diagram {
+    ..diagrams[at],
+    marks: by_word.map(marks => marks[at]),
+  })
+}
 
 pub fn Passage.text(self) -> Text { @words.map(word => word.text).join(" ") }
 
@@ -147,7 +199,9 @@ pub fn Passage.new(draft: Draft) -> Passage {
 
   constructions =
     Set.of(diagrams.flat_map(diagram => diagram.nodes.map(node => node.construction_name())))
-  Passage { reference: draft.reference, words: draft.words, diagrams, constructions }
+  Passage { reference: draft.reference, words: draft.words, diagrams, constructions }.inheriting(
+    (_, _) => none
+  )
 }
 
 fn checked_diagram(draft: DraftDiagram, number: Int, words: [Word]) -> Diagram {

@@ -3,16 +3,20 @@
 import ./answers { Answer, is_open }
 import ./attempt { Attempt }
 import ./grammar { is_same }
+import ./marks { merged }
 import ./passage { Diagram, Passage }
 
 // Returns none if one of the old diagrams doesn't live on.
-pub fn revised(before: Passage, take after: Passage) -> Passage? {
+pub fn revised(before: Passage, after: Passage) -> Passage? {
   forebears = forebears_in(before, after)
   if any old_at in 0..before.diagrams.size { not forebears.any(it => it.has(old_at)) } {
     return none
   }
 
-  after
+  after.inheriting((at, word) => {
+    if forebears[at].is_empty() { return none }
+    merged(forebears[at].map(old_at => before.diagrams[old_at].marks[word]))
+  })
 }
 
 // For each revised diagram, returns the positions of the old ones that live on as it.
@@ -41,7 +45,13 @@ pub fn keeps_diagrams(before: Passage, after: Passage) -> Bool {
     }
   }
 
-  before.diagrams.all(approved => after.diagrams.any(diagram => is_same_reading(approved, diagram)))
+  before.diagrams.all(approved => after.diagrams.any(diagram => {
+    has_marks_of(diagram, approved) and is_same_reading(approved, diagram)
+  }))
+}
+
+fn has_marks_of(diagram: Diagram, older: Diagram) -> Bool {
+  every word, marks in older.marks { marks.all(mark => diagram.has_mark(word, mark)) }
 }
 
 fn is_same_reading(a: Diagram, b: Diagram) -> Bool {

@@ -50,3 +50,22 @@ test "a diagram can't be renamed and moved at once" {
     draft.diagrams.reverse()
   })
 }
+
+// The marks on Χριστοῦ in each diagram, after these versions of its names.
+fn marks_after(versions: [List<Text>]) -> List<List<Size>> {
+  var passage = love_named(versions[0])
+  for names in versions[1..] {
+    passage = revised(passage, love_named(names)) else panic("each revision is allowed")
+  }
+
+  passage.diagrams.map(it => it.marks[3])
+}
+
+test "marks follow their diagrams, and don't pile up as names are corrected" {
+  expect marks_after([["a", "b"], ["b", "a"]]) == [[1], [0]]
+  expect marks_after([["a", "b"], ["a", "c"], ["b", "c"], ["b", ""]]) == [[0], [1]]
+}
+
+test "a version that hasn't inherited the marks doesn't keep the diagrams" {
+  expect not keeps_diagrams(love_named(["a", "b"]), love_named(["a", "a"]))
+}
