@@ -1,13 +1,22 @@
 // What a student may say about a sentence, and whether it's right.
 import json { Json }
-import ./catalog { Catalog, is_possible }
+import server/store
+import ./catalog { Catalog, has_name, is_possible }
 import ./grammar { Parsing, Relation, allows, includes }
-import ./passage { Diagram, Passage }
+import ./marks { Mark }
+import ./passage { Diagram, Passage, normalized }
 import ./spelling { form_key }
 
 // An answer is a whole statement, which means the same whichever question it follows. So it can't
 // be misjudged by arriving late or twice, and a student may run ahead of the questions.
-pub type Answer = main_verb(MainVerb) | form(Form) | connection(Connection) | implied_subject
+pub type Answer =
+  | main_verb(MainVerb)
+  | form(Form)
+  | connection(Connection)
+  | implied_subject
+  | construction(Construction)
+  | no_construction(NoConstruction)
+
 pub Answer is Json { tag = :member("type") }
 
 pub data MainVerb { word: Size }
@@ -18,22 +27,54 @@ pub data Form { word: Size, parsing: Parsing }
 pub type DependentRelation = Relation where it is not :main_verb, "can't be main_verb"
 pub data Connection { word: Size, head: Size, relation: DependentRelation }
 
+// These two get their `mark` once they're accepted, and from then on it alone says what they fit.
+// A name's length is checked in src/replies.stet.
+pub type Name = Text where not it.is_blank(), "can't be blank"
+pub data Construction { word: Size, name: Name, mark: Mark? = none }
+pub Construction is Json { skip mark }
+pub Construction is store.Row
+
+pub data NoConstruction { word: Size, mark: Mark? = none }
+pub NoConstruction is Json { skip mark }
+pub NoConstruction is store.Row
+
+// The word whose construction the answer gives or denies.
+pub fn Answer.named_word(self) -> Size? {
+  match self {
+    :construction(said) => said.word
+    :no_construction(said) => said.word
+    :main_verb(_) | :form(_) | :connection(_) | :implied_subject => none
+  }
+}
+
+pub fn Answer.mark(self) -> Mark? {
+  match self {
+    :construction(said) => said.mark
+    :no_construction(said) => said.mark
+    :main_verb(_) | :form(_) | :connection(_) | :implied_subject => none
+  }
+}
+
 pub fn Answer.is_within(self, word_count: Int) -> Bool {
   match self {
     :main_verb(verb) => verb.word < word_count
     :form(form) => form.word < word_count
     :connection(link) => link.word < word_count and link.head < word_count
     :implied_subject => true
+    :construction(said) => said.word < word_count
+    :no_construction(said) => said.word < word_count
   }
 }
 
-// The word that the answer parses or places.
+// The word that the answer parses, places or names.
 pub spec fn word_of(answer: Answer) -> Size? {
   match answer {
     :main_verb(verb) => verb.word
     :form(form) => form.word
     :connection(link) => link.word
     :implied_subject => none
+    :construction(said) => said.word
+    :no_construction(said) => said.word
   }
 }
 
@@ -47,6 +88,35 @@ pub fn fits(diagram: Diagram, answer: Answer) -> Bool {
       and node.head == link.head
       and node.relation == link.relation
     :implied_subject => main_subject(diagram) is none
+    :construction(said) => diagram.nodes.get(said.word) is some(node) and match said.mark {
+      some(mark) => diagram.has_mark(said.word, mark)
+      none => node.name() == normalized(said.name)
+    }
+    :no_construction(said) => diagram.nodes.get(said.word) is some(node) and match said.mark {
+      some(mark) => diagram.has_mark(said.word, mark)
+      none => node.construction is none
+    }
+  }
+}
+
+// Returns an accepted answer as it's stored. It fits the same diagrams, and will go on fitting
+// whatever they live on as.
+pub fn as_kept(passage: Passage, answer: Answer) -> Answer {
+  claim every diagram in passage.diagrams { fits(diagram, result) == fits(diagram, answer) }
+  claim result.named_word() == answer.named_word()
+  claim if answer.named_word() is none { result == answer } else { result.mark() is not none }
+
+  word = answer.named_word() else return answer
+  fitting = passage.diagrams.map(diagram => fits(diagram, answer))
+  first = fitting.find(true) else panic("an accepted answer fits a diagram")
+  mark = passage.diagrams[first].marks[word].last_where(it => {
+    every at, diagram in passage.diagrams { diagram.has_mark(word, it) == fitting[at] }
+  }) else panic("each name has a mark")
+
+  if answer is :construction(said) {
+    :construction(Construction { ..said, mark })
+  } else {
+    :no_construction(NoConstruction { word, mark })
   }
 }
 
@@ -76,19 +146,22 @@ pub fn is_open(diagram: Diagram, answers: [Answer]) -> Bool {
   answers.all(answer => fits(diagram, answer))
 }
 
-pub table Verdict  | is_mistake: Bool {
-  accepted         | false
-  other_reading    | false  // It fits an approved diagram, but one that earlier answers ruled out.
-  extra_detail     | false  // It may be true, but has a feature that the instructor left out.
-  possible_form    | true   // A listed reading allows it, but no diagram's does.
-  impossible_form  | true
-  wrong_relation   | true  // The head is right.
-  wrong_connection | true
+pub table Verdict      | is_mistake: Bool {
+  accepted             | false
+  other_reading        | false  // It fits an approved diagram, but one that earlier answers ruled out.
+  extra_detail         | false  // It may be true, but says something that the instructor left out.
+  possible_form        | true  // A listed reading allows it, but no diagram's does.
+  impossible_form      | true
+  wrong_relation       | true  // The head is right.
+  wrong_connection     | true
+  unknown_construction | false  // No passage has the name, so it may be a typing slip.
+  wrong_construction   | true
 }
 
 pub Verdict is Json
 
-// The rest of the library only decides whether a wrong form is possible or impossible.
+// The rest of the library only decides whether a wrong form is possible, and whether a name is
+// known.
 pub fn judge(library: Catalog, passage: Passage, earlier: [Answer], answer: Answer) -> Verdict {
   require answer.is_within(passage.words.size)
   claim (result is :accepted) == any diagram in passage.diagrams {
@@ -127,11 +200,30 @@ pub fn judge(library: Catalog, passage: Passage, earlier: [Answer], answer: Answ
         not allows(diagram.nodes[form.word].parsing, form.parsing)
       })
 
-  claim if result is :extra_detail { answer is :form(_) }
+  claim if result is :extra_detail { answer is :form(_) | :construction(_) }
   claim (result is :wrong_relation)
     == (answer is :connection(link)
       and (any diagram in passage.diagrams { diagram.nodes[link.word].head == link.head })
       and every diagram in passage.diagrams { not fits(diagram, answer) })
+
+  // A name that no diagram has is let off if it's unknown, or else if an open diagram leaves the
+  // word unnamed.
+  spec fits_none = every diagram in passage.diagrams { not fits(diagram, answer) }
+  claim (result is :unknown_construction)
+    == (fits_none
+      and answer is :construction(said)
+      and not has_name(library, normalized(said.name)))
+
+  claim if fits_none and answer is :construction(said) and result is not :unknown_construction {
+    (result is :extra_detail) == any diagram in passage.diagrams {
+      is_open(diagram, earlier) and diagram.nodes[said.word].construction is none
+    }
+  }
+
+  claim (result is :wrong_construction)
+    == (fits_none
+      and answer is :construction(_) | :no_construction(_)
+      and result is not :unknown_construction | :extra_detail)
 
   diagrams = passage.diagrams
   if diagrams.any(diagram => fits(diagram, answer) and is_open(diagram, earlier)) {
@@ -173,6 +265,14 @@ pub fn judge(library: Catalog, passage: Passage, earlier: [Answer], answer: Answ
       if has_head { :wrong_relation } else { :wrong_connection }
     }
     :main_verb(_) | :implied_subject => :wrong_connection
+    :construction(said) => {
+      if not has_name(library, normalized(said.name)) { return :unknown_construction }
+      may_be_unnamed = diagrams.any(
+        diagram => diagram.nodes[said.word].construction is none and is_open(diagram, earlier)
+      )
+      if may_be_unnamed { :extra_detail } else { :wrong_construction }
+    }
+    :no_construction(_) => :wrong_construction
   }
 }
 
@@ -218,6 +318,13 @@ pub proof fn approved_readings_are_valid(
       relation: node.relation,
     })).is_mistake
   }
+
+  claim match node.construction {
+    none =>
+      not judge(library, passage, earlier, :no_construction(NoConstruction { word })).is_mistake
+    some(name) =>
+      not judge(library, passage, earlier, :construction(Construction { word, name })).is_mistake
+  }
 }
 
 // What each kind of answer means. It shares no code with `fits`, which `judge`'s claims rely on.
@@ -234,6 +341,15 @@ spec fn is_true_of(diagram: Diagram, answer: Answer) -> Bool {
       if node.head is some(head) and head < nodes.size and nodes[head].relation is :main_verb {
         node.relation is not :subject
       }
+    }
+    :construction(said) => said.word < nodes.size and match said.mark {
+      some(mark) => diagram.has_mark(said.word, mark)
+      none =>
+        nodes[said.word].construction is some(name) and normalized(name) == normalized(said.name)
+    }
+    :no_construction(said) => said.word < nodes.size and match said.mark {
+      some(mark) => diagram.has_mark(said.word, mark)
+      none => nodes[said.word].construction is none
     }
   }
 }

@@ -1,4 +1,6 @@
-import ./samples { form, light, link, search, verb, wept }
+import ./samples {
+  form, light, link, love, love_named, named, named_library, search, unnamed, verb, wept,
+}
 
 test "either approved reading is accepted at first" {
   expect judge(Catalog(), light(), [], link(3, each(0, 2), :modifier)) is :accepted
@@ -78,4 +80,27 @@ test "the subject is implied only if the main verb has none" {
   draft.diagrams[0].nodes[0].head = 3
   draft.diagrams[0].nodes[3].head = 1
   expect judge(Catalog(), Passage(draft), [], :implied_subject) is :accepted
+}
+
+test "a name fits the diagrams that give it, whatever its capitals and spacing" {
+  expect judge(Catalog(), love(), [], named(3, " Objective  GENITIVE")) is :accepted
+  expect judge(Catalog(), love(), [], unnamed(1)) is :accepted
+  earlier = [as_kept(love(), named(3, "objective genitive"))]
+  expect judge(Catalog(), love(), earlier, named(3, "subjective genitive")) is :other_reading
+}
+
+test "a name that fits no diagram is unknown, or else extra, or else wrong" {
+  library = named_library()
+  name = each("objektive genitive", "modifier", "subject")
+  expect judge(library, love(), [], named(each(1, 3), name)) is :unknown_construction
+  expect judge(library, love(), [], named(1, "possessive genitive")) is :extra_detail
+  expect judge(library, love(), [], named(3, "Possessive genitive")) is :wrong_construction
+  expect judge(library, love(), [], unnamed(3)) is :wrong_construction
+}
+
+test "a diagram that leaves a word unnamed excuses a name only while it's open" {
+  passage = love_named(["a", ""])
+  expect judge(named_library(), passage, [], named(3, "command")) is :extra_detail
+  earlier = [as_kept(passage, named(3, "a"))]
+  expect judge(named_library(), passage, earlier, named(3, "command")) is :wrong_construction
 }

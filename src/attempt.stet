@@ -1,10 +1,10 @@
 // One student's work on one passage.
 import server/store
-import ./answers { Answer, Verdict, fits, is_open, judge }
+import ./answers { Answer, Verdict, as_kept, fits, is_open, judge }
 import ./catalog { Catalog }
 import ./passage { Diagram, Passage }
 import ./questions { next_question }
-import ./sketch { is_new }
+import ./sketch { is_kept }
 
 // The student's diagram and their next question are worked out from `answers` on each request.
 pub type Attempt {
@@ -12,6 +12,8 @@ pub type Attempt {
   pub readonly answers: List<Answer> = [],  // the accepted ones, in order
   pub readonly missed: Set<Text> = Set(),   // constructions
 }
+  // A name without its mark would stop fitting when it's corrected.
+  claim every answer in @answers { answer.named_word() is none or answer.mark() is not none }
 
 pub Attempt is store.Row
 
@@ -30,22 +32,30 @@ pub fn Attempt.answer(edit self, library: Catalog, passage: Passage, answer: Ans
   require answer.is_within(passage.words.size)
   claim result == judge(library, passage, old @answers, answer)
   claim if result is not :accepted { @answers == old @answers }
-  claim if result is :accepted {
-    @answers == if is_new(old @answers, answer) { old @answers + [answer] } else { old @answers }
-  }
+  claim if result is :accepted { extends_by(@answers, old @answers, as_kept(passage, answer)) }
 
   // An accepted answer rules out just the diagrams that it doesn't fit, and never the last one.
   claim if result is :accepted {
     every diagram: Diagram {
-      is_open(diagram, @answers) == (is_open(diagram, old @answers) and fits(diagram, answer))
+      if answer.named_word() is none or passage.diagrams.has(diagram) {
+        is_open(diagram, @answers) == (is_open(diagram, old @answers) and fits(diagram, answer))
+      }
     }
   }
 
   claim if (old self).can_go_on(passage) { @can_go_on(passage) }
 
   verdict = judge(library, passage, @answers, answer)
-  if verdict is :accepted and not is_repeat(@answers, answer) { @answers.push(answer) }
+  if verdict is :accepted {
+    kept = as_kept(passage, answer)
+    if not is_repeat(@answers, kept) { @answers.push(kept) }
+  }
+
   verdict
+}
+
+pub spec fn extends_by(later: [Answer], earlier: [Answer], answer: Answer) -> Bool {
+  later == if is_kept(earlier, answer) { earlier + [answer] } else { earlier }
 }
 
 // Returns false if this attempt had already missed the construction.
@@ -57,6 +67,7 @@ pub fn Attempt.note_missed(edit self, construction: Str) -> Bool {
 
 // An answer that says nothing new isn't kept, so an attempt has at most ten or so for each word.
 fn is_repeat(earlier: [Answer], answer: Answer) -> Bool {
+  require answer.named_word() is none or answer.mark() is not none
   claim if result {
     every diagram: Diagram {
       if is_open(diagram, earlier) { fits(diagram, answer) }
@@ -64,7 +75,11 @@ fn is_repeat(earlier: [Answer], answer: Answer) -> Bool {
   }
 
   claim every diagram: Diagram {
-    if is_open(diagram, earlier) and fits(diagram, answer) { result != is_new(earlier, answer) }
+    if is_open(diagram, earlier) and fits(diagram, answer) { result != is_kept(earlier, answer) }
+  }
+
+  if answer.named_word() is some(word) {
+    return earlier.any(given => given.named_word() == word and given.mark() == answer.mark())
   }
 
   :form(form) = answer else return earlier.has(answer)

@@ -1,7 +1,8 @@
 import random
 import ./model { pick, random_passage, truths }
 import ./questions { Question }
-import ./samples { form, light, link, verb }
+import ./revision { revised }
+import ./samples { form, light, link, love_named, named, verb }
 import ./sketch { Place, sketch }
 
 test "only an accepted answer that says something new is kept" {
@@ -62,4 +63,21 @@ test "a student who follows any one diagram ends with that diagram" (seed: u32) 
       == diagram.nodes.map(it => some(Place { head: it.head, relation: it.relation }))
     expect attempt.answers.size <= 4 * passage.words.size + 1
   }
+}
+
+test "a repeated name is judged anew, and is kept only if a revision has changed what it fits" {
+  before = love_named(["a", "a"])
+  after = revised(before, love_named(["b", "c"])) else panic("both are renamed")
+  var attempt = Attempt()
+  for name in ["a", "A"] { _ = attempt.answer(Catalog(), before, named(3, name)) }
+  expect attempt.answers.size == 1
+  expect after.diagrams.map(it => is_open(it, attempt.answers)) == [true, true]
+
+  expect attempt.answer(Catalog(), after, named(3, "a")) is :unknown_construction
+  for _ in 0..2 {
+    expect attempt.answer(Catalog(), after, named(3, "c")) is :accepted
+  }
+
+  expect attempt.answers.size == 2
+  expect after.diagrams.map(it => is_open(it, attempt.answers)) == [false, true]
 }

@@ -12,7 +12,7 @@ import ./answers { Answer }
 import ./grammar { Feature }
 import ./model
 import ./passage { Draft, Passage }
-import ./samples { form, link, verb }
+import ./samples { form, link, named, verb }
 
 fn with_server(scenario: fn()) {
   settings: List<Text> = ["INSTRUCTOR_NAME=prof", "INSTRUCTOR_PASSWORD=prof password"]
@@ -395,9 +395,29 @@ test "an answer that makes no sense is refused" with scenarios {
       `{"type":"form","word":1,"parsing":["middle","passive"]}`,
       `{"type":"connection","word":0,"head":4,"relation":"subject"}`,
       `{"type":"connection","word":1,"head":0,"relation":"main_verb"}`,
+      `{"type":"construction","word":3}`,
+      `{"type":"construction","word":3,"name":" "}`,
+      `{"type":"construction","word":4,"name":"command"}`,
+      `{"type":"construction","word":3,"name":"command","mark":0}`,
+      `{"type":"no_construction","word":4}`,
+      `{"type":"no_construction","word":3,"mark":0}`,
+      json.encode(named(3, "α".repeat(101))),
     ] {
       expect ann.post("/passages/{id}/answers", body).status() == 400
     }
+  })
+}
+
+test "a name may have 100 characters, or more if that's how an approved one is shown"
+    with scenarios {
+  with_server(() => {
+    id = add_passage(samples.kingdom_json.replace("possessive genitive", "İ".repeat(100)))
+    ann = sign_up("ann")
+    _ = begin(ann, id)
+    expect give(ann, id, named(4, "α".repeat(100))).text_at("verdict") == "unknown_construction"
+    shown = give(ann, id, named(4, "İ".repeat(100))).text_at("attempt.words.4.construction")
+    expect shown.char_count() == 200
+    expect give(ann, id, named(4, shown)).text_at("verdict") == "accepted"
   })
 }
 

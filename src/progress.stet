@@ -1,10 +1,11 @@
 // Which constructions a student has missed, across all of their attempts.
 import server/store
-import ./answers { Answer, Verdict, fits, is_main_subject, is_open, judge, main_subject, word_of }
-import ./attempt { Attempt }
+import ./answers {
+  Answer, Verdict, as_kept, fits, is_main_subject, is_open, judge, main_subject, word_of,
+}
+import ./attempt { Attempt, extends_by }
 import ./catalog { Catalog }
 import ./passage { Diagram, Passage }
-import ./sketch { is_new }
 
 // `needs` says how many clean finishes it will take to clear each missed construction.
 pub type Progress {
@@ -48,12 +49,11 @@ pub fn Progress.answer(
 ) -> Verdict {
   require answer.is_within(passage.words.size)
   claim result == judge(library, passage, old attempt.answers, answer)
-  claim attempt.answers
-    == if result is :accepted and is_new(old attempt.answers, answer) {
-      old attempt.answers + [answer]
-    } else {
-      old attempt.answers
-    }
+  claim if result is :accepted {
+    extends_by(attempt.answers, old attempt.answers, as_kept(passage, answer))
+  } else {
+    attempt.answers == old attempt.answers
+  }
 
   // A valid reading is never held against a student.
   claim if passage.diagrams.any(diagram => fits(diagram, answer)) {
@@ -179,6 +179,8 @@ fn misreads(answer: Answer, diagram: Diagram, word: Size) -> Bool {
       or (link.relation is :subject and node.relation is :subject and node.head == link.head)
     :implied_subject =>
       node.relation is :subject and node.head is some(head) and diagram.nodes[head].head is none
+    :construction(said) => word == said.word
+    :no_construction(said) => word == said.word
   }
 }
 

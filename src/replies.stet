@@ -4,12 +4,12 @@ part proofs/privacy
 import error
 import json { Json }
 import ./access { Student }
-import ./answers { Answer, Verdict, judge }
-import ./attempt { Attempt }
-import ./catalog { Catalog, has_construction }
+import ./answers { Answer, Verdict, as_kept, judge }
+import ./attempt { Attempt, extends_by }
+import ./catalog { Catalog, has_construction, has_name }
+import ./passage { Label }
 import ./practice { Candidate }
 import ./progress { Progress, is_missed }
-import ./sketch { is_new }
 import ./state { State }
 import ./views { AttemptView, attempt_view }
 import ./wording
@@ -65,7 +65,8 @@ pub fn give_answer(edit state: State, student: Student, id: Str, answer: Answer)
   claim succeeds
     == ((old state).passages.row(id) is some(passage)
       and (old state).attempts.row((student.id(), id)) is not none
-      and answer.is_within(passage.words.size))
+      and answer.is_within(passage.words.size)
+      and not is_too_long((old state).passages, answer))
 
   // The answer is judged by the stored passage and this student's stored answers, and is added to
   // those if it's accepted and new.
@@ -76,12 +77,11 @@ pub fn give_answer(edit state: State, student: Student, id: Str, answer: Answer)
       and result.verdict == judge(state.passages, passage, earlier.answers, answer)
       and result.feedback
         == wording.feedback(state.passages, passage, earlier.answers, answer, result.verdict)
-      and later.answers
-        == if result.verdict is :accepted and is_new(earlier.answers, answer) {
-          earlier.answers + [answer]
-        } else {
-          earlier.answers
-        }
+      and (if result.verdict is :accepted {
+        extends_by(later.answers, earlier.answers, as_kept(passage, answer))
+      } else {
+        later.answers == earlier.answers
+      })
       and identical(result.attempt, attempt_view(passage, later.answers))
   }
 
@@ -98,6 +98,10 @@ pub fn give_answer(edit state: State, student: Student, id: Str, answer: Answer)
     }
   }
 
+  if is_too_long(state.passages, answer) {
+    fail error.bad_request("a name has at most 100 characters")
+  }
+
   passage = error.found(state.passages.get(id))
   before = attempt_at(state, student, id)
   if not answer.is_within(passage.words.size) {
@@ -112,6 +116,12 @@ pub fn give_answer(edit state: State, student: Student, id: Str, answer: Answer)
   state.save_work(student.id(), id, attempt, progress)
   feedback = wording.feedback(state.passages, passage, before.answers, answer, verdict)
   Judged { verdict, feedback, attempt: attempt_view(passage, attempt.answers) }
+}
+
+// An instructor's name can grow past the limit as it's normalized, and a student who is shown that
+// must be able to send it back.
+fn is_too_long(library: Catalog, answer: Answer) -> Bool {
+  answer is :construction(said) and Label.of(said.name) is none and not has_name(library, said.name)
 }
 
 pub data Missed is Json { construction: Text, need: Int }

@@ -1,6 +1,6 @@
 // How a passage may change while students are working on it. Attempts are always judged by its
 // latest version, so a reading is valid from the moment that the instructor adds it.
-import ./answers { Answer, is_open }
+import ./answers { is_open }
 import ./attempt { Attempt }
 import ./grammar { is_same }
 import ./marks { merged }
@@ -63,8 +63,8 @@ fn is_same_reading(a: Diagram, b: Diagram) -> Bool {
 }
 
 // Answers that fitted one diagram together still do.
-pub proof fn accepted_answers_stand(before: Passage, after: Passage, answers: [Answer]) {
+pub proof fn accepted_answers_stand(before: Passage, after: Passage, attempt: Attempt) {
   require keeps_diagrams(before, after)
-  require before.diagrams.any(diagram => is_open(diagram, answers))
-  claim after.diagrams.any(diagram => is_open(diagram, answers))
+  require attempt.can_go_on(before)
+  claim after.diagrams.any(diagram => is_open(diagram, attempt.answers))
 }

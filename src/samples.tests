@@ -1,6 +1,8 @@
 // Passages and answers that the tests share.
 import json
-import ./answers { Answer, Connection, DependentRelation, Form, MainVerb }
+import ./answers {
+  Answer, Connection, Construction, DependentRelation, Form, MainVerb, NoConstruction,
+}
 import ./catalog { Catalog }
 import ./grammar { Parsing }
 import ./passage { Draft, Label, Passage }
@@ -291,6 +293,10 @@ pub fn form(word: Size, take parsing: Parsing) -> Answer { :form(Form { word, pa
 pub fn link(word: Size, head: Size, relation: DependentRelation) -> Answer {
   :connection(Connection { word, head, relation })
 }
+
+pub fn named(word: Size, name: Str) -> Answer { :construction(Construction { word, name }) }
+
+pub fn unnamed(word: Size) -> Answer { :no_construction(NoConstruction { word }) }
 
 // The answers that finish the sample about the light, by its second diagram.
 pub fn light_answers() -> List<Answer> {

@@ -12,7 +12,7 @@ pub fn placement(answer: Answer) -> (Size, Place)? {
   match answer {
     :main_verb(verb) => (verb.word, Place { head: none, relation: :main_verb })
     :connection(link) => (link.word, Place { head: link.head, relation: link.relation })
-    :form(_) | :implied_subject => none
+    :form(_) | :implied_subject | :construction(_) | :no_construction(_) => none
   }
 }
 
@@ -58,6 +58,14 @@ pub spec fn has_said(answers: [Answer], word: Int, feature: Feature) -> Bool {
   }
 }
 
+// Whether they've said which construction the word has, or that it has none.
+pub spec fn has_named(answers: [Answer], word: Int) -> Bool {
+  any answer in answers {
+    (answer is :construction(said) and said.word == word)
+      or (answer is :no_construction(denied) and denied.word == word)
+  }
+}
+
 // Whether the answer adds something to the student's diagram.
 pub spec fn is_new(answers: [Answer], answer: Answer) -> Bool {
   match answer {
@@ -65,7 +73,17 @@ pub spec fn is_new(answers: [Answer], answer: Answer) -> Bool {
     :form(form) => any feature in form.parsing { not has_said(answers, form.word, feature) }
     :connection(link) => not has_placed(answers, link.word)
     :implied_subject => not answers.has(:implied_subject)
+    :construction(said) => not has_named(answers, said.word)
+    :no_construction(said) => not has_named(answers, said.word)
   }
+}
+
+// Whether an accepted answer is stored. After a revision, naming a word again may rule out more.
+pub spec fn is_kept(answers: [Answer], answer: Answer) -> Bool {
+  is_new(answers, answer)
+    or (answer.named_word() is not none and every given in answers {
+      given.named_word() != answer.named_word() or given.mark() != answer.mark()
+    })
 }
 
 // The entry has all that the answers say of the word, and no more.
@@ -96,4 +114,23 @@ pub fn sketch(passage: Passage, answers: [Answer]) -> List<Entry> {
   }
 
   List.filled_by(passage.words.size, word => entry_of(passage, answers, word))
+}
+
+pub fn is_named(answers: [Answer], word: Int) -> Bool {
+  claim result == has_named(answers, word)
+
+  answers.any(answer => answer.named_word() == word)
+}
+
+// The construction that each word shows. It's the diagram's name and not the student's, since the
+// instructor may have corrected it.
+pub fn names_shown(passage: Passage, answers: [Answer]) -> List<Text?> {
+  first = passage.diagrams.first_where(diagram => is_open(diagram, answers))
+  List.filled_by(passage.words.size, word => {
+    if first is some(diagram) and is_named(answers, word) {
+      diagram.nodes[word].name()
+    } else {
+      none
+    }
+  })
 }

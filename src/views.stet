@@ -4,7 +4,7 @@ import ./answers { Answer, is_open }
 import ./grammar { Category, Feature, Relation }
 import ./passage { Node, Passage }
 import ./questions { Question, next_question }
-import ./sketch { Entry, has_placed, has_said, sketch }
+import ./sketch { Entry, has_placed, has_said, names_shown, sketch }
 import ./wording
 
 pub data AttemptView is Json {
@@ -24,6 +24,7 @@ pub data WordView is Json {
   parsing: List<Feature>,
   head: Size?,
   relation: Relation?,
+  construction: Text?,
 }
 
 pub type QuestionKind = main_verb | form | subject | dependent | head
@@ -71,7 +72,7 @@ pub fn attempt_view(passage: Passage, answers: [Answer]) -> AttemptView {
   question = next_question(passage, answers)
   AttemptView {
     reference: passage.reference,
-    words: word_views(passage, sketch(passage, answers)),
+    words: word_views(passage, sketch(passage, answers), names_shown(passage, answers)),
     open_diagrams: passage.diagrams.count(diagram => is_open(diagram, answers)),
     finished: question is none,
     question: question.map(asked => question_view(passage, answers, asked)),
@@ -96,7 +97,7 @@ spec fn asks(shown: QuestionView, question: Question) -> Bool {
   }
 }
 
-fn word_views(passage: Passage, entries: [Entry]) -> List<WordView> {
+fn word_views(passage: Passage, entries: [Entry], names: [Text?]) -> List<WordView> {
   List.filled_by(passage.words.size, at => WordView {
     word: at,
     text: passage.words[at].text,
@@ -104,6 +105,7 @@ fn word_views(passage: Passage, entries: [Entry]) -> List<WordView> {
     parsing: entries[at].parsing,
     head: entries[at].place?.head,
     relation: entries[at].place?.relation,
+    construction: names[at],
   })
 }
 

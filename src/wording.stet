@@ -2,9 +2,9 @@
 import ./answers { Answer, Verdict, conflicts, fits, is_open, judge }
 import ./catalog { Catalog }
 import ./grammar { Category, has_category }
-import ./passage { Passage }
+import ./passage { Passage, normalized }
 import ./questions { Question }
-import ./sketch { entry_of }
+import ./sketch { entry_of, names_shown }
 import ./spelling { form_key }
 
 pub fn prompt(passage: Passage, answers: [Answer], question: Question) -> Text {
@@ -57,6 +57,8 @@ pub fn feedback(
     == (verdict is :wrong_relation)
   claim result.starts_with("There's no approved reading") == (verdict is :wrong_connection)
   claim result.starts_with("That isn't a possible form") == (verdict is :impossible_form)
+  claim result.starts_with("No passage has") == (verdict is :unknown_construction)
+  claim result.starts_with("Look again at") == (verdict is :wrong_construction)
 
   // No part of a reading is called impossible if it's listed for that form anywhere in the passage.
   claim if answer is :form(form) {
@@ -84,15 +86,24 @@ pub fn feedback(
       }
     }
     :other_reading => {
-      against = conflicts(passage, earlier, answer).map(given => statement(names, given))
+      // An earlier name is given as the word now shows it, and once however often it was answered.
+      shown = names_shown(passage, earlier)
+      against = Set.of(conflicts(passage, earlier, answer).map(given => match given.named_word() {
+        some(word) => naming(names[word], shown[word])
+        none => statement(names, given)
+      })).keys()
+
       "In another approved reading, {said}. But you're following one in which {listed(against)}. Start the passage again to try the other."
     }
+    :extra_detail if answer is :construction(_) => "That may be so, but it says more than a reading that's open to you does, which names no construction there."
     :extra_detail => "That may be so, but it says more than your instructor's reading does. Give only the features that you're asked for."
     :possible_form => "That's a possible form, but it doesn't fit here. There's no approved reading in which {said}."
     :impossible_form => "That isn't a possible form. Your instructor lists no reading, in any passage, in which {said}."
     :wrong_relation =>
       "You've found a word that it can depend on, but there's no approved reading in which {said}."
     :wrong_connection => "There's no approved reading in which {said}."
+    :unknown_construction => "No passage has a construction of that name. Check its spelling."
+    :wrong_construction => "Look again at the word. There's no approved reading in which {said}."
   }
 }
 
@@ -106,7 +117,14 @@ fn statement(names: [Text], answer: Answer) -> Text {
     }
     :connection(link) => "{names[link.word]} depends on {names[link.head]} as {link.relation.label}"
     :implied_subject => "the main verb's subject is implied"
+    :construction(said) => naming(names[said.word], normalized(said.name))
+    :no_construction(said) => naming(names[said.word], none)
   }
+}
+
+fn naming(word: Str, construction: Text?) -> Text {
+  name = construction else return "{word} has no named construction"
+  "the construction of {word} is “{name}”"
 }
 
 // What to call each word. A form that the sentence repeats is told apart by its number.

@@ -1,7 +1,11 @@
 import random
 import unicode
+import ./answers { as_kept }
 import ./model
-import ./samples { form, light, link, search, verb }
+import ./revision { revised }
+import ./samples {
+  form, light, link, love, love_named, named, named_library, search, unnamed, verb,
+}
 
 fn told(earlier: [Answer], answer: Answer) -> Text {
   feedback(Catalog(), light(), earlier, answer, judge(Catalog(), light(), earlier, answer))
@@ -82,6 +86,29 @@ test "a feature that the instructor left out isn't denied" {
   passage = Passage(samples.draft(samples.pray_json))
   expect feedback(Catalog(), passage, [], form(0, [:present]), :extra_detail)
     == "That may be so, but it says more than your instructor's reading does. Give only the features that you're asked for."
+}
+
+fn told_of_love(answer: Answer) -> Text {
+  feedback(named_library(), love(), [], answer, judge(named_library(), love(), [], answer))
+}
+
+test "feedback on a name gives no name but the student's own" {
+  expect told_of_love(unnamed(1)) == "Yes, ἀγάπη has no named construction."
+  expect told_of_love(named(3, "Possessive genitive"))
+    == "Look again at the word. There's no approved reading in which the construction of Χριστοῦ is “possessive genitive”."
+  expect told_of_love(unnamed(3))
+    == "Look again at the word. There's no approved reading in which Χριστοῦ has no named construction."
+  expect told_of_love(named(3, "objektive genitive"))
+    == "No passage has a construction of that name. Check its spelling."
+  expect told_of_love(named(1, "command"))
+    == "That may be so, but it says more than a reading that's open to you does, which names no construction there."
+}
+
+test "the reading that a student follows is called by its corrected name" {
+  before = love_named(["a", "b"])
+  after = revised(before, love_named(["c", "d"])) else panic("both are renamed")
+  expect feedback(Catalog(), after, [as_kept(before, named(3, "b"))], named(3, "c"), :other_reading)
+    == "In another approved reading, the construction of Χριστοῦ is “c”. But you're following one in which the construction of Χριστοῦ is “d”. Start the passage again to try the other."
 }
 
 // What a student sees, who can't tell encodings apart, or see spacing and invisible characters.
