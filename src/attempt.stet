@@ -3,7 +3,7 @@ import server/store
 import ./answers { Answer, Verdict, as_kept, fits, is_open, judge }
 import ./catalog { Catalog }
 import ./passage { Diagram, Passage }
-import ./questions { next_question }
+import ./questions { Question, next_question }
 import ./sketch { is_kept }
 
 // The student's diagram and their next question are worked out from `answers` on each request.
@@ -11,22 +11,31 @@ pub type Attempt {
   pub readonly number: Size,                // among the student's attempts, from 1
   pub readonly answers: List<Answer> = [],  // the accepted ones, in order
   pub readonly missed: Set<Text> = Set(),   // constructions
+
+  // It's cleared by the answer that finishes the attempt, so that a name which the instructor adds
+  // later can't reopen it. An attempt from before names were asked for lacks it until its next
+  // answer, so it too stays finished if it was.
+  asks_for_names: Bool = false,
 }
   // A name without its mark would stop fitting when it's corrected.
   claim every answer in @answers { answer.named_word() is none or answer.mark() is not none }
 
 pub Attempt is store.Row
 
-pub fn Attempt.new(number: Size = 1) -> Attempt { Attempt { number } }
+pub fn Attempt.new(number: Size = 1) -> Attempt { Attempt { number, asks_for_names: true } }
 
 // Whether some approved diagram fits all of the answers together.
 pub fn Attempt.can_go_on(self, passage: Passage) -> Bool {
   passage.diagrams.any(diagram => is_open(diagram, @answers))
 }
 
-pub fn Attempt.is_finished(self, passage: Passage) -> Bool {
-  next_question(passage, @answers) is none
+// Returns none once the attempt is finished.
+pub fn Attempt.question(self, passage: Passage) -> Question? {
+  question = try next_question(passage, @answers)
+  if question is :construction(_) and not @asks_for_names { none } else { question }
 }
+
+pub fn Attempt.is_finished(self, passage: Passage) -> Bool { @question(passage) is none }
 
 pub fn Attempt.answer(edit self, library: Catalog, passage: Passage, answer: Answer) -> Verdict {
   require answer.is_within(passage.words.size)
@@ -47,8 +56,12 @@ pub fn Attempt.answer(edit self, library: Catalog, passage: Passage, answer: Ans
 
   verdict = judge(library, passage, @answers, answer)
   if verdict is :accepted {
+    was_finished = @is_finished(passage)
     kept = as_kept(passage, answer)
     if not is_repeat(@answers, kept) { @answers.push(kept) }
+    if not was_finished {
+      @asks_for_names = next_question(passage, @answers) is not none
+    }
   }
 
   verdict

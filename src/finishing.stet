@@ -1,9 +1,12 @@
 // Proves that a student can always finish: each question has a reply that's accepted, and each
 // accepted reply leaves less to say. Nothing calls this code.
-import ./answers { Answer, Connection, Form, MainVerb, fits, is_open, judge, main_subject, word_of }
+import ./answers {
+  Answer, Connection, Construction, Form, MainVerb, NoConstruction, fits, is_open, judge,
+  main_subject, word_of,
+}
 import ./passage { Diagram, Node, Passage }
 import ./questions { Question, next_question }
-import ./sketch { has_placed, has_said, is_new }
+import ./sketch { has_named, has_placed, has_said, is_new }
 
 spec fn replies_to(answer: Answer, question: Question) -> Bool {
   match question {
@@ -13,6 +16,7 @@ spec fn replies_to(answer: Answer, question: Question) -> Bool {
       or (answer is :connection(link) and link.head == verb and link.relation is :subject)
     :dependent(head) => answer is :connection(link) and link.head == head
     :head(word) => answer is :connection(link) and link.word == word
+    :construction(word) => answer.named_word() == word
   }
 }
 
@@ -67,6 +71,11 @@ pub proof fn each_question_has_a_reply(
         relation: nodes[word].relation,
       }))
     }
+    :construction(word) => match nodes[word].construction {
+      some(name) =>
+        is_a_reply(diagram, answers, question, :construction(Construction { word, name }))
+      none => is_a_reply(diagram, answers, question, :no_construction(NoConstruction { word }))
+    }
   }
 }
 
@@ -75,7 +84,8 @@ proof fn is_a_reply(diagram: Diagram, answers: [Answer], question: Question, rep
   claim has_reply(diagram, answers, question)
 }
 
-// How many places and features the student has yet to give, and one more for an implied subject.
+// How many places, features and names the student has yet to give, and one more for an implied
+// subject.
 spec fn left_to_say(diagram: Diagram, answers: [Answer]) -> Int {
   range_list(0, diagram.nodes.size).sum(word => left_of_word(diagram, answers, word))
     + Int(not answers.has(:implied_subject))
@@ -86,10 +96,11 @@ spec fn left_of_word(diagram: Diagram, answers: [Answer], word: Int) -> Int {
 
   node = diagram.nodes.get(word) else return 0
   Int(not has_placed(answers, word))
+    + Int(not has_named(answers, word))
     + node.parsing.count(feature => not has_said(answers, word, feature))
 }
 
-// `Attempt.answer` keeps just the accepted answers that are new, so the questions come to an end.
+// `Attempt.answer` keeps each accepted answer that's new, so the questions come to an end.
 pub proof fn each_new_answer_leaves_less(diagram: Diagram, answers: [Answer], answer: Answer) {
   require fits(diagram, answer), is_new(answers, answer)
   claim 0 <= left_to_say(diagram, answers + [answer]) < left_to_say(diagram, answers)

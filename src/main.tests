@@ -12,7 +12,7 @@ import ./answers { Answer }
 import ./grammar { Feature }
 import ./model
 import ./passage { Draft, Passage }
-import ./samples { form, link, named, verb }
+import ./samples { form, link, named, unnamed, verb }
 
 fn with_server(scenario: fn()) {
   settings: List<Text> = ["INSTRUCTOR_NAME=prof", "INSTRUCTOR_PASSWORD=prof password"]
@@ -227,7 +227,7 @@ test "a student is led through a sentence, and then sees its other reading" with
       expect give(ann, id, answer).text_at("verdict") == "accepted"
     }
 
-    expect asked.join(" ") == "main_verb form subject form dependent form head form"
+    expect asked.join(" ") == "main_verb form subject form dependent form head form construction"
     view = ann.get("/passages/{id}/attempt")
     expect view.json_at("finished") == "true" and view.int_at("words.size") == 4
     expect view.int_at("words.3.head") == 2 and view.text_at("words.1.relation") == "main_verb"
@@ -559,14 +559,22 @@ test "the server agrees with the model, through restarts, revisions and power cu
 // The access test and the request search find each route by themselves, starting from these
 // requests.
 // A student saves no text, so their name goes in what only their own work shows them: a
-// construction that they miss, and the translation that they see on finishing.
+// construction that they miss, and the translation that they see on finishing. Choices come from
+// the whole library, so that construction is on a kind of word that nobody is asked about.
 fn set_up_student(name: Str) -> Customer {
   (student, spare, instructor) = (sign_up(name), log_in(name), log_in("prof"))
-  body = samples.light_json.replace("attributive", name).replace("a person", name)
+  var draft = samples.draft(samples.light_json.replace("a person", name)) catch _ {
+    panic("the sample is valid")
+  }
+
+  draft.diagrams[0].nodes[0].construction = "{name} subject"
+  body = json.encode(draft)
   (id, _) = (instructor.post("/passages", body).text_at("id"), instructor.post("/passages", body))
   _ = instructor.put("/passages/{id}", body)
-  _ = (begin(student, id), give(student, id, form(3, [:dative])))
-  for answer in samples.light_answers() + [:implied_subject] { _ = give(student, id, answer) }
+  _ = (begin(student, id), give(student, id, form(0, [:dative])))
+  for answer in samples.light_answers() + [:implied_subject, unnamed(1)] {
+    _ = give(student, id, answer)
+  }
 
   Customer {
     people: [student],

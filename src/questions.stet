@@ -5,7 +5,7 @@ part proofs/questions
 import ./answers { Answer, is_main_subject, is_open }
 import ./grammar { includes }
 import ./passage { Diagram, Passage, reaches_main_verb }
-import ./sketch { Entry, placement, sketch }
+import ./sketch { Entry, has_named, is_named, placement, sketch }
 
 pub type Question =
   | main_verb
@@ -13,8 +13,9 @@ pub type Question =
   | subject(verb: Size)
   | dependent(head: Size)  // Which word depends on this one?
   | head(word: Size)       // Which word does this one depend on?
+  | construction(word: Size)
 
-// Returns none once the diagram is finished.
+// Returns none if there's nothing left to ask.
 pub fn next_question(passage: Passage, answers: [Answer]) -> Question? {
   // Whichever open diagram the student has in mind, it has an answer that they haven't given yet.
   claim if result is some(question) {
@@ -40,12 +41,22 @@ pub fn next_question(passage: Passage, answers: [Answer]) -> Question? {
     }
   }
 
-  // A finished sketch has each word's whole parsing, head and relation, just as any open diagram
-  // does.
-  claim if result is none {
+  // By the time that names are asked for, the sketch has each word's whole parsing, head and
+  // relation, just as any open diagram does.
+  claim if result is none | some(:construction(_)) {
     every diagram in passage.diagrams {
       if is_open(diagram, answers) { is_copy(sketch(passage, answers), diagram) }
     }
+  }
+
+  // It then asks about the first word that needs a name, until there's none.
+  claim if result is some(:construction(word)) {
+    needs_name(passage, answers, word)
+      and every earlier in 0..word { not needs_name(passage, answers, earlier) }
+  }
+
+  claim if result is none {
+    every word in 0..passage.words.size { not needs_name(passage, answers, word) }
   }
 
   entries = sketch(passage, answers)
@@ -61,7 +72,8 @@ pub fn next_question(passage: Passage, answers: [Answer]) -> Question? {
     if entry.place is not none and not is_parsed(passage, word, entry) { return :form(word) }
   }
 
-  unplaced = entries.find_where(entry => entry.place is none) else return none
+  unplaced = entries.find_where(entry => entry.place is none)
+    else return :construction(try next_to_name(passage, answers))
   open = passage.diagrams.filter(diagram => is_open(diagram, answers))
   for answer in answers {
     (head, _) = placement(answer) else continue
@@ -77,6 +89,25 @@ pub fn next_question(passage: Passage, answers: [Answer]) -> Question? {
   }
 
   :head(next_in_any(open, entries) else unplaced)
+}
+
+fn next_to_name(passage: Passage, answers: [Answer]) -> Size? {
+  open = passage.diagrams.map(diagram => is_open(diagram, answers))
+  for word in 0..passage.words.size {
+    if (any at, diagram in passage.diagrams {
+      open[at] and diagram.nodes[word].construction is not none
+    }) and not is_named(answers, word) {
+      return word
+    }
+  }
+
+  none
+}
+
+spec fn needs_name(passage: Passage, answers: [Answer], word: Int) -> Bool {
+  not has_named(answers, word) and any diagram in passage.diagrams {
+    is_open(diagram, answers) and diagram.nodes.get(word)?.construction is not none
+  }
 }
 
 fn is_parsed(passage: Passage, word: Size, entry: Entry) -> Bool {
@@ -133,6 +164,7 @@ spec fn has_answer(diagram: Diagram, entries: [Entry], question: Question) -> Bo
     }
     :head(word) =>
       word < nodes.size and nodes[word].head is not none and entries[word].place is none
+    :construction(word) => word < nodes.size  // `needs_name` says more.
   }
 }
 
@@ -172,7 +204,7 @@ spec fn is_in_turn(
     :subject(_) => has_parsed_verb and not has_subject
     :dependent(head) =>
       has_parsed_verb and has_subject and has_parsed_all and entries[head].place is not none
-    :head(_) => has_parsed_verb and has_subject and has_parsed_all
+    :head(_) | :construction(_) => has_parsed_verb and has_subject and has_parsed_all
   }
 }
 

@@ -1,4 +1,4 @@
-import ./samples { form, light, link, search, verb, wept }
+import ./samples { drawing, form, light, link, named, search, unnamed, verb, wept }
 
 fn parsed(passage: Passage, word: Size, reading: Size = 0) -> Answer {
   form(word, passage.words[word].readings[reading])
@@ -56,4 +56,23 @@ test "a student who runs ahead is still asked for the main verb, and not again f
   passage = wept()
   answers = [link(2, 0, :subject), verb(0), parsed(passage, 0)]
   expect asked(passage, answers) == [:main_verb, :main_verb, :form(0), :form(2)]
+}
+
+test "names are asked for last, in the order of the words, and not if they were given already" {
+  passage = Passage(samples.named_drafts()["M"])
+  drawn = drawing(passage.diagrams[0])
+  (first, second) = (named(0, "genitive absolute"), named(5, "substantival adjective"))
+  expect asked(passage, drawn + [first, second])[drawn.size - 1..]
+    == [:form(5), :construction(0), :construction(5), none]
+  expect next_question(passage, [first] + drawn) == :construction(5)
+}
+
+test "a name is asked for only if an open diagram has it" {
+  passage = Passage(samples.named_drafts()["J"])
+  expect next_question(passage, drawing(passage.diagrams[0])) is none
+  expect next_question(passage, drawing(passage.diagrams[1])) == :construction(0)
+
+  partly = samples.love_named(["", "a"])
+  expect asked(partly, drawing(partly.diagrams[0]) + [unnamed(3)]).last_items(2)
+    == [:construction(3), none]
 }

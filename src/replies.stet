@@ -43,7 +43,7 @@ pub fn begin(edit state: State, student: Student, id: Str) -> AttemptView {
   var progress = progress_of(state, student)
   attempt = progress.begin(id)
   state.save_work(student.id(), id, attempt, progress)
-  attempt_view(passage, [])
+  attempt_view(state.passages, passage, attempt)
 }
 
 pub fn show(state: State, student: Student, id: Str) -> AttemptView {
@@ -52,11 +52,11 @@ pub fn show(state: State, student: Student, id: Str) -> AttemptView {
   claim if succeeds {
     state.passages.row(id) is some(passage)
       and saved_attempt(state, student, id) is some(attempt)
-      and identical(result, attempt_view(passage, attempt.answers))
+      and identical(result, attempt_view(state.passages, passage, attempt))
   }
 
   passage = error.found(state.passages.get(id))
-  attempt_view(passage, attempt_at(state, student, id).answers)
+  attempt_view(state.passages, passage, attempt_at(state, student, id))
 }
 
 pub data Judged is Json { verdict: Verdict, feedback: Text, attempt: AttemptView }
@@ -82,7 +82,7 @@ pub fn give_answer(edit state: State, student: Student, id: Str, answer: Answer)
       } else {
         later.answers == earlier.answers
       })
-      and identical(result.attempt, attempt_view(passage, later.answers))
+      and identical(result.attempt, attempt_view(state.passages, passage, later))
   }
 
   // What a mistake misread is saved as something to practice.
@@ -115,7 +115,7 @@ pub fn give_answer(edit state: State, student: Student, id: Str, answer: Answer)
   verdict = progress.answer(edit attempt, state.passages, passage, answer)
   state.save_work(student.id(), id, attempt, progress)
   feedback = wording.feedback(state.passages, passage, before.answers, answer, verdict)
-  Judged { verdict, feedback, attempt: attempt_view(passage, attempt.answers) }
+  Judged { verdict, feedback, attempt: attempt_view(state.passages, passage, attempt) }
 }
 
 // An instructor's name can grow past the limit as it's normalized, and a student who is shown that

@@ -5,7 +5,7 @@ import ./answers {
 }
 import ./catalog { Catalog }
 import ./grammar { Parsing }
-import ./passage { Draft, Label, Passage }
+import ./passage { Diagram, Draft, Label, Passage }
 
 // It has one diagram, and each word has one reading.
 pub const wept_json = `
@@ -311,5 +311,18 @@ pub fn light_answers() -> List<Answer> {
     form(2, nodes[2].parsing),
     link(3, 2, :modifier),
     form(3, nodes[3].parsing),
+    named(3, "attributive participle"),
   ]
+}
+
+// The answers that place and parse every word as the diagram does.
+pub fn drawing(diagram: Diagram) -> List<Answer> {
+  var answers = List<Answer>()
+  for word, node in diagram.nodes {
+    answers.push(if node.head is some(head) { link(word, head, node.relation) } else { verb(word) })
+    answers.push(form(word, node.parsing))
+  }
+
+  if not diagram.nodes.any(node => node.relation is :subject) { answers.push(:implied_subject) }
+  answers
 }

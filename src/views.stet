@@ -1,9 +1,12 @@
 // What a student is sent of their attempt. It shows an approved diagram only once they've finished.
 import json { Json }
 import ./answers { Answer, is_open }
+import ./attempt { Attempt }
+import ./catalog { Catalog }
+import ./choices { choices_for }
 import ./grammar { Category, Feature, Relation }
 import ./passage { Node, Passage }
-import ./questions { Question, next_question }
+import ./questions { Question }
 import ./sketch { Entry, has_placed, has_said, names_shown, sketch }
 import ./wording
 
@@ -27,28 +30,29 @@ pub data WordView is Json {
   construction: Text?,
 }
 
-pub type QuestionKind = main_verb | form | subject | dependent | head
+pub type QuestionKind = main_verb | form | subject | dependent | head | construction
 
 pub data QuestionView {
   kind: QuestionKind,
   word: Size? = none,
   missing: List<Category>? = none,
   prompt: Text,
+  choices: List<Text>? = none,
 }
 
 pub QuestionView is Json { kind as "type" }
 
 pub data DiagramView is Json { is_yours: Bool, translation: Text?, nodes: List<Node> }
 
-pub fn attempt_view(passage: Passage, answers: [Answer]) -> AttemptView {
+pub fn attempt_view(library: Catalog, passage: Passage, attempt: Attempt) -> AttemptView {
   claim result.words.size == passage.words.size
   claim every at, shown in result.words {
     shown.word == at and shown.text == passage.words[at].text
   }
 
-  claim result.finished == (next_question(passage, answers) is none)
+  claim result.finished == attempt.is_finished(passage)
   claim (result.question is none) == result.finished
-  claim if next_question(passage, answers) is some(asked) {
+  claim if attempt.question(passage) is some(asked) {
     result.question is some(shown) and asks(shown, asked)
   }
 
@@ -56,26 +60,28 @@ pub fn attempt_view(passage: Passage, answers: [Answer]) -> AttemptView {
 
   // Every word that the student has placed or parsed is shown so, and no other is.
   claim every at, shown in result.words {
-    (shown.relation is not none) == has_placed(answers, at)
-      and every feature: Feature { shown.parsing.has(feature) == has_said(answers, at, feature) }
+    (shown.relation is not none) == has_placed(attempt.answers, at) and every feature: Feature {
+      shown.parsing.has(feature) == has_said(attempt.answers, at, feature)
+    }
   }
 
   // A finished diagram is an approved one.
   claim if result.finished {
     every diagram in passage.diagrams {
-      if is_open(diagram, answers) {
+      if is_open(diagram, attempt.answers) {
         every at, node in diagram.nodes { shows(result.words[at], node) }
       }
     }
   }
 
-  question = next_question(passage, answers)
+  answers = attempt.answers
+  question = attempt.question(passage)
   AttemptView {
     reference: passage.reference,
     words: word_views(passage, sketch(passage, answers), names_shown(passage, answers)),
     open_diagrams: passage.diagrams.count(diagram => is_open(diagram, answers)),
     finished: question is none,
-    question: question.map(asked => question_view(passage, answers, asked)),
+    question: question.map(asked => question_view(library, passage, answers, asked)),
     approved: if question is none { diagram_views(passage, answers) } else { none },
   }
 }
@@ -94,6 +100,7 @@ spec fn asks(shown: QuestionView, question: Question) -> Bool {
     :subject(word) => shown.kind is :subject and shown.word == word
     :dependent(word) => shown.kind is :dependent and shown.word == word
     :head(word) => shown.kind is :head and shown.word == word
+    :construction(word) => shown.kind is :construction and shown.word == word
   }
 }
 
@@ -109,7 +116,12 @@ fn word_views(passage: Passage, entries: [Entry], names: [Text?]) -> List<WordVi
   })
 }
 
-fn question_view(passage: Passage, answers: [Answer], question: Question) -> QuestionView {
+fn question_view(
+  library: Catalog,
+  passage: Passage,
+  answers: [Answer],
+  question: Question,
+) -> QuestionView {
   prompt = wording.prompt(passage, answers, question)
   match question {
     :main_verb => QuestionView { kind: :main_verb, prompt }
@@ -122,6 +134,12 @@ fn question_view(passage: Passage, answers: [Answer], question: Question) -> Que
     :subject(word) => QuestionView { kind: :subject, word, prompt }
     :dependent(word) => QuestionView { kind: :dependent, word, prompt }
     :head(word) => QuestionView { kind: :head, word, prompt }
+    :construction(word) => QuestionView {
+      kind: :construction,
+      word,
+      prompt,
+      choices: choices_for(library, passage, answers, word),
+    }
   }
 }
 

@@ -22,6 +22,7 @@ pub fn prompt(passage: Passage, answers: [Answer], question: Question) -> Text {
     :subject(verb) => "Which word is the subject of {names[verb]}, or is the subject implied?"
     :dependent(head) => "Which of the remaining words depends on {names[head]}, and how?"
     :head(word) => "Which word does {names[word]} depend on, and how?"
+    :construction(word) => "Which construction does {names[word]} have, if any?"
   }
 }
 

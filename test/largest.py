@@ -85,6 +85,12 @@ def work_through(student, id, nodes):
             if word % 16 == 0:
                 answer({"type": "form", "word": word, "parsing": ["noun"]}, "impossible_form")
             view = answer({"type": "form", "word": word, "parsing": nodes[word]["parsing"]})
+        elif kind == "construction":
+            name, choices = nodes[word]["construction"], view["question"]["choices"]
+            assert len(choices) == 100 and name in choices and choices == sorted(set(choices))
+            if word % 16 == 0:
+                answer({"type": "no_construction", "word": word}, "wrong_construction")
+            view = answer({"type": "construction", "word": word, "name": name})
         else:
             word = word + 1 if kind == "dependent" else word
             link = {"word": word, "head": nodes[word]["head"], "relation": "modifier"}
