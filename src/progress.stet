@@ -6,6 +6,7 @@ import ./answers {
 import ./attempt { Attempt, extends_by }
 import ./catalog { Catalog }
 import ./passage { Diagram, Passage }
+import ./sketch { names_shown }
 
 // `needs` says how many clean finishes it will take to clear each missed construction.
 pub type Progress {
@@ -80,13 +81,13 @@ pub fn Progress.answer(
     }
   }
 
-  // Otherwise a need only changes when a passage that has it is finished without missing it.
+  // Otherwise a need only changes when an attempt that practiced it is finished without missing it.
   claim if not (counts and result.is_mistake) {
     every name: Text {
       @need(name)
         == if counts
             and attempt.is_finished(passage)
-            and passage.constructions.has(name)
+            and is_practiced(passage, attempt.answers, name)
             and not (old attempt).missed.has(name) {
               max((old self).need(name) - 1, 0)
             } else {
@@ -103,14 +104,34 @@ pub fn Progress.answer(
   if verdict.is_mistake {
     @count_missed(edit attempt, missed_by(passage, attempt.answers, answer))
   } else if attempt.is_finished(passage) {
-    // This credits every diagram's constructions, and not only the student's. Otherwise a passage
-    // would keep coming back for one that's only in a reading that they never choose.
-    for name in passage.constructions {
+    for name in practiced(passage, attempt.answers) {
       if not attempt.missed.has(name) { @ease(name) }
     }
   }
 
   verdict
+}
+
+// A name has to be shown on one of the student's words. They're never asked for a relation that
+// stands in for one, so any diagram's counts, or a passage would keep coming back for it.
+fn practiced(passage: Passage, answers: [Answer]) -> Set<Text> {
+  claim every name: Text { result.has(name) == is_practiced(passage, answers, name) }
+
+  var names = Set.of(names_shown(passage, answers).filter_map(name => name))
+  for diagram in passage.diagrams {
+    for node in diagram.nodes {
+      if node.construction is none { names.add(node.relation.label) }
+    }
+  }
+
+  names
+}
+
+spec fn is_practiced(passage: Passage, answers: [Answer], name: Str) -> Bool {
+  (any shown in names_shown(passage, answers) { shown == name })
+    or any diagram in passage.diagrams {
+      any node in diagram.nodes { node.construction is none and node.relation.label == name }
+    }
 }
 
 fn Progress.count_missed(edit self, edit attempt: Attempt, names: Set<Text>) {

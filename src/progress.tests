@@ -1,5 +1,5 @@
 import ./passage { DraftNode }
-import ./samples { form, light, link, verb }
+import ./samples { drawing, form, light, link, love_named, named, named_library, unnamed, verb }
 
 // Makes one attempt at the sample about the light.
 fn Progress.try_light(edit self, answers: [Answer]) {
@@ -42,7 +42,9 @@ test "an attempt counts a construction once, and each clean finish takes one off
   progress.try_light(samples.light_answers() + samples.light_answers())
   expect progress.need("attributive participle") == 1
   progress.try_light(samples.light_answers())
-  expect progress.needs.is_empty()
+
+  // They never named the other reading's construction.
+  expect progress.needs == Map.of_pairs<Text, Int>([("circumstantial participle", 2)])
 }
 
 test "nothing counts once the diagram is finished" {
@@ -72,4 +74,43 @@ test "calling the subject implied overlooks each of a verb's subjects" {
 
   _ = progress.answer(edit attempt, Catalog(), Passage(draft), :implied_subject)
   expect progress.needs.keys().sorted() == ["subject", "substantive"]
+}
+
+fn Progress.try_passage(edit self, passage: Passage, answers: [Answer]) {
+  var attempt = Attempt()
+  for answer in answers { _ = @answer(edit attempt, named_library(), passage, answer) }
+}
+
+test "a wrong construction counts against its word, and an unknown or extra one doesn't" {
+  var progress = Progress()
+  progress.try_passage(love_named(["a", "b"]), [named(3, "z"), named(1, "command")])
+  expect progress.needs.is_empty()
+  progress.try_passage(love_named(["a", "b"]), [each(named(3, "command"), unnamed(3))])
+  expect progress.needs.keys().sorted() == ["a", "b"]
+}
+
+test "finishing clears the student's own name, and any diagram's relations" {
+  var progress = Progress()
+  passage = love_named(["a", "b", ""])
+  progress.try_passage(passage, [form(3, [:dative])])
+  expect progress.needs.keys().sorted() == ["a", "b", "modifier"]
+
+  drawn = drawing(passage.diagrams[0])
+  progress.try_passage(passage, drawn)
+  expect progress.needs.size == 3
+  progress.try_passage(passage, drawn + [named(3, "b")])
+  expect progress.needs.keys() == ["a"]
+  progress.try_passage(passage, drawn + [unnamed(3)])
+  expect progress.needs.keys() == ["a"]
+}
+
+test "an attempt that a revision leaves with nothing to ask clears nothing" {
+  var progress = Progress(), attempt = Attempt()
+  progress.try_passage(love_named(["a"]), [form(1, [:dative])])
+  for answer in drawing(love_named(["a"]).diagrams[0]) {
+    _ = progress.answer(edit attempt, Catalog(), love_named(["a"]), answer)
+  }
+
+  expect progress.answer(edit attempt, Catalog(), love_named([""]), unnamed(3)) is :accepted
+  expect attempt.is_finished(love_named([""])) and progress.need("subject") == 1
 }
