@@ -485,6 +485,183 @@ test "whatever fails, an answer that was accepted is kept" with scenarios {
   })
 }
 
+// Returns the attempt after the answers, which all have to be accepted.
+fn accept_all(student: TestClient, id: Str, answers: [Answer]) -> Reply {
+  for answer in answers {
+    expect give(student, id, answer).text_at("verdict") == "accepted"
+  }
+
+  student.get("/passages/{id}/attempt")
+}
+
+// Places and parses every word, as that diagram of the passage does.
+fn work_through(student: TestClient, id: Str, diagram: Size = 0) -> Reply {
+  passage = Passage(samples.draft(log_in("prof").get("/passages/{id}").body))
+  accept_all(student, id, samples.drawing(passage.diagrams[diagram]))
+}
+
+fn verdict(student: TestClient, id: Str, answer: Answer) -> Text {
+  give(student, id, answer).text_at("verdict")
+}
+
+fn yours(view: Reply) -> List<Bool> {
+  json.parse(view.body).at("approved").items().map(it => it.at("is_yours").bool())
+}
+
+fn shown_names(view: Reply) -> List<Text?> {
+  json.parse(view.body).at("words").items().map(it => it.at("construction").opt_text())
+}
+
+fn asks_name(view: Reply, word: Int, choices: List<Text>) -> Bool {
+  view.json_at("finished") == "false"
+    and view.text_at("question.type") == "construction"
+    and view.int_at("question.word") == word
+    and view.json_at("question.choices") == json.encode(choices)
+}
+
+// Runs the scene with the four passages that name constructions, whose ids it gets by their
+// letters.
+fn with_named_library(scene: fn(Map<Text, Text>)) {
+  with_server(() => {
+    var ids = Map<Text, Text>()
+    for letter, draft in samples.named_drafts() { ids[letter] = add_passage(json.encode(draft)) }
+    scene(ids)
+  })
+}
+
+fn revise(id: Str, change: fn(edit Draft)) -> Int {
+  instructor = log_in("prof")
+  var draft = samples.draft(instructor.get("/passages/{id}").body)
+  change(edit draft)
+  instructor.put("/passages/{id}", json.encode(draft)).status()
+}
+
+const genitives: List<Text> = ["objective genitive", "possessive genitive", "subjective genitive"]
+
+test "a student has to choose between the genitives, and clears only the one that they name"
+    with scenarios {
+  with_named_library(ids => {
+    (love, ann) = (ids["C"], sign_up("ann"))
+    _ = begin(ann, love)
+    view = work_through(ann, love)
+    expect asks_name(view, 3, genitives) and view.int_at("open_diagrams") == 2
+    expect not view.contains("approved") and shown_names(view).all(it => it is none)
+    expect view.text_at("question.prompt") == "Which construction does Χριστοῦ have, if any?"
+
+    for name in ["objektive genitive", "modifier"] {
+      expect verdict(ann, love, named(3, name)) == "unknown_construction"
+    }
+
+    expect verdict(ann, love, named(1, "possessive genitive")) == "extra_detail"
+    expect ann.get("/progress").json_at("missed") == "[]"
+    for wrong in [named(3, "possessive genitive"), unnamed(3)] {
+      expect verdict(ann, love, wrong) == "wrong_construction"
+    }
+
+    both = `[{"construction":"objective genitive","need":1},{"construction":"subjective genitive","need":1}]`
+    expect ann.get("/progress").json_at("missed") == both
+    finished = accept_all(ann, love, [named(3, " Objective  GENITIVE")])
+    expect finished.text_at("words.3.construction") == "objective genitive"
+    expect yours(finished) == [false, true] and ann.get("/progress").json_at("missed") == both
+    expect verdict(ann, love, named(3, "subjective genitive")) == "other_reading"
+
+    _ = (begin(ann, love), work_through(ann, love), give(ann, love, named(3, "objective genitive")))
+    expect ann.get("/progress").json_at("missed")
+      == `[{"construction":"subjective genitive","need":1}]`
+  })
+}
+
+test "a student is asked just for the names that their reading has and they haven't given"
+    with scenarios {
+  with_named_library(ids => {
+    (mute, search, bob, cat) = (ids["M"], ids["J"], sign_up("bob"), sign_up("cat"))
+    _ = (begin(bob, mute), accept_all(bob, mute, [named(5, "substantival adjective")]))
+    expect asks_name(work_through(bob, mute), 0, ["genitive absolute"])
+    expect yours(accept_all(bob, mute, [named(0, "genitive absolute")])) == [true]
+
+    _ = begin(cat, search)
+    expect yours(work_through(cat, search, 0)) == [true, false]
+    _ = begin(cat, search)
+    expect asks_name(work_through(cat, search, 1), 0, ["command"])
+    expect verdict(cat, search, unnamed(0)) == "other_reading"
+    expect yours(accept_all(cat, search, [named(0, "command")])) == [false, true]
+  })
+}
+
+test "students keep their readings as names are corrected, reordered and added" with scenarios {
+  with_named_library(ids => {
+    (love, ann, bob, cat) = (ids["C"], sign_up("ann"), sign_up("bob"), sign_up("cat"))
+    objective = named(3, "objective genitive")
+    _ = (begin(ann, love), work_through(ann, love), accept_all(ann, love, [objective]))
+    _ = (begin(bob, love), accept_all(bob, love, [objective]))
+    for name in ["genitive of objekt", "genitive of object"] {
+      expect revise(love, draft => draft.diagrams[1].nodes[3].construction = name) == 200
+    }
+
+    start([])
+    view = bob.get("/passages/{love}/attempt")
+    expect view.text_at("words.3.construction") == "genitive of object"
+    expect view.int_at("open_diagrams") == 1
+    expect verdict(bob, love, named(3, "subjective genitive")) == "other_reading"
+    expect verdict(bob, love, objective) == "unknown_construction"
+    expect yours(work_through(bob, love)) == [false, true]
+    expect yours(ann.get("/passages/{love}/attempt")) == [false, true]
+
+    for dropped in [1, 0] {
+      expect revise(love, draft => _ = draft.diagrams.remove(dropped)) == 409
+    }
+
+    expect revise(love, draft => draft.diagrams.reverse()) == 200
+    expect yours(bob.get("/passages/{love}/attempt")) == [true, false]
+    expect revise(
+      love,
+      draft => for edit diagram in draft.diagrams {
+        diagram.nodes[4].construction = "progressive present"
+      },
+    ) == 200
+
+    finished = bob.get("/passages/{love}/attempt")
+    expect finished.json_at("finished") == "true" and shown_names(finished)[4] is none
+    _ = begin(cat, love)
+    expect work_through(cat, love).int_at("question.word") == 3
+    asked = accept_all(cat, love, [named(3, "subjective genitive")])
+    expect asks_name(asked, 4, ["progressive present"])
+  })
+}
+
+test "a student may follow a diagram that names nothing" with scenarios {
+  with_named_library(ids => {
+    (kingdom, dan) = (ids["K"], sign_up("dan"))
+    expect revise(kingdom, draft => {
+      draft.diagrams.push(draft.diagrams[0])
+      draft.diagrams[1].nodes[4].construction = none
+    }) == 200
+
+    _ = begin(dan, kingdom)
+    expect asks_name(work_through(dan, kingdom), 4, genitives)
+    expect verdict(dan, kingdom, named(4, "subjective genitive")) == "extra_detail"
+    expect yours(accept_all(dan, kingdom, [unnamed(4)])) == [false, true]
+  })
+}
+
+test "two names and a correction that are sent at once leave the student in one reading"
+    with scenarios {
+  with_server(() => {
+    (love, ann, instructor) = (add_passage(samples.love_json), sign_up("ann"), log_in("prof"))
+    _ = (begin(ann, love), work_through(ann, love))
+    corrected = samples.love_json.replace(`"objective genitive"`, `"genitive of object"`)
+    replies = simulate(only: [], () => tasks.map_index(3, i => match i {
+      0 => give(ann, love, named(3, "subjective genitive"))
+      1 => give(ann, love, named(3, "objective genitive"))
+      else => instructor.put("/passages/{love}", corrected)
+    }))
+
+    expect replies.all(reply => reply.status() == 200)
+    accepted = replies[..2].map(reply => reply.text_at("verdict") == "accepted")
+    expect accepted[0] != accepted[1] and yours(ann.get("/passages/{love}/attempt")) == accepted
+  })
+}
+
 // A passage in the model, with each student's accepted answers once they've started it.
 data Modeled { id: Text, draft: Draft, accepted: [List<Answer>?; 2] = [none, none] }
 
