@@ -1,0 +1,255 @@
+// A slow model of naming constructions, written from the rules in NOTES.md. It has no marks and no
+// index. Each accepted answer lists the diagrams that it fits, and every revision rewrites those
+// lists.
+import random
+import server/saved_state
+import ./access
+import ./answers { Answer, Verdict }
+import ./grammar { Feature }
+import ./model { pick }
+import ./passage { Draft, DraftDiagram, DraftNode, Passage, Word }
+import ./replies
+import ./revision { revised }
+import ./samples { form, link, named, unnamed, verb }
+import ./state { State }
+
+// A diagram of a verb and two nouns. The first noun is genitive, and the second is `case`.
+data Reading { case: Feature, names: [Text?; 3] }
+
+// The last is a relation's label too, which is what an unnamed noun counts under.
+const names: List<Text> = ["a", "b", "c d", "modifier"]
+
+fn random_name(edit rng: random.Rng) -> Text? {
+  if rng.below(3) == 0 { none } else { pick(edit rng, names) }
+}
+
+fn random_reading(edit rng: random.Rng) -> Reading {
+  Reading {
+    case: pick(edit rng, [Feature.genitive, :dative]),
+    names: [none, random_name(edit rng), random_name(edit rng)],
+  }
+}
+
+fn respelled(edit rng: random.Rng, name: Str) -> Text {
+  if rng.below(2) == 0 { name } else { " {name.upper_ascii().replace(" ", "  ")}" }
+}
+
+fn passage_of(edit rng: random.Rng, readings: [Reading]) -> Passage {
+  noun = Word { text: "λόγου", readings: [[:noun, :genitive], [:noun, :dative]] }
+  diagrams = readings.map(reading => {
+    var nodes: List<DraftNode> = [DraftNode { relation: :main_verb }]
+    for word in 1..3 {
+      nodes.push(DraftNode {
+        parsing: [:noun, if word == 1 { :genitive } else { reading.case }],
+        head: 0,
+        relation: :modifier,
+        construction: reading.names[word].map(name => respelled(edit rng, name)),
+      })
+    }
+
+    DraftDiagram { nodes }
+  })
+
+  words: List<Word> = [Word { text: "ἔστιν", readings: [[:verb]] }, noun, noun]
+  Passage(Draft { reference: "random", words, diagrams })
+}
+
+// `word` is none for the answer that gives the second noun's case.
+data Accepted { word: Size?, fits: List<Bool> }
+
+data Model {
+  readings: List<Reading>,
+  other: Reading,  // the library's other passage
+  accepted: List<Accepted> = [],
+  was_finished: Bool = false,  // by an answer
+  missed: Set<Text> = Set(),
+  needs: Map<Text, Int> = Map(),
+}
+
+fn Model.is_open(self) -> List<Bool> {
+  List.filled_by(@readings.size, at => @accepted.all(it => it.fits[at]))
+}
+
+fn Model.open(self) -> List<Reading> {
+  List.filled_by(@readings.size, at => at).filter(at => @is_open()[at]).map(at => @readings[at])
+}
+
+fn Model.has_answered(self, word: Size?) -> Bool { @accepted.any(it => it.word == word) }
+
+fn Model.shown(self) -> List<Text?> {
+  List.filled_by(3, word => if @has_answered(word) { @open()[0].names[word] } else { none })
+}
+
+// The word whose construction is asked for.
+fn Model.asked(self) -> Size? {
+  if @was_finished or not @has_answered(none) { return none }
+  for word in 0..3 {
+    if not @has_answered(word) and @open().any(it => it.names[word] is not none) { return word }
+  }
+
+  none
+}
+
+fn Model.is_finished(self) -> Bool { @has_answered(none) and @asked() is none }
+
+fn Model.choices(self, word: Size) -> List<Text> {
+  case = if word == 1 { Feature.genitive } else { @open()[0].case }
+  names.filter(name => (@readings + [@other]).any(it => {
+    (case is :genitive and it.names[1] == name) or (case == it.case and it.names[2] == name)
+  }))
+}
+
+fn Model.verdict_on_name(self, word: Size, name: Text?) -> Verdict {
+  if @open().any(it => it.names[word] == name) { return :accepted }
+  if @readings.any(it => it.names[word] == name) { return :other_reading }
+  if name is none { return :wrong_construction }
+  if not (@readings + [@other]).any(it => it.names.has(name)) { return :unknown_construction }
+  if @open().any(it => it.names[word] is none) { :extra_detail } else { :wrong_construction }
+}
+
+fn Model.accept(edit self, take answer: Accepted) {
+  counts = not @is_finished()
+  @accepted.push(answer)
+  if not counts or not @is_finished() { return }
+
+  @was_finished = true
+  has_unnamed_noun = @readings.any(it => it.names[1..].has(none))
+  for name in names {
+    is_practiced = @shown().has(name) or (name == "modifier" and has_unnamed_noun)
+    if is_practiced and not @missed.has(name) and edit @needs.get(name) is some(need) { need -= 1 }
+  }
+
+  @needs.retain((_, need) => need > 0)
+}
+
+fn Model.miss(edit self, word: Size) {
+  if @is_finished() { return }
+  for reading in @open() {
+    name = reading.names[word] else "modifier"
+    if not @missed.has(name) { @needs.increment(name) }
+    @missed.add(name)
+  }
+}
+
+// The positions of the revised diagrams that an old one lives on as.
+fn Model.heirs(self, at: Size, after: [Reading]) -> List<Int> {
+  twins = List.filled_by(after.size, it => it).filter(it => after[it] == @readings[at])
+  if not twins.is_empty() { return twins }
+  is_renamed = after.get(at) is some(it) and it.case == @readings[at].case and not @readings.has(it)
+  if is_renamed { [at] } else { [] }
+}
+
+// Returns false if the revision is refused.
+fn Model.revise(edit self, after: [Reading]) -> Bool {
+  heirs = List.filled_by(@readings.size, at => @heirs(at, after))
+  if heirs.any(it => it.is_empty()) { return false }
+  for edit answer in @accepted {
+    still = List.filled_by(after.size, at => any old_at, fitted in answer.fits {
+      fitted and heirs[old_at].has(at)
+    })
+
+    answer.fits = List.filled_by(after.size, at => {
+      is_added = not heirs.any(it => it.has(at))
+      still[at]
+        or (is_added and any other, reading in after {
+          still[other] and match answer.word {
+            some(word) => reading.names[word] == after[at].names[word]
+            none => reading.case == after[at].case
+          }
+        })
+    })
+  }
+
+  @readings = after
+  true
+}
+
+fn random_revision(edit rng: random.Rng, before: [Reading]) -> List<Reading> {
+  var after = copy before
+  for _ in 0..=rng.below(3) {
+    at = rng.below(after.size)
+    match rng.below(8) {
+      0 => rng.shuffle(edit after)
+      1 => if after.size > 1 { _ = after.remove(at) }
+      2 => if after.size < 5 { after.insert(at, random_reading(edit rng)) }
+      3 => if after.size < 5 { after.push(after[at]) }
+      else => after[at].names[1 + rng.below(2)] = random_name(edit rng)
+    }
+  }
+
+  after
+}
+
+fn ann() -> access.Student {
+  access.writer_for(saved_state.fake_tx("ann", Moment.epoch()))
+}
+
+fn say(edit state: State, answer: Answer) -> Verdict {
+  replies.give_answer(edit state, ann(), "own", answer).verdict
+}
+
+// Starts the passage, and gives all that every diagram agrees on. That leaves the second noun's
+// case.
+fn begin(edit state: State, edit model: Model) {
+  model = Model { readings: model.readings, other: model.other, needs: model.needs }
+  _ = replies.begin(edit state, ann(), "own")
+  agreed: List<Answer> = [verb(0), form(0, [:verb]), :implied_subject, form(1, [:noun, :genitive])]
+  for answer in agreed + [link(1, 0, :modifier), link(2, 0, :modifier)] {
+    expect say(edit state, answer) is :accepted
+  }
+}
+
+fn expect_agreement(state: State, model: Model) {
+  view = replies.show(state, ann(), "own")
+  expect view.open_diagrams == model.open().size and view.open_diagrams > 0
+  expect view.finished == model.is_finished()
+  expect view.words.map(it => it.construction) == model.shown()
+  if view.approved is some(diagrams) { expect diagrams.map(it => it.is_yours) == model.is_open() }
+  if model.asked() is some(word) {
+    expect view.question?.word == word and view.question?.choices == model.choices(word)
+  }
+
+  progress = state.progress.get("ann") else panic("she has begun")
+  expect ann().own(progress).needs == model.needs
+}
+
+test "naming agrees with the model, through any series of revisions" (seed: u32) {
+  var rng = random.new(seed), state = State {}
+  var model = Model {
+    readings: List.filled_by(1 + rng.below(3), _ => random_reading(edit rng)),
+    other: random_reading(edit rng),
+  }
+
+  state.passages.put("own", passage_of(edit rng, model.readings))
+  state.passages.put("other", passage_of(edit rng, [model.other]))
+  begin(edit state, edit model)
+  for _ in 0..40 {
+    match rng.below(16) {
+      0 => begin(edit state, edit model)
+      1..=2 => {
+        case = pick(edit rng, model.open()).case
+        expect say(edit state, form(2, [:noun, case])) is :accepted
+        model.accept(Accepted { word: none, fits: model.readings.map(it => it.case == case) })
+      }
+      3..=8 => {
+        after = random_revision(edit rng, model.readings)
+        stored = state.passages.get("own") else panic("it was added")
+        latest = revised(stored, passage_of(edit rng, after))
+        expect (latest is not none) == model.revise(after)
+        if latest is some(passage) { state.passages.put("own", passage) }
+      }
+      else => {
+        (word, name) = (1 + rng.below(2), random_name(edit rng))
+        answer = name.map(it => named(word, respelled(edit rng, it))) else unnamed(word)
+        verdict = model.verdict_on_name(word, name)
+        expect say(edit state, answer) == verdict
+        if verdict is :wrong_construction { model.miss(word) }
+        if verdict is :accepted {
+          model.accept(Accepted { word, fits: model.readings.map(it => it.names[word] == name) })
+        }
+      }
+    }
+
+    expect_agreement(state, model)
+  }
+}
