@@ -56,15 +56,18 @@ pub fn Attempt.answer(edit self, library: Catalog, passage: Passage, answer: Ans
 
   verdict = judge(library, passage, @answers, answer)
   if verdict is :accepted {
-    was_finished = @is_finished(passage)
     kept = as_kept(passage, answer)
     if not is_repeat(@answers, kept) { @answers.push(kept) }
-    if not was_finished {
-      @asks_for_names = next_question(passage, @answers) is not none
-    }
   }
 
   verdict
+}
+
+// Call this after an answer to an unfinished attempt. If there's nothing left to ask, it finishes
+// the attempt for good, and returns true.
+pub fn Attempt.try_to_finish(edit self, passage: Passage) -> Bool {
+  @asks_for_names = next_question(passage, @answers) is not none
+  not @asks_for_names
 }
 
 pub spec fn extends_by(later: [Answer], earlier: [Answer], answer: Answer) -> Bool {

@@ -2,7 +2,7 @@ import random
 import ./model { pick, random_passage, truths }
 import ./questions { Question }
 import ./revision { revised }
-import ./samples { drawing, form, light, link, love_named, named, unnamed, verb }
+import ./samples { form, light, link, love_named, named, verb }
 import ./sketch { Place, sketch }
 
 test "only an accepted answer that says something new is kept" {
@@ -80,18 +80,4 @@ test "a repeated name is judged anew, and is kept only if a revision has changed
 
   expect attempt.answers.size == 2
   expect after.diagrams.map(it => is_open(it, attempt.answers)) == [false, true]
-}
-
-test "a name that's added reopens an attempt unless an answer finished it" {
-  (bare, labeled) = (love_named([""]), love_named(["a"]))
-  var finished = Attempt(), emptied = Attempt()
-  for answer in drawing(bare.diagrams[0]) {
-    _ = finished.answer(Catalog(), bare, answer)
-    _ = emptied.answer(Catalog(), labeled, answer)
-  }
-
-  // This answer comes once a revision has left nothing to ask, so it isn't what finished it.
-  _ = emptied.answer(Catalog(), bare, unnamed(1))
-  expect finished.is_finished(bare) and emptied.is_finished(bare)
-  expect finished.is_finished(labeled) and emptied.question(labeled) == :construction(3)
 }

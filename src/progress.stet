@@ -103,7 +103,7 @@ pub fn Progress.answer(
 
   if verdict.is_mistake {
     @count_missed(edit attempt, missed_by(passage, attempt.answers, answer))
-  } else if attempt.is_finished(passage) {
+  } else if attempt.try_to_finish(passage) {
     for name in practiced(passage, attempt.answers) {
       if not attempt.missed.has(name) { @ease(name) }
     }

@@ -114,3 +114,17 @@ test "an attempt that a revision leaves with nothing to ask clears nothing" {
   expect progress.answer(edit attempt, Catalog(), love_named([""]), unnamed(3)) is :accepted
   expect attempt.is_finished(love_named([""])) and progress.need("subject") == 1
 }
+
+test "a name that's added reopens an attempt unless an answer finished it" {
+  (bare, labeled) = (love_named([""]), love_named(["a"]))
+  var progress = Progress(), finished = Attempt(), emptied = Attempt()
+  for answer in drawing(bare.diagrams[0]) {
+    _ = progress.answer(edit finished, Catalog(), bare, answer)
+    _ = progress.answer(edit emptied, Catalog(), labeled, answer)
+  }
+
+  // This answer comes once a revision has left nothing to ask, so it isn't what finished it.
+  _ = progress.answer(edit emptied, Catalog(), bare, unnamed(1))
+  expect finished.is_finished(bare) and emptied.is_finished(bare)
+  expect finished.is_finished(labeled) and emptied.question(labeled) == :construction(3)
+}
