@@ -28,15 +28,19 @@ pub type DependentRelation = Relation where it is not :main_verb, "can't be main
 pub data Connection { word: Size, head: Size, relation: DependentRelation }
 
 // These two get their `mark` once they're accepted, and from then on it alone says what they fit.
-// A name's length is checked in src/replies.stet.
-pub type Name = Text where not it.is_blank(), "can't be blank"
-pub data Construction { word: Size, name: Name, mark: Mark? = none }
+pub data Construction { word: Size, name: Text, mark: Mark? = none }
 pub Construction is Json { skip mark }
 pub Construction is store.Row
 
 pub data NoConstruction { word: Size, mark: Mark? = none }
 pub NoConstruction is Json { skip mark }
 pub NoConstruction is store.Row
+
+// An answer has to go through this before it's judged.
+pub fn Answer.normalized(self) -> Answer {
+  :construction(said) = self else return self
+  :construction(Construction { ..said, name: normalized(said.name) })
+}
 
 // The word whose construction the answer gives or denies.
 pub fn Answer.named_word(self) -> Size? {
@@ -54,6 +58,9 @@ pub fn Answer.mark(self) -> Mark? {
     :main_verb(_) | :form(_) | :connection(_) | :implied_subject => none
   }
 }
+
+// A name without its mark would stop fitting when it's corrected.
+pub fn Answer.is_storable(self) -> Bool { @named_word() is none or @mark() is not none }
 
 pub fn Answer.is_within(self, word_count: Int) -> Bool {
   match self {
@@ -88,13 +95,13 @@ pub fn fits(diagram: Diagram, answer: Answer) -> Bool {
       and node.head == link.head
       and node.relation == link.relation
     :implied_subject => main_subject(diagram) is none
-    :construction(said) => diagram.nodes.get(said.word) is some(node) and match said.mark {
+    :construction(said) => said.word < diagram.nodes.size and match said.mark {
       some(mark) => diagram.has_mark(said.word, mark)
-      none => node.name() == normalized(said.name)
+      none => diagram.name(said.word) == said.name
     }
-    :no_construction(said) => diagram.nodes.get(said.word) is some(node) and match said.mark {
+    :no_construction(said) => said.word < diagram.nodes.size and match said.mark {
       some(mark) => diagram.has_mark(said.word, mark)
-      none => node.construction is none
+      none => diagram.name(said.word) is none
     }
   }
 }
@@ -210,13 +217,11 @@ pub fn judge(library: Catalog, passage: Passage, earlier: [Answer], answer: Answ
   // word unnamed.
   spec fits_none = every diagram in passage.diagrams { not fits(diagram, answer) }
   claim (result is :unknown_construction)
-    == (fits_none
-      and answer is :construction(said)
-      and not has_name(library, normalized(said.name)))
+    == (fits_none and answer is :construction(said) and not has_name(library, said.name))
 
   claim if fits_none and answer is :construction(said) and result is not :unknown_construction {
     (result is :extra_detail) == any diagram in passage.diagrams {
-      is_open(diagram, earlier) and diagram.nodes[said.word].construction is none
+      is_open(diagram, earlier) and diagram.name(said.word) is none
     }
   }
 
@@ -266,10 +271,9 @@ pub fn judge(library: Catalog, passage: Passage, earlier: [Answer], answer: Answ
     }
     :main_verb(_) | :implied_subject => :wrong_connection
     :construction(said) => {
-      if not has_name(library, normalized(said.name)) { return :unknown_construction }
-      may_be_unnamed = diagrams.any(
-        diagram => diagram.nodes[said.word].construction is none and is_open(diagram, earlier)
-      )
+      if not has_name(library, said.name) { return :unknown_construction }
+      may_be_unnamed =
+        diagrams.any(diagram => diagram.name(said.word) is none and is_open(diagram, earlier))
       if may_be_unnamed { :extra_detail } else { :wrong_construction }
     }
     :no_construction(_) => :wrong_construction
@@ -319,7 +323,7 @@ pub proof fn approved_readings_are_valid(
     })).is_mistake
   }
 
-  claim match node.construction {
+  claim match passage.diagrams[number].name(word) {
     none =>
       not judge(library, passage, earlier, :no_construction(NoConstruction { word })).is_mistake
     some(name) =>
@@ -344,12 +348,11 @@ spec fn is_true_of(diagram: Diagram, answer: Answer) -> Bool {
     }
     :construction(said) => said.word < nodes.size and match said.mark {
       some(mark) => diagram.has_mark(said.word, mark)
-      none =>
-        nodes[said.word].construction is some(name) and normalized(name) == normalized(said.name)
+      none => said.word < diagram.names.size and diagram.names[said.word] == said.name
     }
     :no_construction(said) => said.word < nodes.size and match said.mark {
       some(mark) => diagram.has_mark(said.word, mark)
-      none => nodes[said.word].construction is none
+      none => said.word >= diagram.names.size or diagram.names[said.word] is none
     }
   }
 }

@@ -83,7 +83,7 @@ test "the subject is implied only if the main verb has none" {
 }
 
 test "a name fits the diagrams that give it, whatever its capitals and spacing" {
-  expect judge(Catalog(), love(), [], named(3, " Objective  GENITIVE")) is :accepted
+  expect judge(Catalog(), love(), [], named(3, " Objective  GENITIVE").normalized()) is :accepted
   expect judge(Catalog(), love(), [], unnamed(1)) is :accepted
   earlier = [as_kept(love(), named(3, "objective genitive"))]
   expect judge(Catalog(), love(), earlier, named(3, "subjective genitive")) is :other_reading
@@ -94,7 +94,7 @@ test "a name that fits no diagram is unknown, or else extra, or else wrong" {
   name = each("objektive genitive", "modifier", "subject")
   expect judge(library, love(), [], named(each(1, 3), name)) is :unknown_construction
   expect judge(library, love(), [], named(1, "possessive genitive")) is :extra_detail
-  expect judge(library, love(), [], named(3, "Possessive genitive")) is :wrong_construction
+  expect judge(library, love(), [], named(3, "possessive genitive")) is :wrong_construction
   expect judge(library, love(), [], unnamed(3)) is :wrong_construction
 }
 

@@ -15,10 +15,9 @@ pub type Attempt {
   // It's cleared by the answer that finishes the attempt, so that a name which the instructor adds
   // later can't reopen it. An attempt from before names were asked for lacks it until its next
   // answer, so it too stays finished if it was.
-  asks_for_names: Bool = false,
+  pub readonly asks_for_names: Bool = false,
 }
-  // A name without its mark would stop fitting when it's corrected.
-  claim every answer in @answers { answer.named_word() is none or answer.mark() is not none }
+  claim every answer in @answers { answer.is_storable() }
 
 pub Attempt is store.Row
 
@@ -83,7 +82,7 @@ pub fn Attempt.note_missed(edit self, construction: Str) -> Bool {
 
 // An answer that says nothing new isn't kept, so an attempt has at most ten or so for each word.
 fn is_repeat(earlier: [Answer], answer: Answer) -> Bool {
-  require answer.named_word() is none or answer.mark() is not none
+  require answer.is_storable()
   claim if result {
     every diagram: Diagram {
       if is_open(diagram, earlier) { fits(diagram, answer) }

@@ -69,7 +69,7 @@ test "a repeated name is judged anew, and is kept only if a revision has changed
   before = love_named(["a", "a"])
   after = revised(before, love_named(["b", "c"])) else panic("both are renamed")
   var attempt = Attempt()
-  for name in ["a", "A"] { _ = attempt.answer(Catalog(), before, named(3, name)) }
+  for _ in 0..2 { _ = attempt.answer(Catalog(), before, named(3, "a")) }
   expect attempt.answers.size == 1
   expect after.diagrams.map(it => is_open(it, attempt.answers)) == [true, true]
 

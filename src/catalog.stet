@@ -2,7 +2,7 @@
 // each change, and builds them again at each start.
 import server/store
 import ./grammar { Feature, Parsing, allows, kind_of }
-import ./passage { Passage }
+import ./passage { Diagram, Passage }
 import ./spelling { form_key }
 
 pub type Catalog = store.Table<Text, Passage, store.InMemory, PassageIndexes>
@@ -10,7 +10,8 @@ pub type Catalog = store.Table<Text, Passage, store.InMemory, PassageIndexes>
 pub data PassageIndexes {
   reading: store.Index<(Text, u64)>,  // a word's `form_key`, and a reading's features as bits
   construction: store.Index<Text>,    // names, and the relations that stand in for them
-  name: store.Index<(Text, Text)>,    // a word's kind, and the name that a diagram gives it
+  name: store.Index<Text>,
+  kind_and_name: store.Index<(Text, Text)>,
 }
 
 pub PassageIndexes is store.Indexes<Text, Passage> {
@@ -19,10 +20,28 @@ pub PassageIndexes is store.Indexes<Text, Passage> {
       @construction.has(name) == ((old @construction).has(name) or passage.constructions.has(name))
     }
 
+    claim every name: Text {
+      @name.has(name) == ((old @name).has(name) or gives_name(passage.diagrams, name))
+    }
+
     for name in passage.constructions { @construction.add(name) }
-    for diagram in passage.diagrams {
-      for node in diagram.nodes {
-        if node.name() is some(name) { @name.add((kind_of(node.parsing).name, name)) }
+    for at, diagram in passage.diagrams {
+      invariant every name: Text {
+        @name.has(name) == ((old @name).has(name) or gives_name(passage.diagrams[..at], name))
+      }
+
+      for word, given in diagram.names {
+        invariant every name: Text {
+          @name.has(name)
+            == ((old @name).has(name)
+              or gives_name(passage.diagrams[..at], name)
+              or any done in 0..word { diagram.names[done] == name })
+        }
+
+        if given is some(name) {
+          @name.add(name)
+          @kind_and_name.add((kind_of(diagram.nodes[word].parsing).name, name))
+        }
       }
     }
 
@@ -43,7 +62,17 @@ pub fn has_construction(library: Catalog, name: Str) -> Bool {
 
 // Whether any passage gives any word this name. A relation that stands in for one doesn't count.
 pub fn has_name(library: Catalog, name: Str) -> Bool {
-  Feature.all.any(kind => library.count_by(it => it.name, (kind.name, name)) > 0)
+  claim result == any id: Text {
+    library.row(id) is some(passage) and gives_name(passage.diagrams, name)
+  }
+
+  library.count_by(it => it.name, name) > 0
+}
+
+spec fn gives_name(diagrams: [Diagram], name: Str) -> Bool {
+  any diagram in diagrams {
+    any given in diagram.names { given == name }
+  }
 }
 
 // Returns the first `limit` of the names that passages give to words of this kind, in order.
@@ -51,7 +80,7 @@ pub fn first_names(library: Catalog, kind: Feature, limit: Size) -> List<Text> {
   // Thousands of passages may share a name, so each step skips the rest of those.
   var names = List<Text>(), last = ""
   while names.size < limit
-      and library.all_by(it => it.name).under(kind.name).after((kind.name, last)).first()
+      and library.all_by(it => it.kind_and_name).under(kind.name).after((kind.name, last)).first()
         is some(row) {
     last = row.walk_key().1
     names.push(last)

@@ -15,16 +15,31 @@ pub fn choices_for(
   word: Size,
 ) -> List<Text> {
   require word < passage.words.size
+  claim offers_own_names(result, passage, answers, word)
 
-  var names = Set<Text>()
-  for diagram in passage.diagrams {
-    if is_open(diagram, answers) and diagram.nodes[word].name() is some(name) { names.add(name) }
-  }
-
+  open = passage.diagrams.filter(diagram => is_open(diagram, answers))
+  own = open.filter_map(diagram => diagram.name(word))
+  prove offers_own_names(own, passage, answers, word)
+  var names = Set.of(own)
   kind = kind_of(entry_of(passage, answers, word).parsing)
   for name in first_names(library, kind, max_choices) {
+    invariant every kept in own { names.has(kept) }
+
     if names.size < max_choices { names.add(name) }
   }
 
+  prove every kept in own { names.keys().has(kept) }
   names.keys().sorted()
+}
+
+// Whichever open diagram the student follows, its name for the word is there.
+pub spec fn offers_own_names(
+  choices: [Text],
+  passage: Passage,
+  answers: [Answer],
+  word: Int,
+) -> Bool {
+  every diagram in passage.diagrams {
+    if is_open(diagram, answers) and diagram.name(word) is some(name) { choices.has(name) }
+  }
 }

@@ -71,7 +71,7 @@ pub proof fn each_question_has_a_reply(
         relation: nodes[word].relation,
       }))
     }
-    :construction(word) => match nodes[word].construction {
+    :construction(word) => match diagram.name(word) {
       some(name) =>
         is_a_reply(diagram, answers, question, :construction(Construction { word, name }))
       none => is_a_reply(diagram, answers, question, :no_construction(NoConstruction { word }))

@@ -5,37 +5,56 @@
 // Each word numbers its own.
 pub type Mark = Size
 
-// Returns one word's marks in each diagram. `names` has what each calls the word, and `inherited`
-// has the marks that each gets from older diagrams, or none if it's new. Each name ends up with a
-// mark that's on just the diagrams that give it. An old mark serves if it can, so correcting a name
-// adds nothing to the passage, however often it's done.
+// Returns one word's marks in each revised diagram. `names` has what each calls the word, and
+// `inherited` has the marks that each gets from older diagrams, or none if it's new. Each name ends
+// up with a mark that's on just the diagrams that give it. An old mark serves if it can, so
+// correcting a name adds nothing to the passage, however often it's done.
 pub fn assign_marks(names: [Text?], inherited: [List<Mark>?]) -> List<List<Mark>> {
   require names.size == inherited.size
+  claim result.size == names.size
+
+  // A diagram keeps the marks that it inherits, and gains none that another one inherits.
+  claim every at, given in inherited {
+    if given is some(own) {
+      (every mark in own { result[at].has(mark) })
+        and every mark in result[at] { own.has(mark) or not is_inherited(inherited, mark) }
+    }
+  }
 
   positions = List.filled_by(names.size, at => Size(at))
   groups = positions.group_by(at => names[at])
-  var marks = positions.map(at => inherited[at] else {
+  carried = positions.map(at => inherited[at] else {
     // An answer fits a new diagram if it fits one that gives the word the same name.
     merged(groups[names[at]].filter_map(other => inherited[other]))
   })
 
-  var holders = Map<Mark, List<Size>>()
-  for at in positions {
-    for mark in marks[at] { holders.get_or_insert(mark, []).push(at) }
+  marked = holders(carried)
+  unused = (merged(carried).max() else -1) + 1
+  positions.map(at => {
+    group = groups[names[at]]
+    if marked.has(group) { carried[at] } else { carried[at] + [unused + group[0]] }
+  })
+}
+
+// For each mark, returns the positions of the diagrams that have it.
+fn holders(marks: [List<Mark>]) -> Set<List<Size>> {
+  var by_mark = Map<Mark, List<Size>>()
+  for at, own in marks {
+    for mark in own { by_mark.get_or_insert(mark, []).push(at) }
   }
 
-  marked = Set.of(holders.values())
-  var unused = (holders.keys().max() else -1) + 1
-  for _, group in groups {
-    if marked.has(group) { continue }
-    for at in group { marks[at].push(unused) }
-    unused += 1
-  }
+  Set.of(by_mark.values())
+}
 
-  marks
+spec fn is_inherited(inherited: [List<Mark>?], mark: Mark) -> Bool {
+  any given in inherited { given is some(marks) and marks.has(mark) }
 }
 
 pub fn merged(lists: [List<Mark>]) -> List<Mark> {
+  claim every mark: Mark {
+    result.has(mark) == any list in lists { list.has(mark) }
+  }
+
   var marks = lists.flat_map(list => list).sorted()
   marks.dedup()
   marks
@@ -48,4 +67,4 @@ expect assign_marks(["b", "c"], [[0], [1]]) == [[0], [1]]
 expect assign_marks(["a", "a"], [[0], [1]]) == [[0, 2], [1, 2]]
 expect assign_marks(["a", "b"], [[0], [0]]) == [[0, 1], [0, 2]]
 expect assign_marks(["a", "b"], [[0, 2], [1, 2]]) == [[0, 2], [1, 2]]
-expect assign_marks(["a", "c", "a"], [none, none, [0]]) == [[0], [1], [0]]
+expect assign_marks(["a", "c", "a"], [none, none, [0]]) == [[0], [2], [0]]

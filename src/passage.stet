@@ -4,7 +4,7 @@ import json { Json }
 import unicode
 import server/store
 import ./grammar { Parsing, Relation, includes, is_same }
-import ./marks { Mark, assign_marks }
+import ./marks { Mark }
 
 // The longest sentence in the New Testament has a little over 200 words.
 const max_words = 256
@@ -34,16 +34,22 @@ pub data DraftNode is Json {
   construction: Label? = none,
 }
 
-// One approved reading of the whole sentence. Node i and `marks[i]` are about word i.
-pub data Diagram { translation: Translation?, nodes: List<Node>, marks: List<List<Mark>> = [] }
-pub Diagram is Json { skip marks }
+// One approved reading of the whole sentence. Item i of each list is about word i.
+pub data Diagram {
+  translation: Translation?,
+  nodes: List<Node>,
+  names: List<Text?> = [],  // each node's `name()`, which is slow to work out
+  marks: List<List<Mark>> = [],
+}
+
+pub Diagram is Json { skip names, marks }
 pub Diagram is store.Row
 
 pub fn Diagram.has_mark(self, word: Int, mark: Mark) -> Bool {
   @marks.get(word) is some(marks) and marks.has(mark)
 }
 
-pub fn Diagram.names(self) -> List<Text?> { @nodes.map(node => node.name()) }
+pub fn Diagram.name(self, word: Int) -> Text? { @names.get(word) else none }
 
 // `head` is the word that this one depends on. Only the main verb has none.
 pub data Node is Json { parsing: Parsing, head: Size?, relation: Relation, construction: Label? }
@@ -51,7 +57,7 @@ pub data Node is Json { parsing: Parsing, head: Size?, relation: Relation, const
 // A construction's name, as it's compared and shown.
 pub fn normalized(name: Str) -> Text { unicode.words(unicode.nfc(unicode.lower(name))).join(" ") }
 
-pub fn Node.name(self) -> Text? { normalized(try @construction) }
+fn Node.name(self) -> Text? { normalized(try @construction) }
 
 // What the word gives practice in: the instructor's name for it, or else its relation.
 pub fn Node.construction_name(self) -> Text { @name() else @relation.label }
@@ -74,13 +80,13 @@ pub Passage is store.Row {
     Passage {
       reference: old.reference,
       words: old.words,
-      diagrams: with_marks(old.diagrams, old.words.size, (_, _) => none),
+      diagrams: with_names_and_marks(old.diagrams),
       constructions: old.constructions,
     }
   }
 }
 
-// A passage as it was saved before its diagrams had marks.
+// A passage as it was saved before its diagrams had `names` and `marks`.
 type PassageV1 { reference: Label, words: Words, diagrams: List<Diagram>, constructions: Set<Text> }
   claim @diagrams.size > 0
   claim every word in @words { has_distinct_readings(word) }
@@ -89,29 +95,56 @@ type PassageV1 { reference: Label, words: Words, diagrams: List<Diagram>, constr
 
 pub PassageV1 is store.Row
 
-// `inherited` returns the marks that a diagram gets on a word from an earlier version of the
-// passage, or none if the diagram is new.
-pub fn Passage.inheriting(self, inherited: fn(Size, Size) -> List<Mark>?) -> Passage {
-  Passage { ..self, diagrams: with_marks(@diagrams, @words.size, inherited) }
+// `marks[word][at]` has the marks for that word in diagram `at`.
+pub fn Passage.with_marks(self, marks: [List<List<Mark>>]) -> Passage {
+  require marks.size == @words.size, every by_diagram in marks { by_diagram.size == @diagrams.size }
+  claim result.has_content_of(self)
+  claim every at, diagram in result.diagrams {
+    diagram.marks.size == marks.size and every word, own in diagram.marks { own == marks[word][at] }
+  }
+
+  diagrams = List.filled_by(@diagrams.size, at => Diagram {
+    ..@diagrams[at],
+    marks: marks.map(it => it[at]),
+  })
+
+  Passage { ..self, diagrams }
 }
 
-fn with_marks(
-  diagrams: [Diagram],
-  word_count: Size,
-  inherited: fn(Size, Size) -> List<Mark>?,
-) -> List<Diagram> {
-  by_word = List.filled_by(
-    word_count,
-    word => assign_marks(
-      diagrams.map(diagram => diagram.nodes[word].name()),
-      List.filled_by(diagrams.size, at => inherited(at, word)),
-    ),
-  )
+// Whether the two differ only in their marks.
+pub spec fn Passage.has_content_of(self, other: Passage) -> Bool {
+  @reference == other.reference
+    and @words == other.words
+    and identical(@constructions, other.constructions)
+    and @diagrams.size == other.diagrams.size
+    and every at, diagram in @diagrams {
+      diagram.nodes == other.diagrams[at].nodes
+        and diagram.names == other.diagrams[at].names
+        and diagram.translation == other.diagrams[at].translation
+    }
+}
 
-  List.filled_by(diagrams.size, at => Diagram {
-    ..diagrams[at],
-    marks: by_word.map(marks => marks[at]),
-  })
+// Until a passage is revised, a name's mark is the position of the first diagram that gives it.
+fn with_names_and_marks(diagrams: [Diagram]) -> List<Diagram> {
+  claim result.size == diagrams.size
+  claim every at, diagram in result {
+    diagram.nodes == diagrams[at].nodes and diagram.translation == diagrams[at].translation
+  }
+
+  claim every diagram in result { has_own_names(diagram) }
+
+  names = diagrams.map(diagram => diagram.nodes.map(node => node.name()))
+  var marked = List<Diagram>()
+  for at, diagram in diagrams {
+    var marks = List<List<Mark>>()
+    for word, name in names[at] {
+      marks.push([names[..at].find_where(other => other.get(word) == some(name)) else at])
+    }
+
+    marked.push(Diagram { ..diagram, names: names[at], marks })
+  }
+
+  marked
 }
 
 pub fn Passage.text(self) -> Text { @words.map(word => word.text).join(" ") }
@@ -182,6 +215,10 @@ pub fn Passage.new(draft: Draft) -> Passage {
     }
   }
 
+  claim if succeeds {
+    every diagram in result.diagrams { has_own_names(diagram) }
+  }
+
   for at, word in draft.words {
     if not word.readings.all(
       reading => reading.any(feature => feature.category is :part_of_speech)
@@ -199,9 +236,12 @@ pub fn Passage.new(draft: Draft) -> Passage {
 
   constructions =
     Set.of(diagrams.flat_map(diagram => diagram.nodes.map(node => node.construction_name())))
-  Passage { reference: draft.reference, words: draft.words, diagrams, constructions }.inheriting(
-    (_, _) => none
-  )
+  Passage {
+    reference: draft.reference,
+    words: draft.words,
+    diagrams: with_names_and_marks(diagrams),
+    constructions,
+  }
 }
 
 fn checked_diagram(draft: DraftDiagram, number: Int, words: [Word]) -> Diagram {
@@ -266,6 +306,10 @@ pub spec fn reaches_main_verb(nodes: [Node], word: Int, steps: Int) -> Bool {
   node = nodes.get(word) else return false
   head = node.head else return true
   reaches_main_verb(nodes, head, steps - 1)
+}
+
+spec fn has_own_names(diagram: Diagram) -> Bool {
+  every word, node in diagram.nodes { diagram.name(word) == node.name() }
 }
 
 spec fn is_as_drafted(diagram: Diagram, draft: DraftDiagram) -> Bool {

@@ -6,7 +6,8 @@ import ./answers {
 import ./attempt { Attempt, extends_by }
 import ./catalog { Catalog }
 import ./passage { Diagram, Passage }
-import ./sketch { names_shown }
+import ./questions { next_question }
+import ./sketch { has_named, names_shown }
 
 // `needs` says how many clean finishes it will take to clear each missed construction.
 pub type Progress {
@@ -94,6 +95,26 @@ pub fn Progress.answer(
               (old self).need(name)
             }
     }
+  }
+
+  // A name is only cleared if the student answered for a word that their own diagram gives it to.
+  claim every name: Text {
+    if @need(name) < (old self).need(name) {
+      any diagram in passage.diagrams {
+        any word, node in diagram.nodes {
+          (node.construction is none and node.relation.label == name)
+            or (diagram.name(word) == name
+              and is_open(diagram, attempt.answers)
+              and has_named(attempt.answers, word))
+        }
+      }
+    }
+  }
+
+  // The answer that finishes an attempt stops it asking for names, and no later one undoes that.
+  claim if not counts { attempt.asks_for_names == old attempt.asks_for_names }
+  claim if counts and result is :accepted {
+    attempt.asks_for_names == (next_question(passage, attempt.answers) is not none)
   }
 
   // Once the diagram is finished, a student may try other answers freely.
@@ -238,5 +259,13 @@ pub proof fn each_mistake_misses_something(
   spec diagram = passage.diagrams[number]
   claim any word in 0..diagram.nodes.size {
     word_of(answer) == word or overlooks(answer, diagram, word)
+  }
+
+  prove not fits(diagram, answer)
+  if word_of(answer) is some(word) {
+    prove word < diagram.nodes.size
+      and (overlooks(answer, diagram, word) or word_of(answer) == word)
+  } else if main_subject(diagram) is some(word) {
+    prove overlooks(answer, diagram, word)
   }
 }

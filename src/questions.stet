@@ -2,10 +2,10 @@
 // something that's true of only some of the diagrams that are still open.
 part proofs/questions
 
-import ./answers { Answer, is_main_subject, is_open }
+import ./answers { Answer, is_main_subject, is_open, main_subject }
 import ./grammar { includes }
 import ./passage { Diagram, Passage, reaches_main_verb }
-import ./sketch { Entry, has_named, is_named, placement, sketch }
+import ./sketch { Entry, has_named, has_placed, has_said, is_named, placement, sketch }
 
 pub type Question =
   | main_verb
@@ -46,6 +46,12 @@ pub fn next_question(passage: Passage, answers: [Answer]) -> Question? {
   claim if result is none | some(:construction(_)) {
     every diagram in passage.diagrams {
       if is_open(diagram, answers) { is_copy(sketch(passage, answers), diagram) }
+    }
+  }
+
+  claim every diagram in passage.diagrams {
+    if is_open(diagram, answers) {
+      (result is none | some(:construction(_))) == is_drawn(diagram, answers)
     }
   }
 
@@ -94,9 +100,8 @@ pub fn next_question(passage: Passage, answers: [Answer]) -> Question? {
 fn next_to_name(passage: Passage, answers: [Answer]) -> Size? {
   open = passage.diagrams.map(diagram => is_open(diagram, answers))
   for word in 0..passage.words.size {
-    if (any at, diagram in passage.diagrams {
-      open[at] and diagram.nodes[word].construction is not none
-    }) and not is_named(answers, word) {
+    if (any at, diagram in passage.diagrams { open[at] and diagram.name(word) is not none })
+        and not is_named(answers, word) {
       return word
     }
   }
@@ -106,7 +111,7 @@ fn next_to_name(passage: Passage, answers: [Answer]) -> Size? {
 
 spec fn needs_name(passage: Passage, answers: [Answer], word: Int) -> Bool {
   not has_named(answers, word) and any diagram in passage.diagrams {
-    is_open(diagram, answers) and diagram.nodes.get(word)?.construction is not none
+    is_open(diagram, answers) and diagram.name(word) is not none
   }
 }
 
@@ -166,6 +171,15 @@ spec fn has_answer(diagram: Diagram, entries: [Entry], question: Question) -> Bo
       word < nodes.size and nodes[word].head is not none and entries[word].place is none
     :construction(word) => word < nodes.size  // `needs_name` says more.
   }
+}
+
+// Whether the answers place and parse every word of the diagram, and settle its subject.
+pub spec fn is_drawn(diagram: Diagram, answers: [Answer]) -> Bool {
+  (answers.has(:implied_subject) or main_subject(diagram) is not none)
+    and every word, node in diagram.nodes {
+      has_placed(answers, word)
+        and every feature in node.parsing { has_said(answers, word, feature) }
+    }
 }
 
 spec fn is_copy(entries: [Entry], diagram: Diagram) -> Bool {

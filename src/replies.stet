@@ -61,12 +61,14 @@ pub fn show(state: State, student: Student, id: Str) -> AttemptView {
 
 pub data Judged is Json { verdict: Verdict, feedback: Text, attempt: AttemptView }
 
-pub fn give_answer(edit state: State, student: Student, id: Str, answer: Answer) -> Judged {
+pub fn give_answer(edit state: State, student: Student, id: Str, sent: Answer) -> Judged {
   claim succeeds
     == ((old state).passages.row(id) is some(passage)
       and (old state).attempts.row((student.id(), id)) is not none
-      and answer.is_within(passage.words.size)
-      and not is_too_long((old state).passages, answer))
+      and sent.is_within(passage.words.size)
+      and not has_bad_name((old state).passages, sent))
+
+  spec meant = sent.normalized()
 
   // The answer is judged by the stored passage and this student's stored answers, and is added to
   // those if it's accepted and new.
@@ -74,11 +76,11 @@ pub fn give_answer(edit state: State, student: Student, id: Str, answer: Answer)
     state.passages.row(id) is some(passage)
       and saved_attempt(old state, student, id) is some(earlier)
       and saved_attempt(state, student, id) is some(later)
-      and result.verdict == judge(state.passages, passage, earlier.answers, answer)
+      and result.verdict == judge(state.passages, passage, earlier.answers, meant)
       and result.feedback
-        == wording.feedback(state.passages, passage, earlier.answers, answer, result.verdict)
+        == wording.feedback(state.passages, passage, earlier.answers, meant, result.verdict)
       and (if result.verdict is :accepted {
-        extends_by(later.answers, earlier.answers, as_kept(passage, answer))
+        extends_by(later.answers, earlier.answers, as_kept(passage, meant))
       } else {
         later.answers == earlier.answers
       })
@@ -92,16 +94,17 @@ pub fn give_answer(edit state: State, student: Student, id: Str, answer: Answer)
       and saved_attempt(old state, student, id) is some(earlier)
       and not earlier.is_finished(passage) {
     every name: Text {
-      if is_missed(passage, earlier.answers, answer, name) {
+      if is_missed(passage, earlier.answers, meant, name) {
         progress_of(state, student).need(name) > 0
       }
     }
   }
 
-  if is_too_long(state.passages, answer) {
-    fail error.bad_request("a name has at most 100 characters")
+  if has_bad_name(state.passages, sent) {
+    fail error.bad_request("a name needs 1 to 100 characters")
   }
 
+  answer = sent.normalized()
   passage = error.found(state.passages.get(id))
   before = attempt_at(state, student, id)
   if not answer.is_within(passage.words.size) {
@@ -120,7 +123,7 @@ pub fn give_answer(edit state: State, student: Student, id: Str, answer: Answer)
 
 // An instructor's name can grow past the limit as it's normalized, and a student who is shown that
 // must be able to send it back.
-fn is_too_long(library: Catalog, answer: Answer) -> Bool {
+fn has_bad_name(library: Catalog, answer: Answer) -> Bool {
   answer is :construction(said) and Label.of(said.name) is none and not has_name(library, said.name)
 }
 

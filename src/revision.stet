@@ -1,31 +1,99 @@
 // How a passage may change while students are working on it. Attempts are always judged by its
 // latest version, so a reading is valid from the moment that the instructor adds it.
-import ./answers { is_open }
+part proofs/revision
+
+import ./answers { Answer, fits, is_open }
 import ./attempt { Attempt }
 import ./grammar { is_same }
-import ./marks { merged }
+import ./marks { Mark, assign_marks, merged }
 import ./passage { Diagram, Passage }
+import ./questions { is_drawn, next_question }
 
 // Returns none if one of the old diagrams doesn't live on.
 pub fn revised(before: Passage, after: Passage) -> Passage? {
+  claim (result is not none) == every old_at in 0..before.diagrams.size {
+    any at in 0..after.diagrams.size { lives_on(before, after, old_at, at) }
+  }
+
+  claim if result is some(latest) {
+    latest.has_content_of(after) and keeps_diagrams(before, latest)
+  }
+
+  claim if result is some(latest) {
+    every at, diagram in latest.diagrams { fits_as_forebears(before, after, at, diagram) }
+  }
+
   forebears = forebears_in(before, after)
   if any old_at in 0..before.diagrams.size { not forebears.any(it => it.has(old_at)) } {
     return none
   }
 
-  after.inheriting((at, word) => {
-    if forebears[at].is_empty() { return none }
-    merged(forebears[at].map(old_at => before.diagrams[old_at].marks[word]))
-  })
+  latest = after.with_marks(
+    List.filled_by(after.words.size, word => marks_for(before, after, forebears, word))
+  )
+  prove every at, diagram in latest.diagrams { has_marks_from(diagram, before, forebears[at]) }
+  prove every old_at, approved in before.diagrams {
+    every at, diagram in latest.diagrams {
+      if forebears[at].has(old_at) {
+        has_marks_of(diagram, approved) and is_same_reading(approved, diagram)
+      }
+    }
+  }
+
+  prove every at, diagram in latest.diagrams { fits_as_forebears(before, after, at, diagram) } by {
+    answers_follow_marks(before, after, forebears[at], at, diagram)
+  }
+
+  latest
+}
+
+// Returns the word's marks in each revised diagram.
+fn marks_for(
+  before: Passage,
+  after: Passage,
+  forebears: [List<Size>],
+  word: Size,
+) -> List<List<Mark>> {
+  proved require forebears.size == after.diagrams.size
+  proved require every old_at in 0..before.diagrams.size {
+    any it in forebears { it.has(old_at) }
+  }
+
+  proved require every it in forebears {
+    every old_at in it { old_at < before.diagrams.size }
+  }
+
+  claim result.size == forebears.size
+  claim every at, marks in result { are_marks_from(marks, before, forebears[at], word) }
+
+  names = after.diagrams.map(diagram => diagram.name(word))
+  assign_marks(names, forebears.map(it => inherited_marks(before, it, word)))
+}
+
+// Returns none for a diagram that's new.
+fn inherited_marks(before: Passage, forebears: [Size], word: Size) -> List<Mark>? {
+  claim (result is none) == forebears.is_empty()
+  claim if result is some(marks) {
+    every mark: Mark {
+      marks.has(mark) == any old_at in forebears { before.diagrams[old_at].has_mark(word, mark) }
+    }
+  }
+
+  if forebears.is_empty() { return none }
+  merged(forebears.map(old_at => before.diagrams[old_at].marks[word]))
 }
 
 // For each revised diagram, returns the positions of the old ones that live on as it.
 fn forebears_in(before: Passage, after: Passage) -> List<List<Size>> {
+  claim result.size == after.diagrams.size
+  claim every at, forebears in result {
+    every old_at: Size { forebears.has(old_at) == lives_on(before, after, old_at, at) }
+  }
+
   (olds, news) = (before.diagrams, after.diagrams)
-  (old_names, new_names) = (olds.map(it => it.names()), news.map(it => it.names()))
   positions = List.filled_by(olds.size, at => Size(at))
   unchanged = List.filled_by(news.size, at => positions.filter(old_at => {
-    old_names[old_at] == new_names[at] and is_same_reading(olds[old_at], news[at])
+    olds[old_at].names == news[at].names and is_same_reading(olds[old_at], news[at])
   }))
 
   List.filled_by(news.size, at => {
@@ -35,6 +103,36 @@ fn forebears_in(before: Passage, after: Passage) -> List<List<Size>> {
       and is_same_reading(olds[at], news[at])
     if is_renamed { [at] } else { unchanged[at] }
   })
+}
+
+spec fn lives_on(before: Passage, after: Passage, old_at: Int, at: Int) -> Bool {
+  approved = before.diagrams.get(old_at) else return false
+  diagram = after.diagrams.get(at) else return false
+  is_unchanged(approved, diagram)
+    or (old_at == at
+      and is_same_reading(approved, diagram)
+      and (every other in after.diagrams { not is_unchanged(approved, other) })
+      and every other in before.diagrams { not is_unchanged(other, diagram) })
+}
+
+// A diagram that isn't new fits just the accepted answers that one of its forebears did. So no
+// answer is lost, and none comes to fit a reading that it had ruled out.
+spec fn fits_as_forebears(before: Passage, after: Passage, at: Int, diagram: Diagram) -> Bool {
+  if every old_at in 0..before.diagrams.size { not lives_on(before, after, old_at, at) } {
+    return true
+  }
+
+  every answer: Answer {
+    if answer.is_storable() and any approved in before.diagrams { fits(approved, answer) } {
+      fits(diagram, answer) == any old_at, approved in before.diagrams {
+        lives_on(before, after, old_at, at) and fits(approved, answer)
+      }
+    }
+  }
+}
+
+spec fn is_unchanged(a: Diagram, b: Diagram) -> Bool {
+  is_same_reading(a, b) and a.names == b.names
 }
 
 // What the store checks of every change to a passage.
@@ -51,7 +149,9 @@ pub fn keeps_diagrams(before: Passage, after: Passage) -> Bool {
 }
 
 fn has_marks_of(diagram: Diagram, older: Diagram) -> Bool {
-  every word, marks in older.marks { marks.all(mark => diagram.has_mark(word, mark)) }
+  every word, marks in older.marks {
+    word >= older.nodes.size or marks.all(mark => diagram.has_mark(word, mark))
+  }
 }
 
 fn is_same_reading(a: Diagram, b: Diagram) -> Bool {

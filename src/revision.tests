@@ -69,3 +69,8 @@ test "marks follow their diagrams, and don't pile up as names are corrected" {
 test "a version that hasn't inherited the marks doesn't keep the diagrams" {
   expect not keeps_diagrams(love_named(["a", "b"]), love_named(["a", "a"]))
 }
+
+// A short run of the model seldom draws this.
+test "diagrams that have become alike each keep their students when one is dropped" {
+  expect marks_after([["a", "b"], ["c", "c"], ["c"]]) == [[0, 1, 2]]
+}

@@ -125,12 +125,17 @@ pub fn is_named(answers: [Answer], word: Int) -> Bool {
 // The construction that each word shows. It's the diagram's name and not the student's, since the
 // instructor may have corrected it.
 pub fn names_shown(passage: Passage, answers: [Answer]) -> List<Text?> {
+  claim result.size == passage.words.size
+  claim every word, name in result { name is none or has_named(answers, word) }
+  claim every at, diagram in passage.diagrams {
+    if is_open(diagram, answers)
+        and every earlier in 0..at { not is_open(passage.diagrams[earlier], answers) } {
+      every word, name in result { not has_named(answers, word) or name == diagram.name(word) }
+    }
+  }
+
   first = passage.diagrams.first_where(diagram => is_open(diagram, answers))
   List.filled_by(passage.words.size, word => {
-    if first is some(diagram) and is_named(answers, word) {
-      diagram.nodes[word].name()
-    } else {
-      none
-    }
+    if first is some(diagram) and is_named(answers, word) { diagram.name(word) } else { none }
   })
 }

@@ -3,7 +3,7 @@ import json { Json }
 import ./answers { Answer, is_open }
 import ./attempt { Attempt }
 import ./catalog { Catalog }
-import ./choices { choices_for }
+import ./choices { choices_for, offers_own_names }
 import ./grammar { Category, Feature, Relation }
 import ./passage { Node, Passage }
 import ./questions { Question }
@@ -56,7 +56,15 @@ pub fn attempt_view(library: Catalog, passage: Passage, attempt: Attempt) -> Att
     result.question is some(shown) and asks(shown, asked)
   }
 
+  claim if attempt.question(passage) is some(:construction(word)) {
+    result.question?.choices is some(choices)
+      and offers_own_names(choices, passage, attempt.answers, word)
+  }
+
   claim if not result.finished { result.approved is none }
+  claim every at, shown in result.words {
+    shown.construction == names_shown(passage, attempt.answers)[at]
+  }
 
   // Every word that the student has placed or parsed is shown so, and no other is.
   claim every at, shown in result.words {

@@ -2,7 +2,7 @@
 import ./answers { Answer, Verdict, conflicts, fits, is_open, judge }
 import ./catalog { Catalog }
 import ./grammar { Category, has_category }
-import ./passage { Passage, normalized }
+import ./passage { Passage }
 import ./questions { Question }
 import ./sketch { entry_of, names_shown }
 import ./spelling { form_key }
@@ -118,7 +118,7 @@ fn statement(names: [Text], answer: Answer) -> Text {
     }
     :connection(link) => "{names[link.word]} depends on {names[link.head]} as {link.relation.label}"
     :implied_subject => "the main verb's subject is implied"
-    :construction(said) => naming(names[said.word], normalized(said.name))
+    :construction(said) => naming(names[said.word], said.name)
     :no_construction(said) => naming(names[said.word], none)
   }
 }

@@ -94,7 +94,7 @@ fn told_of_love(answer: Answer) -> Text {
 
 test "feedback on a name gives no name but the student's own" {
   expect told_of_love(unnamed(1)) == "Yes, ἀγάπη has no named construction."
-  expect told_of_love(named(3, "Possessive genitive"))
+  expect told_of_love(named(3, "possessive genitive"))
     == "Look again at the word. There's no approved reading in which the construction of Χριστοῦ is “possessive genitive”."
   expect told_of_love(unnamed(3))
     == "Look again at the word. There's no approved reading in which Χριστοῦ has no named construction."
