@@ -72,7 +72,6 @@ pub proof fn finished_attempts_stay_finished(
   prove every diagram in after.diagrams {
     if is_open(diagram, later.answers) { is_drawn(diagram, later.answers) }
   } by {
-    prove is_open(diagram, earlier.answers)
     stays_drawn(diagram, earlier.answers, later.answers)
   }
 }
