@@ -30,6 +30,8 @@ pub fn Attempt.can_go_on(self, passage: Passage) -> Bool {
 
 // Returns none once the attempt is finished.
 pub fn Attempt.question(self, passage: Passage) -> Question? {
+  claim if @asks_for_names or result is not none { result == next_question(passage, @answers) }
+
   question = try next_question(passage, @answers)
   if question is :construction(_) and not @asks_for_names { none } else { question }
 }

@@ -34,7 +34,7 @@ pub fn Progress.need_for(self, passage: Passage) -> Int {
 
 pub fn Progress.begin(edit self, passage_id: Str) -> Attempt {
   claim @latest == passage_id and identical(@needs, old @needs)
-  claim result.answers.is_empty() and result.missed.is_empty()
+  claim result.answers.is_empty() and result.missed.is_empty() and result.asks_for_names
 
   @latest = passage_id
   @attempts_begun += 1
@@ -112,6 +112,10 @@ pub fn Progress.answer(
   }
 
   // The answer that finishes an attempt stops it asking for names, and no later one undoes that.
+  claim if counts {
+    attempt.is_finished(passage) == (next_question(passage, attempt.answers) is none)
+  }
+
   claim if not counts { attempt.asks_for_names == old attempt.asks_for_names }
   claim if counts and result is :accepted {
     attempt.asks_for_names == (next_question(passage, attempt.answers) is not none)

@@ -35,6 +35,7 @@ pub fn begin(edit state: State, student: Student, id: Str) -> AttemptView {
   claim if succeeds {
     saved_attempt(state, student, id) is some(attempt)
       and attempt.answers.is_empty()
+      and attempt.asks_for_names
       and progress_of(state, student).latest == id
       and identical(progress_of(state, student).needs, progress_of(old state, student).needs)
   }
