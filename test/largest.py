@@ -101,6 +101,21 @@ def work_through(student, id, nodes):
     return view
 
 
+def correct_every_name(instructor, student, id, passage):
+    """The student has finished the first diagram, and keeps it through each revision."""
+    for old, new in ["αβ", "βγ", "γδ"]:
+        for diagram in passage["diagrams"]:
+            for node in diagram["nodes"]:
+                node["construction"] = node["construction"].replace(old, new)
+        call(instructor, "PUT", "/passages/:id", passage, id)
+
+    view = call(student, "GET", "/passages/:id/attempt", id=id)
+    assert [diagram["is_yours"] for diagram in view["approved"]] == [True] + [False] * (DIAGRAMS - 1)
+    names = [node["construction"] for node in passage["diagrams"][0]["nodes"]]
+    assert [word["construction"] for word in view["words"]] == names
+    return view
+
+
 def fill_library(instructor, student):
     def add(number, status=201):
         nodes = [{"relation": "main_verb", "construction": f"construction {number % 100}"}]
@@ -126,6 +141,16 @@ def check_shared_readings(student, id):
         assert call(student, "POST", "/passages/:id/answers", answer, id)["verdict"] == verdict
 
 
+def check_choices(student, id):
+    """The short passages have 100 names between them. This leaves the last question unanswered."""
+    answers = [{"type": "main_verb", "word": 0}, {"type": "implied_subject"}]
+    answers += [{"type": "connection", "word": word, "head": 0, "relation": "complement"} for word in range(1, 20)]
+    answers += [{"type": "form", "word": word, "parsing": ["verb", "present", "active", "infinitive"]} for word in range(20)]
+    for answer in answers:
+        view = call(student, "POST", "/passages/:id/answers", answer, id)["attempt"]
+    assert view["question"]["choices"] == sorted(f"construction {number}" for number in range(100))
+
+
 server = start()
 try:
     instructor = call("", "POST", "/login", {"name": "prof", "password": "a long password"})["token"]
@@ -136,9 +161,12 @@ try:
     id = call(instructor, "POST", "/passages", passage, status=201)["id"]
     passage["diagrams"].reverse()
     call(instructor, "PUT", "/passages/:id", passage, id)
-    finished = work_through(student, id, passage["diagrams"][0]["nodes"])
+    work_through(student, id, passage["diagrams"][0]["nodes"])
+    assert len(call(student, "GET", "/progress")["missed"]) == DIAGRAMS * WORDS // 16
+    finished = correct_every_name(instructor, student, id, passage)
     short = fill_library(instructor, student)
     check_shared_readings(student, short)
+    check_choices(student, short)
 
     server.kill()
     server.wait()
@@ -147,7 +175,7 @@ try:
     check_shared_readings(student, short)
     assert call(instructor, "GET", "/passages/:id", id=id) == passage
     assert len(call(student, "GET", "/passages?limit=200")["passages"]) == 200
-    assert len(call(student, "GET", "/progress")["missed"]) == DIAGRAMS * WORDS // 16 + 2
+    assert len(call(student, "GET", "/progress")["missed"]) == 2  # The others have been renamed.
     assert call(student, "GET", "/next")["practices"] == ["complement", "construction 42"]
     call(instructor, "DELETE", "/passages/:id", id=id, status=204)
 
