@@ -67,8 +67,8 @@
   it overlooked, in each open diagram. An attempt counts each construction once, unless other passages
   have cleared it since.
 - The answer that finishes an attempt takes one off the count of each name that the student's words show, and
-  of each relation that stands in for a name in any of the diagrams, unless the attempt missed it. Answers
-  after that are still judged, but count for nothing.
+  of each relation that stands in for a name in any of the diagrams, unless the attempt missed it. A name
+  that's spelled like a relation shares its count. Answers after that are still judged, but count for nothing.
 - An attempt that an answer has finished stays finished, as does one that was finished before names were asked
   for. One that a revision leaves with nothing to ask shows as finished and clears nothing, and is asked again
   if a later revision gives it a question.

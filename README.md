@@ -1,7 +1,7 @@
 # Greek Sentence Reading Guide
 
 An HTTP service that takes a student from a Greek sentence's main verb outward, asking about word
-forms and connections while keeping legitimate ambiguities open. An instructor supplies the passages,
+forms, connections and constructions while keeping legitimate ambiguities open. An instructor supplies the passages,
 each word's possible readings and the approved diagrams. The service follows whichever diagram the
 student pursues, and chooses later sentences for the constructions that they missed.
 
@@ -35,6 +35,9 @@ A start with no name, a name that was used before or a student's name changes no
 nor does one whose password is refused, so check that the new instructor can log in. If you replaced an
 instructor under an older version, they kept their rights, so name a new one once more.
 
+**Back up data/ before you upgrade** from a version that didn't ask for constructions. This one opens the old
+data, but the old one can't open it afterward.
+
 ## Routes
 | Route | For | What it does |
 |-|-|-|
@@ -59,6 +62,10 @@ a form could have in any sentence, since one that no passage lists is called imp
 listed as both positive and comparative in readings that are otherwise alike, as πρότερον might be: that
 passage gets 422.
 
+**A revision** may correct, add and drop names, and add or reorder diagrams, while students work. It gets 409
+`diagram_withdrawn` if it loses a diagram, or both moves and renames one, so do those in two revisions. NOTES.md
+has the exact rule.
+
 | A question's `type` | Asks for | Answer with |
 |-|-|-|
 | `main_verb` | The main verb | `{"type": "main_verb", "word": 0}` |
@@ -66,16 +73,22 @@ passage gets 422.
 | `subject` | The subject of `word` | A connection, or `{"type": "implied_subject"}` |
 | `dependent` | A word that depends on `word` | `{"type": "connection", "word": 1, "head": 2, "relation": "article"}` |
 | `head` | What `word` depends on | A connection |
+| `construction` | Which of the `choices` names `word`'s construction, if any | `{"type": "construction", "word": 3, "name": "objective genitive"}` or `{"type": "no_construction", "word": 3}` |
+
+A name has 1 to 100 characters, and its capitals and spacing don't matter. Once a word's construction is
+answered, the attempt shows it as that word's `construction`.
 
 | Verdict | Meaning | A mistake? |
 |-|-|-|
 | `accepted` | It fits an approved diagram, together with the earlier answers | no |
 | `other_reading` | It fits an approved diagram that earlier answers ruled out | no |
-| `extra_detail` | It may be true of an approved diagram, but has a feature that the instructor left out, such as a pronoun's person | no |
+| `extra_detail` | It may be true of an approved diagram, but has a feature that the instructor left out, such as a pronoun's person. Or it's a known name, for a word that an open diagram leaves unnamed | no |
+| `unknown_construction` | No passage gives any word that name | no |
 | `possible_form` | The word can have that form, but doesn't here | yes |
 | `impossible_form` | No reading that's listed for that word, in any passage in the library, could have that form | yes |
 | `wrong_relation` | The head is right in some diagram, but the relation isn't | yes |
 | `wrong_connection` | No diagram has that main verb, head or implied subject | yes |
+| `wrong_construction` | No diagram has that name for the word, or that lack of one, and no verdict above applies | yes |
 
 ## What's proved, and what isn't
 The numbers are those of the rules in NOTES.md. The proofs cover every passage and every series of
@@ -83,9 +96,10 @@ answers, in calls that don't panic. They trust signing in and the store, and sto
 That each route passes its caller and inputs on to the proved code is only tested.
 
 1. **Answers.** A saved passage has just the readings and diagrams that its instructor sent. Once a
-   student has started it, any answer about its words is judged. It's accepted exactly when it's true of
+   student has started it, any answer about its words is judged, unless its name is blank or too long. It's accepted exactly when it's true of
    an approved diagram together with their stored answers. That a good passage isn't refused is only
-   tested.
+   tested. An accepted name is stored as a mark that fits just the same diagrams (src/marks.stet). That
+   there's such a mark is checked on every call, and tested on random revisions.
 2. **Feedback.** What an approved diagram says is never judged a mistake, and never adds to a student's
    missed constructions. Each verdict is given just when the table above says, so long as the search of
    the other passages (src/catalog.stet) is right. Feedback opens with the words for its verdict, so it
@@ -99,7 +113,8 @@ That each route passes its caller and inputs on to the proved code is only teste
    new. Each such reply leaves less to say, so the questions come to an end. They ask for the main verb,
    its form and its subject, in that order. After that, they ask for the form of any word that's placed,
    and otherwise about a placed word or one that an open diagram hangs on it. The order among those words,
-   and the prompts' wording, are only tested.
+   and the prompts' wording, are only tested. Last, they ask about the first unanswered word that an open
+   diagram names, until there's none.
 4. **Diagrams.** A finished diagram shows each word exactly once, with the parsing, head and relation of
    an approved one. Every approved diagram is a tree, which is checked when it's sent and when it's loaded.
 5. **Practice.** After a mistake in an unfinished attempt, each construction that it misread is saved as
@@ -115,11 +130,21 @@ That each route passes its caller and inputs on to the proved code is only teste
    crashes and disk faults.
 7. **Keeping answers.** No route drops an accepted answer, unless its student starts the passage again,
    all of their work is deleted or the passage is removed. A revision keeps every approved diagram, and
-   every stored attempt always fits one. That answers survive crashes, disk faults and races is only
+   every stored attempt always fits one. An attempt that an answer finished gets no question from any
+   later answer or revision. That the same holds for one from an older version is tested on its data. That answers survive crashes, disk faults and races is only
    tested.
 8. **Keeping counts.** No change to the library changes anyone's saved progress.
+9. **Names.** A name that an approved diagram gives a word is never a mistake for that word, and each open
+   diagram's name is among the choices. Which other names are offered, their order and the limit of 100 are
+   only tested, as is that feedback doesn't give a name away.
+10. **Corrections.** A revision is refused exactly when some diagram doesn't live on, as NOTES.md defines
+    that. A diagram that an old one lives on as fits just the accepted answers that such an old one did.
+    Which names fit a diagram that the revision adds is only tested, against a slow model (src/names.tests).
+11. **Clearing names.** A count only falls if the student answered for a word that an open diagram gives that
+    name, or if it's a relation that stands in for a name in some diagram.
 
 The store also checks the rules about changes in 6 to 8 before it saves each one. The limit of 10,000
 passages is only checked there. test/largest.py runs the built server at the limits on words, readings,
 diagrams and passages. Judging a wrong form takes about a microsecond for each different reading that the
-library lists for that word, however many passages list it.
+library lists for that word, however many passages list it. The choices take at most 100 steps through an
+index, however large the library is. test/upgrade.py runs the server on data from before names were asked for.
