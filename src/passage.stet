@@ -34,12 +34,13 @@ pub data DraftNode is Json {
   construction: Label? = none,
 }
 
-// One approved reading of the whole sentence. Item i of each list is about word i.
+// One approved reading of the whole sentence. Item i of each list is about word i. Each request
+// copies its passage, so the last two are shared.
 pub data Diagram {
   translation: Translation?,
   nodes: List<Node>,
-  names: List<Text?> = [],  // each node's `name()`, which is slow to work out
-  marks: List<List<Mark>> = [],
+  names: Frozen<List<Text?>> = Frozen.of([]),  // each node's `name()`, which is slow to work out
+  marks: Frozen<List<List<Mark>>> = Frozen.of([]),
 }
 
 pub Diagram is Json { skip names, marks }
@@ -105,7 +106,7 @@ pub fn Passage.with_marks(self, marks: [List<List<Mark>>]) -> Passage {
 
   diagrams = List.filled_by(@diagrams.size, at => Diagram {
     ..@diagrams[at],
-    marks: marks.map(it => it[at]),
+    marks: Frozen.of(marks.map(it => it[at])),
   })
 
   Passage { ..self, diagrams }
@@ -141,7 +142,7 @@ fn with_names_and_marks(diagrams: [Diagram]) -> List<Diagram> {
       marks.push([names[..at].find_where(other => other.get(word) == some(name)) else at])
     }
 
-    marked.push(Diagram { ..diagram, names: names[at], marks })
+    marked.push(Diagram { ..diagram, names: Frozen.of(names[at]), marks: Frozen.of(marks) })
   }
 
   marked
