@@ -58,3 +58,9 @@ test "a chain as long as the sentence still leads to the main verb" {
   passage = edited(draft => draft.diagrams[0].nodes[2].head = 3)
   expect passage.diagrams[0].nodes.map(node => node.head) == [1, none, 3, 0]
 }
+
+// Otherwise a student who sends back one of their choices could be refused.
+test "a name that's shown is unchanged when it's normalized again" (text: Text) {
+  shown = normalized(each("", "İ", "ΓΕΝΙΚΗΣ ", "J\u{30c}", "ᾼ\u{344}") + text)
+  expect normalized(shown) == shown
+}
