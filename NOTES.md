@@ -1,20 +1,18 @@
 # Notes
 
 ## Open questions about the spec
-- **Should a corrected name reopen a diagram that it had ruled out?** It doesn't, even if that diagram now has
-  the very name that the student gave, since that could move them to another reading. They can start again.
-- **Which accepted names fit a diagram that a revision adds?** An answer is taken as corrected along with its
-  diagrams, so it fits the new one if that names the word as one of them now does. After "objective genitive"
-  is corrected to "genitive of object", it fits a new diagram with the second name, but not one with the first.
-- **May a choice that's over 100 characters be sent back?** It may, though any other name of that length gets
-  400. Lower case and NFC lengthen a few letters, such as İ, and refusing a choice would break rule 3.
+- **Should `wrong_features` list a feature that another approved diagram gives the word?** It doesn't, even if
+  the student has ruled that diagram out. The ticket goes by the first open diagram alone, but that would break
+  rule 2. Where ἐραυνᾶτε is approved as both indicative and imperative, "aorist imperative" would be told that
+  imperative doesn't fit here, so it gets just `["aorist"]`. The list is empty if each feature is in some diagram,
+  and only their combination is wrong.
 
 ## What must always hold
 1. My answer is accepted exactly when it fits an approved diagram together with my earlier accepted
    answers.
 2. I'm never told that a reading is wrong if my instructor listed it as valid. A reading that's listed
    for a form, in any passage, is never called impossible, and an answer from an approved diagram is never
-   a mistake.
+   a mistake. A feature that an approved diagram gives a word is never pointed out as not fitting it.
 3. I can always finish. Whichever approved reading I'm following, the next question has an answer in it.
 4. My finished diagram has every word exactly once, and is one that my instructor approved.
 5. If another sentence practices a construction that I've missed, my next sentence does.
@@ -26,6 +24,7 @@
    name is among my choices.
 10. Correcting a name never costs me an accepted answer, or moves me to another reading.
 11. Finishing clears a named construction only if my own diagram shows it.
+12. Only features that I gave are pointed out, so the right one is never given away.
 
 ## Other rules that a user would notice
 - Whoever runs the server names the instructor, anyone may sign up as a student, and all students share
@@ -51,12 +50,18 @@
 - Questions and feedback give a word's number if its passage has that form more than once.
 - A reading may leave out features, even a verb's mood, but one with no degree is the positive. So a word
   that's listed as both positive and comparative, in readings that are otherwise alike, is refused.
+- `wrong_features` takes each of the answer's features by itself. It lists one if the word's parsing in the first
+  open diagram has another of that category, or if such a word can't have it at all, unless an approved diagram
+  gives the word that feature. One that the parsing merely leaves out isn't listed, but a degree is, since a
+  parsing with none is the positive.
 - Every word has to be both placed and parsed. The student is then asked about the first word that some open
   diagram names, and that has neither `construction` nor `no_construction` accepted. The attempt is finished
   when there's none.
 - The choices are the names that any passage gives to a word of the same kind, once each and sorted. A word's
   kind, as its diagram parses it, is its mood, or else its case, or else its part of speech. Past 100, they're
   the open diagrams' names for the word, filled up to 100 with the first of the others.
+- A choice may be sent back even if it's over 100 characters, as lower case and NFC can make it (İ grows). Any
+  other name of that length gets 400.
 - A name that fits no diagram is no mistake if no passage gives it to any word, or if an open diagram names
   none for that word. Feedback on a wrong one doesn't give the answer away.
 - Once it's answered, a word shows the construction that the first open diagram names, if any.
@@ -89,4 +94,9 @@
   lives on as it by the first rule. Otherwise the revision gets 409.
 - An accepted answer goes on fitting whatever its diagrams live on as, through any number of revisions, and
   isn't asked for again. New answers, even repeats, are judged by the new names.
+- A corrected name never reopens a diagram that the student had ruled out, even if that diagram now has the very
+  name that they gave. They can start again.
+- An accepted name is taken as corrected along with its diagrams, so it fits a diagram that a revision adds if that
+  names the word as one of them now does. After "objective genitive" is corrected to "genitive of object", it fits
+  a new diagram with the second name, but not one with the first.
 - The instructor can't see students' work. There's no password reset.
