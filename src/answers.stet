@@ -2,7 +2,7 @@
 import json { Json }
 import server/store
 import ./catalog { Catalog, has_name, is_possible }
-import ./grammar { Parsing, Relation, allows, includes }
+import ./grammar { Feature, Parsing, Relation, allows, includes }
 import ./marks { Mark }
 import ./passage { Diagram, Passage, normalized }
 import ./spelling { form_key }
@@ -278,6 +278,29 @@ pub fn judge(library: Catalog, passage: Passage, earlier: [Answer], answer: Answ
     }
     :no_construction(_) => :wrong_construction
   }
+}
+
+// Returns the features to point out in a wrong form, in the grammar's order. Any other verdict has
+// none.
+pub fn wrong_features(
+  passage: Passage,
+  earlier: [Answer],
+  answer: Answer,
+  verdict: Verdict,
+) -> List<Feature>? {
+  :form(form) = answer else return none
+  if verdict is not :possible_form | :impossible_form { return none }
+
+  first_open = passage.diagrams.first_where(diagram => is_open(diagram, earlier))
+    else panic("an attempt fits a diagram")
+
+  // To point out what another diagram has, even one that's ruled out, would dismiss a valid
+  // reading.
+  Feature.all.filter(feature => {
+    form.parsing.has(feature)
+      and not allows(first_open.nodes[form.word].parsing, [feature])
+      and not passage.diagrams.any(diagram => diagram.nodes[form.word].parsing.has(feature))
+  })
 }
 
 // Returns the fewest earlier answers that the student would have to give up for this one.

@@ -66,6 +66,44 @@ test "a feature that may be true here isn't a mistake because an unused reading 
   expect judge(Catalog(), Passage(draft), [], form(2, [:nominative, :masculine])) is :extra_detail
 }
 
+fn pointed_out(passage: Passage, earlier: [Answer], answer: Answer) -> List<Feature>? {
+  wrong_features(passage, earlier, answer, judge(Catalog(), passage, earlier, answer))
+}
+
+test "a wrong form's features are pointed out in the grammar's order" {
+  expect pointed_out(light(), [], form(0, [:noun, :accusative])) == [:accusative]
+  expect pointed_out(light(), [], form(0, [:plural, :comparative, :neuter, :aorist, :noun]))
+    == [:aorist, :plural, :comparative]
+}
+
+test "no other verdict has a list of features" {
+  answer =
+    each(form(0, [:verb]), form(0, [:imperative]), verb(1), link(1, 0, :subject), named(0, "a"))
+  expect pointed_out(search(), [form(0, [:indicative])], answer) is none
+}
+
+test "a feature that any approved diagram gives the word isn't pointed out" {
+  earlier = each<List<Answer>>([], [form(0, [:indicative])], [form(0, [:imperative])])
+  mood = each(Feature.indicative, :imperative)
+  expect pointed_out(search(), earlier, form(0, [:aorist, mood])) == [:aorist]
+  expect pointed_out(search(), earlier, form(0, [:aorist, :subjunctive])) == [:aorist, :subjunctive]
+
+  // One diagram has the case, and the other the gender.
+  expect pointed_out(light(), [], form(3, [:accusative, :neuter])) == []
+}
+
+test "it's the first open diagram that says which features were merely left out" {
+  var draft = samples.draft(samples.word_json)
+  draft.words[1].readings = [[:pronoun, :nominative], [:pronoun, :accusative, :neuter]]
+  for at in 0..2 {
+    draft.diagrams[at].nodes[1].parsing = draft.words[1].readings[at]
+  }
+
+  (passage, answer) = (Passage(draft), form(1, [:dative, :feminine]))
+  expect pointed_out(passage, [], answer) == [:dative]
+  expect pointed_out(passage, [link(1, 0, :direct_object)], answer) == [:dative, :feminine]
+}
+
 test "a wrong relation isn't confused with a wrong head" {
   expect judge(Catalog(), light(), [], link(2, 1, :subject)) is :wrong_relation
   expect judge(Catalog(), light(), [], link(2, 0, :direct_object)) is :wrong_connection

@@ -4,9 +4,10 @@ part proofs/privacy
 import error
 import json { Json }
 import ./access { Student }
-import ./answers { Answer, Verdict, as_kept, judge }
+import ./answers { Answer, Verdict, as_kept, judge, wrong_features }
 import ./attempt { Attempt, extends_by }
 import ./catalog { Catalog, has_construction, has_name }
+import ./grammar { Feature }
 import ./passage { Label }
 import ./practice { Candidate }
 import ./progress { Progress, is_missed }
@@ -60,7 +61,12 @@ pub fn show(state: State, student: Student, id: Str) -> AttemptView {
   attempt_view(state.passages, passage, attempt_at(state, student, id))
 }
 
-pub data Judged is Json { verdict: Verdict, feedback: Text, attempt: AttemptView }
+pub data Judged is Json {
+  verdict: Verdict,
+  wrong_features: List<Feature>?,
+  feedback: Text,
+  attempt: AttemptView,
+}
 
 pub fn give_answer(edit state: State, student: Student, id: Str, sent: Answer) -> Judged {
   claim succeeds
@@ -118,8 +124,12 @@ pub fn give_answer(edit state: State, student: Student, id: Str, sent: Answer) -
   var attempt = copy before, progress = progress_of(state, student)
   verdict = progress.answer(edit attempt, state.passages, passage, answer)
   state.save_work(student.id(), id, attempt, progress)
-  feedback = wording.feedback(state.passages, passage, before.answers, answer, verdict)
-  Judged { verdict, feedback, attempt: attempt_view(state.passages, passage, attempt) }
+  Judged {
+    verdict,
+    wrong_features: wrong_features(passage, before.answers, answer, verdict),
+    feedback: wording.feedback(state.passages, passage, before.answers, answer, verdict),
+    attempt: attempt_view(state.passages, passage, attempt),
+  }
 }
 
 // An instructor's name can grow past the limit as it's normalized, and a student who is shown that
