@@ -214,6 +214,11 @@ fn give(student: TestClient, id: Str, answer: Answer) -> Reply {
   student.post("/passages/{id}/answers", json.encode(answer))
 }
 
+// The list as JSON, if the reply has one.
+fn wrong_features(reply: Reply) -> Text? {
+  if reply.contains("wrong_features") { reply.json_at("wrong_features") } else { none }
+}
+
 test "a student is led through a sentence, and then sees its other reading" with scenarios {
   with_server(() => {
     (id, ann) = (add_passage(samples.light_json), sign_up("ann"))
@@ -350,7 +355,7 @@ test "a reading that another passage lists is possible at once, and after a rest
     possible = give(ann, shines, form(1, [:accusative]))
     expect possible.text_at("verdict") == "possible_form"
     expect possible.text_at("feedback")
-      == "That's a possible form, but it doesn't fit here. There's no approved reading in which φῶς is parsed as accusative."
+      == "That's a possible form, but it doesn't fit here. There's no approved reading in which φῶς is parsed as accusative. What doesn't fit here: accusative."
     expect verdict_on_light(ann, shines, :dative) == "impossible_form"
     expect verdict_on_light(ann, shines, :nominative) == "accepted"
 
@@ -717,6 +722,8 @@ test "the server agrees with the model, through restarts, revisions and power cu
         verdict = model.verdict_on(passage, accepted, answer)
         reply = give(student, it.id, answer)
         expect reply.text_at("verdict") == verdict.name
+        expect wrong_features(reply)
+          == model.wrong_features(passage, accepted, answer).map(wrong => json.encode(wrong))
         if verdict is :accepted { accepted.push(answer) }
         expect reply.int_at("attempt.open_diagrams")
           == passage.diagrams.count(diagram => model.has_all(diagram, accepted))

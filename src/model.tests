@@ -1,7 +1,7 @@
 // Random sentences, and a slow model of how they're judged, which calls none of the real code.
 import random
 import ./answers { Answer, Verdict }
-import ./grammar { Parsing, Relation }
+import ./grammar { Feature, Parsing, Relation }
 import ./passage { Diagram, Draft, DraftDiagram, DraftNode, Passage, Word }
 import ./samples { form, link, verb }
 
@@ -113,4 +113,16 @@ pub fn verdict_on(passage: Passage, accepted: [Answer], answer: Answer) -> Verdi
       :wrong_relation
     else => :wrong_connection
   }
+}
+
+pub fn wrong_features(passage: Passage, accepted: [Answer], answer: Answer) -> List<Feature>? {
+  :form(said) = answer else return none
+  if verdict_on(passage, accepted, answer) is not :possible_form { return none }
+
+  // All that these readings leave out is a verb's case. The answers are in the grammar's order.
+  parsing = passage.diagrams.filter(it => has_all(it, accepted))[0].nodes[said.word].parsing
+  said.parsing.filter(feature => {
+    is_left_out = parsing.has(:verb) and feature.category is :case
+    not is_left_out and not passage.diagrams.any(it => has_all(it, [form(said.word, [feature])]))
+  })
 }

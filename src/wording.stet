@@ -1,7 +1,7 @@
 // Questions and feedback, in English.
-import ./answers { Answer, Verdict, conflicts, fits, is_open, judge }
+import ./answers { Answer, Verdict, conflicts, fits, is_open, judge, wrong_features }
 import ./catalog { Catalog }
-import ./grammar { Category, has_category }
+import ./grammar { Category, Feature, has_category }
 import ./passage { Passage }
 import ./questions { Question }
 import ./sketch { entry_of, names_shown }
@@ -76,6 +76,7 @@ pub fn feedback(
 
   names = names_of(passage)
   said = statement(names, answer)
+  hint = pointing_out(wrong_features(passage, earlier, answer, verdict))
   match verdict {
     :accepted => {
       is_choice =
@@ -98,14 +99,21 @@ pub fn feedback(
     }
     :extra_detail if answer is :construction(_) => "That may be so, but it says more than a reading that's open to you does, which names no construction there."
     :extra_detail => "That may be so, but it says more than your instructor's reading does. Give only the features that you're asked for."
-    :possible_form => "That's a possible form, but it doesn't fit here. There's no approved reading in which {said}."
-    :impossible_form => "That isn't a possible form. Your instructor lists no reading, in any passage, in which {said}."
+    :possible_form => "That's a possible form, but it doesn't fit here. There's no approved reading in which {said}.{hint}"
+    :impossible_form => "That isn't a possible form. Your instructor lists no reading, in any passage, in which {said}.{hint}"
     :wrong_relation =>
       "You've found a word that it can depend on, but there's no approved reading in which {said}."
     :wrong_connection => "There's no approved reading in which {said}."
     :unknown_construction => "No passage has a construction of that name. Check its spelling."
     :wrong_construction => "Look again at the word. There's no approved reading in which {said}."
   }
+}
+
+// The sentence that ends feedback on a wrong form, with the space before it.
+fn pointing_out(wrong: List<Feature>?) -> Text {
+  features = wrong else return ""
+  if features.is_empty() { return "" }
+  " What doesn't fit here: {features.map(feature => spaced(feature.name)).join(", ")}."
 }
 
 fn statement(names: [Text], answer: Answer) -> Text {

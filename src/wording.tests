@@ -77,9 +77,15 @@ test "each other refusal says just what's wrong" {
   expect told([], :implied_subject)
     == "There's no approved reading in which the main verb's subject is implied."
   expect told([], form(0, [:accusative, :noun]))
-    == "That's a possible form, but it doesn't fit here. There's no approved reading in which φῶς is parsed as noun accusative."
+    == "That's a possible form, but it doesn't fit here. There's no approved reading in which φῶς is parsed as noun accusative. What doesn't fit here: accusative."
   expect told([], form(0, [:dative]))
-    == "That isn't a possible form. Your instructor lists no reading, in any passage, in which φῶς is parsed as dative."
+    == "That isn't a possible form. Your instructor lists no reading, in any passage, in which φῶς is parsed as dative. What doesn't fit here: dative."
+}
+
+test "feedback on a wrong form ends with the features that don't fit, if there are any" {
+  expect told([], form(1, [:plural, :first_person, :verb, :future_perfect]))
+    .ends_with(" plural. What doesn't fit here: future perfect, first person, plural.")
+  expect told([], form(3, [:accusative, :neuter])).ends_with(" is parsed as accusative neuter.")
 }
 
 test "a feature that the instructor left out isn't denied" {
@@ -162,6 +168,16 @@ test "feedback never denies what an approved diagram says, or affirms what none 
         expect model.verdict_on(passage, kept, answer) is :accepted
       }
       :extra_detail => expect not text.contains("no approved reading")
+      :possible_form | :impossible_form => {
+        wrong = model.wrong_features(passage, accepted, answer) else panic("the form is wrong")
+        hint = if wrong.is_empty() {
+          ""
+        } else {
+          " What doesn't fit here: {wrong.map(it => it.name).join(", ")}."
+        }
+
+        expect text.ends_with(" in which {said}.{hint}")
+      }
       else => expect text.ends_with(" in which {said}.")
     }
   }
