@@ -288,6 +288,25 @@ pub fn wrong_features(
   answer: Answer,
   verdict: Verdict,
 ) -> List<Feature>? {
+  require answer.is_within(passage.words.size)
+  claim (result is not none)
+    == (answer is :form(_) and verdict is :possible_form | :impossible_form)
+
+  claim if result is some(wrong) and answer is :form(form) {
+    any at, first in passage.diagrams {
+      is_open(first, earlier)
+        and (every before in 0..at { not is_open(passage.diagrams[before], earlier) })
+        and every feature: Feature {
+          wrong.has(feature)
+            == (form.parsing.has(feature)
+              and not allows(first.nodes[form.word].parsing, [feature])
+              and every diagram in passage.diagrams {
+                not diagram.nodes[form.word].parsing.has(feature)
+              })
+        }
+    }
+  }
+
   :form(form) = answer else return none
   if verdict is not :possible_form | :impossible_form { return none }
 

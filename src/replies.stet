@@ -84,6 +84,7 @@ pub fn give_answer(edit state: State, student: Student, id: Str, sent: Answer) -
       and saved_attempt(old state, student, id) is some(earlier)
       and saved_attempt(state, student, id) is some(later)
       and result.verdict == judge(state.passages, passage, earlier.answers, meant)
+      and result.wrong_features == wrong_features(passage, earlier.answers, meant, result.verdict)
       and result.feedback
         == wording.feedback(state.passages, passage, earlier.answers, meant, result.verdict)
       and (if result.verdict is :accepted {
@@ -92,6 +93,19 @@ pub fn give_answer(edit state: State, student: Student, id: Str, sent: Answer) -
         later.answers == earlier.answers
       })
       and identical(result.attempt, attempt_view(state.passages, passage, later))
+  }
+
+  // A student is only pointed to features that they sent, and never to one that's right in some
+  // approved reading.
+  claim if succeeds and result.wrong_features is some(wrong) {
+    sent is :form(form) and state.passages.row(id) is some(passage) and every feature in wrong {
+      form.parsing.has(feature)
+        and every diagram in passage.diagrams { not diagram.nodes[form.word].parsing.has(feature) }
+    }
+  }
+
+  claim if succeeds {
+    (result.wrong_features is not none) == (result.verdict is :possible_form | :impossible_form)
   }
 
   // What a mistake misread is saved as something to practice.
