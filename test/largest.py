@@ -101,6 +101,13 @@ def work_through(student, id, nodes):
     return view
 
 
+def check_wrong_features(student, id):
+    """No diagram has any of these, and there's one of each category."""
+    wrong = "noun imperfect active optative first_person vocative dual neuter comparative".split()
+    answer = {"type": "form", "word": WORDS - 1, "parsing": wrong[::-1]}
+    assert call(student, "POST", "/passages/:id/answers", answer, id)["wrong_features"] == wrong
+
+
 def correct_every_name(instructor, student, id, passage):
     """The student has finished the first diagram, and keeps it through each revision."""
     for old, new in ["αβ", "βγ", "γδ"]:
@@ -162,6 +169,7 @@ try:
     passage["diagrams"].reverse()
     call(instructor, "PUT", "/passages/:id", passage, id)
     work_through(student, id, passage["diagrams"][0]["nodes"])
+    check_wrong_features(student, id)
     assert len(call(student, "GET", "/progress")["missed"]) == DIAGRAMS * WORDS // 16
     finished = correct_every_name(instructor, student, id, passage)
     short = fill_library(instructor, student)
