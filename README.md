@@ -48,7 +48,7 @@ data, but the old one can't open it afterward.
 | `GET /next` | members | Chooses a sentence, and names the missed constructions that it `practices` |
 | `POST /passages/:id/attempt` | members | Starts a passage, or starts it again |
 | `GET /passages/:id/attempt` | members | Shows their `words` so far and the `question`, or once `finished`, all `approved` diagrams |
-| `POST /passages/:id/answers` | members | Returns a `verdict`, `feedback` and the `attempt` |
+| `POST /passages/:id/answers` | members | Returns a `verdict`, `feedback` and the `attempt`, and for a wrong form, `wrong_features` |
 | `GET /progress` | members | Lists their `missed` constructions that some passage has, and the `latest` passage that they started |
 | `POST /passages` | instructor | Adds a passage, or says with 422 what's wrong with it |
 | `GET`, `PUT`, `DELETE /passages/:id` | instructor | Shows, revises or removes one |
@@ -89,6 +89,12 @@ answered, the attempt shows it as that word's `construction`.
 | `wrong_relation` | The head is right in some diagram, but the relation isn't | yes |
 | `wrong_connection` | No diagram has that main verb, head or implied subject | yes |
 | `wrong_construction` | No diagram has that name for the word, or that lack of one, and no verdict above applies | yes |
+
+**A wrong form** (`possible_form` or `impossible_form`) also gets `wrong_features`, such as `["passive", "plural"]`.
+Those are the answer's features that don't fit the word's parsing in the first open diagram, in the order of
+`GET /grammar`, and the feedback ends "What doesn't fit here: passive, plural." A feature that the instructor merely
+left out isn't listed, and nor is one that another approved diagram gives the word. So the list may be empty,
+and then no sentence is added.
 
 ## What's proved, and what isn't
 The numbers are those of the rules in NOTES.md. The proofs cover every passage and every series of
@@ -142,6 +148,10 @@ That each route passes its caller and inputs on to the proved code is only teste
     Which names fit a diagram that the revision adds is only tested, against a slow model (src/names.tests).
 11. **Clearing names.** A count only falls if the student answered for a word that an open diagram gives that
     name, or if it's a relation that stands in for a name in some diagram.
+12. **Wrong features.** A reply has the list exactly when its verdict is `possible_form` or `impossible_form`. It
+    has only features that the student sent, and none that an approved diagram gives the word. Of the rest, it has
+    just those that the first open diagram's parsing couldn't have, by the table in 2. Their order, and that the
+    feedback's last sentence names just those, are only tested.
 
 The store also checks the rules about changes in 6 to 8 before it saves each one. The limit of 10,000
 passages is only checked there. test/largest.py runs the built server at the limits on words, readings,
