@@ -98,59 +98,64 @@ and then no sentence is added.
 
 ## What's proved, and what isn't
 The numbers are those of the rules in NOTES.md. The proofs cover every passage and every series of
-answers, in calls that don't panic. They trust signing in and the store, and stop short of the JSON.
-That each route passes its caller and inputs on to the proved code is only tested.
+answers, in calls that don't panic, and they trust signing in and the store. Several rules rest on these
+jobs, which are only tested:
+- Reading and writing JSON, and passing each request's caller and inputs on to the proved code.
+- Telling which spellings are the same form, or the same construction name.
+- Saving a student's new counts, and the fact that an attempt is finished for good. What 2, 5, 7 and 11 say of
+  those is proved of how they're worked out. Accepted answers are proved to be saved, and so is that a
+  construction was missed.
 
 1. **Answers.** A saved passage has just the readings and diagrams that its instructor sent. Once a
-   student has started it, any answer about its words is judged, unless its name is blank or too long. It's accepted exactly when it's true of
-   an approved diagram together with their stored answers. That a good passage isn't refused is only
-   tested. An accepted name is stored as a mark that fits just the same diagrams (src/marks.stet). That
-   there's such a mark is checked on every call, and tested on random revisions.
+   student has started it, any answer about its words is judged, unless it gives a name that's blank or too
+   long. An answer is accepted exactly when it's true of an approved diagram, together with their earlier
+   accepted answers. That a good passage isn't refused is only tested. That an accepted name is stored so
+   as to fit just the same diagrams is checked on every call.
 2. **Feedback.** What an approved diagram says is never judged a mistake, and never adds to a student's
-   missed constructions. Each verdict is given just when the table above says, so long as the search of
-   the other passages (src/catalog.stet) is right. Feedback opens with the words for its verdict, so it
-   calls a reading valid exactly when a diagram has it, and calls no part of a reading impossible that
-   this passage lists for that form. That search is only tested, on libraries that change at random. Which
-   spellings are the same form is only tested too, and so is the rest of the wording, on random sentences.
-   - Which features an instructor may have left out is proved against a table of Greek paradigms, in
-     src/proofs/grammar.stet. For a reading that fits none of them, such as an adverb with a case, it's
-     only proved that its own features are allowed, and that none which contradicts them is.
-3. **Questions.** In each open diagram, the next question has a reply that's accepted and says something
-   new. Each such reply leaves less to say, so the questions come to an end. They ask for the main verb,
-   its form and its subject, in that order. After that, they ask for the form of any word that's placed,
-   and otherwise about a placed word or one that an open diagram hangs on it. The order among those words,
-   and the prompts' wording, are only tested. Last, they ask about the first unanswered word that an open
-   diagram names, until there's none.
+   missed constructions. Each verdict is given just when the table above says, and feedback opens with the
+   words for that verdict. So it calls a reading valid exactly when a diagram has it, and never calls a
+   reading, or part of one, impossible if this passage lists it for that form. Finding the readings that other
+   passages list is only tested, and so is the rest of the wording.
+   - Which features a word could have, beyond those that its instructor gave, is proved against a table of Greek
+     paradigms (src/proofs/grammar.stet). For a reading that fits none of them, such as an adverb with a case,
+     it's only proved that its own features are allowed, and that none which contradicts them is.
+3. **Questions.** Whichever open diagram a student follows, the next question has a reply that's accepted
+   and says something new, so the questions come to an end. They ask for the main verb, its form and its
+   subject, in that order. Then they work outward from the words already placed, and have each word parsed
+   once it's placed. Last, they ask for each construction that an open diagram names, from the first word on.
+   Which word comes next on the way outward is only tested, as are the prompts and the categories that they
+   ask for.
 4. **Diagrams.** A finished diagram shows each word exactly once, with the parsing, head and relation of
    an approved one. Every approved diagram is a tree, which is checked when it's sent and when it's loaded.
-5. **Practice.** After a mistake in an unfinished attempt, each construction that it misread is saved as
-   missed, and there's at least one. The counts rise and fall just as NOTES.md says. The next sentence isn't
-   the last one again if there's another, and has a missed construction if any other does. Progress lists
-   just the missed constructions that some passage has, each with its count. The order of that list, the
-   order among sentences that are as useful, and how a construction's name is normalized are only tested.
-6. **Access.** No route lets anyone but an instructor change a passage, or anyone but a student change
-   their work, until its passage is removed. A student's rows are only read for that student. No reply or
-   refusal about an attempt, an answer, progress or the next sentence depends on anyone else's work. That
-   the library's routes give nothing away, even to the instructor, is only tested. Timing isn't covered.
-   That a new instructor ends the earlier ones' rights is only tested, on random series of starts and with
-   crashes and disk faults.
+5. **Practice.** A mistake in an unfinished attempt counts against each construction that it misread, and
+   there's at least one. The counts rise and fall as NOTES.md says. If there's another sentence, the next one
+   isn't the one that was started last, and it has a missed construction if any of the others does. Progress lists
+   just the missed constructions that some passage has, each with its count. The order of that list, and the
+   order among sentences that are as useful, are only tested.
+6. **Access.** Only an instructor can change a passage. Only a student can change their own work, except that
+   removing a passage deletes its attempts. A student's work is only read for that student, and no reply or
+   refusal about an attempt, an answer, progress or the next sentence depends on anyone else's work. Timing
+   isn't covered. It's only tested that students can't fetch an answer key, that the library's routes show
+   nothing of anyone's work, and that a new instructor ends the earlier ones' rights.
 7. **Keeping answers.** No route drops an accepted answer, unless its student starts the passage again,
-   all of their work is deleted or the passage is removed. A revision keeps every approved diagram, and
-   every stored attempt always fits one. An attempt that an answer finished gets no question from any
-   later answer or revision. That the same holds for one from an older version is tested on its data. That answers survive crashes, disk faults and races is only
-   tested.
+   all of their work is deleted or the passage is removed. A revision keeps the heads, relations and parsings of
+   every approved diagram, and every attempt always fits one. Once an answer has finished an attempt, no later
+   answer or revision gives it another question. For an attempt from an older version, that's only tested. So is
+   that answers survive crashes, disk faults and races.
 8. **Keeping counts.** No change to the library changes anyone's saved progress.
 9. **Names.** A name that an approved diagram gives a word is never a mistake for that word, and each open
    diagram's name is among the choices. Which other names are offered, their order and the limit of 100 are
    only tested, as is that feedback doesn't give a name away.
-10. **Corrections.** A revision is refused exactly when some diagram doesn't live on, as NOTES.md defines
-    that. A diagram that an old one lives on as fits just the accepted answers that such an old one did.
-    Which names fit a diagram that the revision adds is only tested, against a slow model (src/names.tests).
-11. **Clearing names.** A count only falls if the student answered for a word that an open diagram gives that
-    name, or if it's a relation that stands in for a name in some diagram.
-12. **Wrong features.** A reply has the list exactly when its verdict is `possible_form` or `impossible_form`. It
-    has only features that the student sent, and none that an approved diagram gives the word. Of the rest, it has
-    just those that the first open diagram's parsing couldn't have, by the table in 2. Their order, and that the
+10. **Corrections.** A revision is refused if it loses a diagram. Each diagram that it keeps fits just the
+    accepted answers that it did before, or if several became one, those that any of them did. Diagrams are
+    matched without their translations, so swapping two diagrams' names can change which translation is a
+    student's. It's only tested that a revision which just corrects names goes through, and which accepted
+    names fit a diagram that a revision adds.
+11. **Clearing names.** A construction's count only falls if the student answered for a word that an open diagram
+    gives that name, or if it's the relation of an unnamed word in one of the passage's diagrams.
+12. **Wrong features.** A reply has `wrong_features` exactly when its verdict is `possible_form` or
+    `impossible_form`. It lists just the features that the student sent, that the word couldn't have in the first
+    open diagram (by the paradigms in 2), and that no approved diagram gives the word. Their order, and that the
     feedback's last sentence names just those, are only tested.
 
 The store also checks the rules about changes in 6 to 8 before it saves each one. The limit of 10,000
