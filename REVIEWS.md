@@ -53,3 +53,57 @@ All of it was against the built server.
   data, and a kill while six students were answering.
 - 256 words, 32 readings and 64 diagrams, answered one feature at a time (0.11 s at worst) and renamed 30 times (0.2 s).
   With 10,000 passages of up to 60 words, all started by one student, `/next` took 0.1 s and a restart 1.7 s.
+
+## 2027-01-09, at cdc4e94
+A second look, where the review above didn't go. One very small new bug, and the one above is still open. The first two
+cases for the owner matter more than either.
+
+### Bug: an elided word in capitals is taken for another word
+The passages are made as in the table above.
+
+| Word 0 of passage A | Word 0 of passage B | B's reading, sent for A's word | Right | Got |
+|-|-|-|-|-|
+| `ὍΣ’`, pronoun nominative | `ὅσ’` (for ὅσα) | pronoun accusative | `possible_form` | `impossible_form` |
+
+The student is told that no passage lists the reading, though B does. That breaks rule 2, since the words differ only
+in capitals. `ΠΑ͂Σ’` and `πᾶσ’` do the same. With `Ὅσ’` in A, or with `ὍΣΑ` and `ὅσα`, the verdict is right. It takes an
+elision after Σ in accented capitals, which is rare, and counts aren't affected.
+
+### For the owner to decide
+I saw each of these. In 1 and 2, the program follows the exact rule for revisions in NOTES.md, but that rule goes against
+rule 10, "Correcting a name never … moves me to another reading". Both use ἡ ἀγάπη τοῦ Χριστοῦ συνέχει ἡμᾶς, where word
+3 is a "subjective genitive" ("Christ's love") or an "objective genitive" ("love for Christ").
+1. **Mending a name while adding or moving a diagram gives a student the opposite reading.** The passage has one diagram,
+   "objective genitve", and Ann finishes it. In one revision, the instructor mends the spelling and adds the subjective
+   diagram in front. README.md says that a revision gets 409 if it "both moves and renames" a diagram, but this gets 200.
+   Ann's word now shows "subjective genitive", and "Christ's love" `is_yours`. If she answers "objective genitive", she's
+   told "you're following one in which the construction of Χριστοῦ is “subjective genitive”". Swapping the diagrams while
+   spelling out "subj. gen." and "obj. gen." moves her too.
+2. **Saving a passage unchanged can reopen a diagram that was ruled out.** Ann finishes the second diagram, the objective
+   one. The instructor drops both names, and she still has one open diagram. The instructor sends that same passage
+   again, and she has two. Once the names are put back, her word shows "subjective genitive", and both diagrams are hers.
+   Without the repeated `PUT`, she keeps her own reading. NOTES.md says that a corrected name never reopens a diagram.
+3. **Two choices can look the same, and one is a mistake.** One passage has "objective genitive", and another has it
+   pasted with a soft hyphen (U+00AD) inside. Both are offered, and the second is `wrong_construction` in the first
+   passage, which adds to the student's count. "Colwell's rule" with `'` and with `’` are two names too. Invisible
+   characters are ignored in Greek words, but not in names.
+4. **An editor's brackets within a word make it another form.** `[ἐκ]βάλλον` isn't `ἐκβάλλον`, and `ἐστι(ν)` isn't `ἐστιν`,
+   so a reading that's listed for one is called impossible for the other. Critical editions print words that way. The
+   same goes for a lunate sigma (`φῶϲ`), a footnote's number (`λόγος¹`), and a no-break space in `ὅ τι`.
+
+### What I tried
+All of it was against the built server.
+- 1,200 random passages, followed question by question, against a model of my own for `missing`, the choices (about 1,500
+  lists were cut at 100) and the open diagrams, while the library changed. About 9,800 revisions among 4,400 answers
+  with names, against a model of NOTES.md's rule for which are refused and what each accepted name goes on fitting.
+  They all agreed.
+- Upgrades from the builds at 9eb4216, 6d9248b and ce829ea, the last with 8,000 passages. Attempts, progress and answer keys
+  were unchanged, and attempts that were under way could be finished.
+- Each data file cut short, emptied, corrupted and removed, after a stop and after a kill. The server lost nothing,
+  refused to start, or logged what it cut off. A linked data folder works. When I swapped an older copy in under a running
+  server, one more answer was accepted, which that copy lacked after a restart, and later ones got 503.
+- Malformed passages, odd paths and cursors, paging while passages are removed, look-alike account names, starts with
+  a refused instructor's name or password, and answers racing with a revision and the removal of an account or passage.
+- 64 diagrams of 256 words that are alike to the last word (0.4 s to revise), and 300 regroupings of a passage's names.
+  With 10,000 passages of 100 to 256 words and four diagrams, `/next` took 0.6 s, and a restart 12 s and 2.2 GB. With
+  memory full, a new passage got 507, and an answer was still saved.
