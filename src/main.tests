@@ -667,6 +667,74 @@ test "two names and a correction that are sent at once leave the student in one 
   })
 }
 
+// Each missed construction, with its need.
+fn needs(student: TestClient) -> Text {
+  missed = json.parse(student.get("/progress").body).at("missed").items()
+  missed.map(it => "{it.at("construction").text()} {it.at("need").int()}").join(", ")
+}
+
+fn add_search() -> Text { add_passage(json.encode(samples.named_drafts()["J"])) }
+
+// Starts John 5:39, and takes its verb for an aorist.
+fn begin_with_slip(student: TestClient, search: Str) {
+  _ = begin(student, search)
+  expect verdict(student, search, form(0, [:aorist])) == "impossible_form"
+}
+
+test "one slip doesn't keep bringing a sentence back for its other reading" with scenarios {
+  with_server(() => {
+    (search, ann) = (add_search(), sign_up("ann"))
+    for _ in 0..5 { _ = add_passage(samples.kingdom_json) }
+    begin_with_slip(ann, search)
+    expect needs(ann) == "command 1, main verb 1"
+    expect yours(work_through(ann, search)) == [true, false] and needs(ann) == "main verb 1"
+
+    for turn in 1..=10 {
+      id = ann.get("/next").text_at("id")
+      expect (id == search) == (turn == 6)
+      _ = (begin(ann, id), work_through(ann, id))
+      names: List<Answer> = if id == search { [] } else { [named(4, "possessive genitive")] }
+      expect accept_all(ann, id, names).json_at("finished") == "true"
+    }
+  })
+}
+
+test "finishing takes back only a name, and only what that attempt added" with scenarios {
+  with_server(() => {
+    (search, bob, cat) = (add_search(), sign_up("bob"), sign_up("cat"))
+    begin_with_slip(bob, search)
+    _ = (work_through(bob, search, 1), accept_all(bob, search, [named(0, "command")]))
+    expect needs(bob) == "command 1, main verb 1"
+    begin_with_slip(bob, search)
+    _ = work_through(bob, search)
+    expect needs(bob) == "main verb 2, command 1"
+    _ = (begin(bob, search), work_through(bob, search))
+    expect needs(bob) == "command 1, main verb 1"
+
+    begin_with_slip(cat, search)
+    _ = (begin(cat, search), work_through(cat, search))
+    expect needs(cat) == "command 1"
+  })
+}
+
+test "a wrong name ends up counting against just the reading that the student chooses"
+    with scenarios {
+  with_server(() => {
+    (love, _) = (add_passage(samples.love_json), add_passage(samples.kingdom_json))
+    ann = sign_up("ann")
+    _ = (begin(ann, love), work_through(ann, love))
+    expect verdict(ann, love, named(3, "possessive genitive")) == "wrong_construction"
+    expect needs(ann) == "objective genitive 1, subjective genitive 1"
+    for _ in 0..2 {
+      expect yours(accept_all(ann, love, [named(3, "objective genitive")])) == [false, true]
+      expect needs(ann) == "objective genitive 1"
+    }
+
+    _ = (begin(ann, love), work_through(ann, love), give(ann, love, named(3, "objective genitive")))
+    expect needs(ann) == ""
+  })
+}
+
 // The sample about the mute man, with its main verb and the words before that fully parsed.
 fn parsed_mute() -> Text {
   var mute = samples.draft(samples.mute_json)
