@@ -253,3 +253,32 @@ test "naming agrees with the model, through any series of revisions" (seed: u32)
     expect_agreement(state, model)
   }
 }
+
+// This doesn't use the model's counts, which follow the same rule as the code's.
+test "a finished attempt leaves no new need for a name that only another reading has" (seed: u32) {
+  var rng = random.new(seed), state = State {}
+  var model = Model {
+    readings: List.filled_by(2 + rng.below(3), _ => random_reading(edit rng)),
+    other: random_reading(edit rng),
+  }
+
+  state.passages.put("own", passage_of(edit rng, model.readings))
+  for _ in 0..4 {
+    needed = replies.show_progress(state, ann()).missed
+    own = pick(edit rng, model.readings)
+    begin(edit state, edit model)
+    naming = [1, 2].map(word => own.names[word].map(it => named(word, it)) else unnamed(word))
+    var answers = naming + [form(2, [:noun, own.case]), form(1, [:verb]), form(2, [:verb])]
+    rng.shuffle(edit answers)
+    for answer in answers { _ = say(edit state, answer) }
+
+    expect replies.show(state, ann(), "own").finished
+    for now in replies.show_progress(state, ann()).missed {
+      name = now.construction
+      is_own = own.names[1..].any(it => (it else "modifier") == name)
+      if not is_own and model.readings.any(it => it.names.has(name)) {
+        expect needed.any(it => it.construction == name and it.need >= now.need)
+      }
+    }
+  }
+}

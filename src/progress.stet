@@ -111,6 +111,20 @@ pub fn Progress.answer(
     }
   }
 
+  // An attempt that's finished leaves no new need for a name that only another reading has. Its
+  // answers never raise what the student needs apart from it, and at the end that's all there is.
+  claim every name: Text {
+    need_apart_from(self, attempt, name) <= need_apart_from(old self, old attempt, name)
+  }
+
+  claim if counts and attempt.is_finished(passage) {
+    every name: Text {
+      if is_only_in_other_readings(passage, attempt.answers, name) {
+        @need(name) <= need_apart_from(old self, old attempt, name)
+      }
+    }
+  }
+
   // The answer that finishes an attempt stops it asking for names, and no later one undoes that.
   claim if counts {
     attempt.is_finished(passage) == (next_question(passage, attempt.answers) is none)
@@ -157,6 +171,22 @@ spec fn is_practiced(passage: Passage, answers: [Answer], name: Str) -> Bool {
     or any diagram in passage.diagrams {
       any node in diagram.nodes { node.construction is none and node.relation.label == name }
     }
+}
+
+// The instructor gives a word this name, but no diagram that's open gives practice in it.
+spec fn is_only_in_other_readings(passage: Passage, answers: [Answer], name: Str) -> Bool {
+  (any diagram in passage.diagrams {
+    any given in diagram.names { given == name }
+  })
+    and every diagram in passage.diagrams {
+      not is_open(diagram, answers)
+        or every node in diagram.nodes { node.construction_name() != name }
+    }
+}
+
+// The need without what the attempt has added to it. When an attempt begins, that's the whole need.
+spec fn need_apart_from(progress: Progress, attempt: Attempt, name: Str) -> Int {
+  max(progress.need(name) - Int(attempt.missed.has(name)), 0)
 }
 
 fn Progress.count_missed(edit self, edit attempt: Attempt, names: Set<Text>) {
