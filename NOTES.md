@@ -23,8 +23,10 @@
 9. A name that an approved diagram gives a word is never a mistake for that word, and each open diagram's
    name is among my choices.
 10. Correcting a name never costs me an accepted answer, or moves me to another reading.
-11. Finishing clears a named construction only if my own diagram shows it.
+11. Finishing clears a named construction only if my own diagram shows it, apart from taking back what that
+    attempt added for another reading.
 12. Only features that I gave are pointed out, so the right one is never given away.
+13. An attempt that I finish leaves me no new need for a name that only another reading has.
 
 ## Other rules that a user would notice
 - Whoever runs the server names the instructor, anyone may sign up as a student, and all students share
@@ -74,6 +76,8 @@
 - The answer that finishes an attempt takes one off the count of each name that the student's words show, and
   of each relation that stands in for a name in any of the diagrams, unless the attempt missed it. A name
   that's spelled like a relation shares its count. Answers after that are still judged, but count for nothing.
+- That answer also takes one off each name that the attempt missed and that only its ruled-out diagrams have.
+  A relation that stands in for a name isn't taken back, and nor is a name that the passage no longer has.
 - An attempt that an answer has finished stays finished, as does one that was finished before names were asked
   for. One that a revision leaves with nothing to ask shows as finished and clears nothing, and is asked again
   if a later revision gives it a question.

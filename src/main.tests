@@ -567,12 +567,13 @@ test "a student has to choose between the genitives, and clears only the one tha
     expect ann.get("/progress").json_at("missed") == both
     finished = accept_all(ann, love, [named(3, " Objective  GENITIVE")])
     expect finished.text_at("words.3.construction") == "objective genitive"
-    expect yours(finished) == [false, true] and ann.get("/progress").json_at("missed") == both
+    expect yours(finished) == [false, true] and needs(ann) == "objective genitive 1"
     expect verdict(ann, love, named(3, "subjective genitive")) == "other_reading"
 
+    // She abandons this attempt, so both of its counts stay.
+    _ = (begin(ann, love), give(ann, love, unnamed(3)))
     _ = (begin(ann, love), work_through(ann, love), give(ann, love, named(3, "objective genitive")))
-    expect ann.get("/progress").json_at("missed")
-      == `[{"construction":"subjective genitive","need":1}]`
+    expect needs(ann) == "objective genitive 1, subjective genitive 1"
   })
 }
 
@@ -935,7 +936,9 @@ fn set_up_student(name: Str) -> Customer {
   body = json.encode(draft)
   (id, _) = (instructor.post("/passages", body).text_at("id"), instructor.post("/passages", body))
   _ = instructor.put("/passages/{id}", body)
-  _ = (begin(student, id), give(student, id, form(0, [:dative])))
+
+  // They start again after the mistake, since finishing that attempt would take it back.
+  _ = (begin(student, id), give(student, id, form(0, [:dative])), begin(student, id))
   for answer in samples.light_answers() + [:implied_subject, unnamed(1)] {
     _ = give(student, id, answer)
   }

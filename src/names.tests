@@ -116,7 +116,10 @@ fn Model.accept(edit self, take answer: Accepted) {
   has_unnamed_noun = @readings.any(it => it.names[1..].has(none))
   for name in names {
     is_practiced = @shown().has(name) or (name == "modifier" and has_unnamed_noun)
-    if is_practiced and not @missed.has(name) and edit @needs.get(name) is some(need) { need -= 1 }
+    is_own = @open().any(it => it.names[1..].any(given => (given else "modifier") == name))
+    is_only_ruled_out = not is_own and @readings.any(it => it.names.has(name))
+    falls = if @missed.has(name) { is_only_ruled_out } else { is_practiced }
+    if falls and edit @needs.get(name) is some(need) { need -= 1 }
   }
 
   @needs.retain((_, need) => need > 0)

@@ -82,24 +82,25 @@ pub fn Progress.answer(
     }
   }
 
-  // Otherwise a need only changes when an attempt that practiced it is finished without missing it.
+  // Otherwise a need only changes as the attempt is finished. It falls if the attempt practiced it
+  // without missing it, or missed it in a reading that the student didn't follow.
   claim if not (counts and result.is_mistake) {
     every name: Text {
       @need(name)
-        == if counts
-            and attempt.is_finished(passage)
-            and is_practiced(passage, attempt.answers, name)
-            and not (old attempt).missed.has(name) {
-              max((old self).need(name) - 1, 0)
-            } else {
-              (old self).need(name)
-            }
+        == if counts and attempt.is_finished(passage) and is_eased(passage, attempt, name) {
+          max((old self).need(name) - 1, 0)
+        } else {
+          (old self).need(name)
+        }
     }
   }
 
-  // A name is only cleared if the student answered for a word that their own diagram gives it to.
+  // Apart from taking back what this attempt added, a name is only cleared if the student answered
+  // for a word that their own diagram gives it to.
   claim every name: Text {
-    if @need(name) < (old self).need(name) {
+    if @need(name) < (old self).need(name)
+        and not (attempt.missed.has(name)
+          and is_only_in_other_readings(passage, attempt.answers, name)) {
       any diagram in passage.diagrams {
         any word, node in diagram.nodes {
           (node.construction is none and node.relation.label == name)
@@ -143,12 +144,48 @@ pub fn Progress.answer(
   if verdict.is_mistake {
     @count_missed(edit attempt, missed_by(passage, attempt.answers, answer))
   } else if attempt.try_to_finish(passage) {
-    for name in practiced(passage, attempt.answers) {
-      if not attempt.missed.has(name) { @ease(name) }
-    }
+    for name in eased(passage, attempt) { @ease(name) }
   }
 
   verdict
+}
+
+// Returns the constructions whose counts fall as the attempt is finished.
+fn eased(passage: Passage, attempt: Attempt) -> Set<Text> {
+  claim every name: Text { result.has(name) == is_eased(passage, attempt, name) }
+
+  practiced(passage, attempt.answers).difference(attempt.missed).union(taken_back(passage, attempt))
+}
+
+spec fn is_eased(passage: Passage, attempt: Attempt, name: Str) -> Bool {
+  if attempt.missed.has(name) {
+    is_only_in_other_readings(passage, attempt.answers, name)
+  } else {
+    is_practiced(passage, attempt.answers, name)
+  }
+}
+
+// A mistake counts against every reading that's open. Following their own reading again would never
+// clear another's name, so the passage would keep coming back for it.
+fn taken_back(passage: Passage, attempt: Attempt) -> Set<Text> {
+  claim every name: Text {
+    result.has(name)
+      == (attempt.missed.has(name) and is_only_in_other_readings(passage, attempt.answers, name))
+  }
+
+  given = passage.diagrams.flat_map(diagram => diagram.names.filter_map(name => name))
+  own = passage.diagrams
+    .filter(diagram => is_open(diagram, attempt.answers))
+    .flat_map(diagram => constructions_of(diagram))
+  attempt.missed.intersection(Set.of(given)).difference(Set.of(own))
+}
+
+// What each word gives practice in. It's `construction_name`, without working out the names again.
+fn constructions_of(diagram: Diagram) -> List<Text> {
+  List.filled_by(
+    diagram.nodes.size,
+    word => diagram.name(word) else diagram.nodes[word].relation.label,
+  )
 }
 
 // A name has to be shown on one of the student's words. They're never asked for a relation that
@@ -179,8 +216,9 @@ spec fn is_only_in_other_readings(passage: Passage, answers: [Answer], name: Str
     any given in diagram.names { given == name }
   })
     and every diagram in passage.diagrams {
-      not is_open(diagram, answers)
-        or every node in diagram.nodes { node.construction_name() != name }
+      not is_open(diagram, answers) or every word, node in diagram.nodes {
+        if diagram.name(word) is some(given) { given != name } else { node.relation.label != name }
+      }
     }
 }
 

@@ -43,8 +43,8 @@ test "an attempt counts a construction once, and each clean finish takes one off
   expect progress.need("attributive participle") == 1
   progress.try_light(samples.light_answers())
 
-  // They never named the other reading's construction.
-  expect progress.needs == Map.of_pairs<Text, Int>([("circumstantial participle", 2)])
+  // They never named the other reading's construction, so the abandoned attempt's count stays.
+  expect progress.needs == Map.of_pairs<Text, Int>([("circumstantial participle", 1)])
 }
 
 test "nothing counts once the diagram is finished" {
