@@ -12,7 +12,7 @@ import ./answers { Answer }
 import ./grammar { Feature }
 import ./model
 import ./passage { Draft, Passage }
-import ./samples { form, link, named, unnamed, verb }
+import ./samples { Twin, form, link, named, unnamed, verb }
 
 fn with_server(scenario: fn()) {
   settings: List<Text> = ["INSTRUCTOR_NAME=prof", "INSTRUCTOR_PASSWORD=prof password"]
@@ -733,6 +733,72 @@ test "a wrong name ends up counting against just the reading that the student ch
 
     _ = (begin(ann, love), work_through(ann, love), give(ann, love, named(3, "objective genitive")))
     expect needs(ann) == ""
+  })
+}
+
+// Finishes the sample about love, giving Χριστοῦ this name.
+fn finish_love(student: TestClient, love: Str, name: Str) {
+  _ = (begin(student, love), work_through(student, love))
+  expect accept_all(student, love, [named(3, name)]).json_at("finished") == "true"
+}
+
+// The name that a student's Χριστοῦ shows, and the translations that are theirs.
+fn reading_of(student: TestClient, love: Str) -> (Text?, List<Text>) {
+  view = student.get("/passages/{love}/attempt")
+  own = json.parse(view.body).at("approved").items().filter(it => it.at("is_yours").bool())
+  (shown_names(view)[3], own.map(it => it.at("translation").text()))
+}
+
+fn add_love(twins: [Twin]) -> Text { add_passage(json.encode(samples.love_draft(twins))) }
+
+fn revise_love(love: Str, twins: [Twin]) -> Int {
+  revise(love, draft => draft = samples.love_draft(twins))
+}
+
+const by_christ = Twin { name: "subjective genitive", translation: "Christ's love" }
+const for_christ = Twin { name: "objective genitive", translation: "love for Christ" }
+
+test "a name can't be mended in the revision that adds its diagram's twin" with scenarios {
+  with_server(() => {
+    (love, ann) = (add_love([Twin { ..for_christ, name: "objective genitve" }]), sign_up("ann"))
+    finish_love(ann, love, "objective genitve")
+    (instructor, path) = (log_in("prof"), "/passages/{love}")
+    (key, view) = (instructor.get(path).body, ann.get("{path}/attempt").body)
+    for both in [[by_christ, for_christ], [for_christ, by_christ]] {
+      refused = instructor.put(path, json.encode(samples.love_draft(both)))
+      expect refused.status() == 409 and refused.text_at("error") == "diagram_withdrawn"
+      expect instructor.get(path).body == key and ann.get("{path}/attempt").body == view
+    }
+
+    expect revise_love(love, [for_christ]) == 200
+    expect revise_love(love, [by_christ, for_christ]) == 200
+    expect reading_of(ann, love) == ("objective genitive", ["love for Christ"])
+  })
+}
+
+test "a name and its translation can only change together if the diagram has no twin"
+    with scenarios {
+  with_server(() => {
+    love =
+      add_love([Twin { ..by_christ, name: "subj. gen." }, Twin { ..for_christ, name: "obj. gen." }])
+    expect revise_love(love, [for_christ, by_christ]) == 409
+    expect revise_love(love, [by_christ, for_christ]) == 200
+    expect revise(add_passage(samples.kingdom_json), draft => {
+      draft.diagrams[0].nodes[4].construction = "genitive of possession"
+      draft.diagrams[0].translation = "God's kingdom has come near."
+    }) == 200
+  })
+}
+
+test "when twins' names are just swapped, a student keeps the name that they chose" with scenarios {
+  with_server(() => {
+    (love, ann) = (add_love([by_christ, for_christ]), sign_up("ann"))
+    finish_love(ann, love, for_christ.name)
+    expect revise_love(love, [
+      Twin { ..by_christ, name: for_christ.name },
+      Twin { ..for_christ, name: by_christ.name },
+    ]) == 200
+    expect reading_of(ann, love) == ("objective genitive", ["Christ's love"])
   })
 }
 

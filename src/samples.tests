@@ -272,16 +272,24 @@ pub fn light() -> Passage { Passage(draft(light_json)) }
 
 pub fn love() -> Passage { Passage(draft(love_json)) }
 
-// The sample about love, with a diagram for each of these names of Χριστοῦ. "" names nothing.
-pub fn love_named(names: [Text]) -> Passage {
+// A diagram of the sample about love, by what it calls Χριστοῦ. "" names nothing.
+pub data Twin { name: Text, translation: Text }
+
+pub fn love_draft(twins: [Twin]) -> Draft {
   var love = draft(love_json)
-  love.diagrams = names.map(name => {
+  love.diagrams = twins.map(twin => {
     var diagram = copy love.diagrams[0]
-    diagram.nodes[3].construction = Label.of(name)
+    diagram.nodes[3].construction = Label.of(twin.name)
+    diagram.translation = twin.translation
     diagram
   })
 
-  Passage(love)
+  love
+}
+
+// That sample, with a diagram for each of these names. They all have the same translation.
+pub fn love_named(names: [Text]) -> Passage {
+  Passage(love_draft(names.map(name => Twin { name, translation: "Love controls us." })))
 }
 
 pub fn search() -> Passage { Passage(draft(search_json)) }
