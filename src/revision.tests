@@ -1,5 +1,7 @@
+import random
+import ./catalog { Catalog }
 import ./passage { Draft }
-import ./samples { love_named }
+import ./samples { Twin, love_draft, love_named, named }
 
 fn may_revise(change: fn(edit Draft)) -> Bool {
   var draft = samples.draft(samples.light_json)
@@ -73,4 +75,54 @@ test "a version that hasn't inherited the marks doesn't keep the diagrams" {
 // A short run of the model seldom draws this.
 test "diagrams that have become alike each keep their students when one is dropped" {
   expect marks_after([["a", "b"], ["c", "c"], ["c"]]) == [[0, 1, 2]]
+}
+
+// What the instructor means by a diagram, however they spell or translate it.
+data Meant { meaning: Int, twin: Twin }
+
+fn Meant.new(meaning: Int) -> Meant {
+  Meant { meaning, twin: Twin { name: "name {meaning}", translation: "translation {meaning}" } }
+}
+
+fn passage_of(all: [Meant]) -> Passage { Passage(love_draft(all.map(it => it.twin))) }
+
+// The attempt of a student who has given Χριστοῦ this name.
+fn choosing(passage: Passage, name: Str) -> Attempt {
+  var attempt = Attempt()
+  expect attempt.answer(Catalog(), passage, named(3, name)) is :accepted
+  attempt
+}
+
+fn open_to(attempt: Attempt, passage: Passage) -> List<Bool> {
+  passage.diagrams.map(it => is_open(it, attempt.answers))
+}
+
+test "a revision is refused, or leaves each student with the reading that they meant" (seed: u32) {
+  var rng = random.new(seed), all = List.filled_by(1 + rng.below(3), meaning => Meant(meaning))
+  var passage = passage_of(all)
+  attempts = all.map(it => choosing(passage, it.twin.name))
+  for _ in 0..8 {
+    var edited = copy all
+    edits = 1 + rng.below(3)
+    for _ in 0..edits {
+      at = rng.below(edited.size)
+      match rng.below(4) {
+        0 => edited[at].twin.name.add(" mended")
+        1 => edited[at].twin.translation.add(" mended")
+        2 => rng.shuffle(edit edited)
+        else => edited.insert(rng.below(edited.size + 1), Meant(edited.size))
+      }
+    }
+
+    latest = revised(passage, passage_of(edited)) else {
+      expect edits > 1  // Any one of them is allowed.
+      continue
+    }
+
+    passage = latest
+    all = edited
+    for meaning, attempt in attempts {
+      expect open_to(attempt, passage) == all.map(it => it.meaning == meaning)
+    }
+  }
 }
