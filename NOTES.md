@@ -96,6 +96,10 @@
 - In a revision, an old diagram lives on as every revised one with the same heads, relations, parsings and
   names. Failing that, it lives on as the one at its position, if that differs only in names and no old diagram
   lives on as it by the first rule. Otherwise the revision gets 409.
+- Twins are diagrams with the same heads, relations and parsings. If a renamed diagram has a twin in the revised
+  passage, the revision gets 409 when it also adds a twin of it, even a copy, or changes its translation. A diagram
+  whose names turn up on a twin has moved, and isn't renamed. So if twins' names are swapped, each student keeps
+  the name that they chose.
 - An accepted answer goes on fitting whatever its diagrams live on as, through any number of revisions, and
   isn't asked for again. New answers, even repeats, are judged by the new names.
 - A corrected name never reopens a diagram that the student had ruled out, even if that diagram now has the very

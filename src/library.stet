@@ -79,7 +79,7 @@ fn revise(caller: Staff<Text>, request: Request, id: Str, draft: Draft) -> Respo
   passage = checked(draft)
   database.write(request, caller, (state, _) => {
     latest = revised(error.found(state.passages.get(id)), passage) else fail error.conflict(
-      "a revision has to keep every approved diagram, in its place if it's renamed. To withdraw one, remove the passage and add it anew",
+      "a revision has to keep every approved diagram, in its place if it's renamed. If a renamed one has a twin, add twins or change its translation in another revision. To withdraw one, remove the passage and add it anew",
       code: "diagram_withdrawn",
     )
 

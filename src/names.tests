@@ -146,6 +146,14 @@ fn Model.heirs(self, at: Size, after: [Reading]) -> List<Int> {
 fn Model.revise(edit self, after: [Reading]) -> Bool {
   heirs = List.filled_by(@readings.size, at => @heirs(at, after))
   if heirs.any(it => it.is_empty()) { return false }
+  for at, reading in @readings {
+    is_renamed = heirs[at].has(at) and after[at].names != reading.names
+    twins = List.filled_by(after.size, it => it).filter(it => after[it].case == reading.case)
+    adds_twin = twins.size > @readings.count(it => it.case == reading.case)
+      or twins.any(twin => not heirs.any(it => it.has(twin)))
+    if is_renamed and adds_twin { return false }
+  }
+
   for edit answer in @accepted {
     still = List.filled_by(after.size, at => any old_at, fitted in answer.fits {
       fitted and heirs[old_at].has(at)

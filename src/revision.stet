@@ -9,11 +9,13 @@ import ./marks { Mark, assign_marks, merged }
 import ./passage { Diagram, Passage }
 import ./questions { is_drawn, next_question }
 
-// Returns none if one of the old diagrams doesn't live on.
+// Returns none if one of the old diagrams doesn't live on, or may have been taken for its twin.
+// Twins have the same heads, relations and parsings.
 pub fn revised(before: Passage, after: Passage) -> Passage? {
-  claim (result is not none) == every old_at in 0..before.diagrams.size {
-    any at in 0..after.diagrams.size { lives_on(before, after, old_at, at) }
-  }
+  claim (result is not none)
+    == ((every old_at in 0..before.diagrams.size {
+      any at in 0..after.diagrams.size { lives_on(before, after, old_at, at) }
+    }) and every at in 0..after.diagrams.size { not is_doubtful_renaming(before, after, at) })
 
   claim if result is some(latest) {
     latest.has_content_of(after) and keeps_diagrams(before, latest)
@@ -27,6 +29,8 @@ pub fn revised(before: Passage, after: Passage) -> Passage? {
   if any old_at in 0..before.diagrams.size { not forebears.any(it => it.has(old_at)) } {
     return none
   }
+
+  if any at in 0..after.diagrams.size { is_in_doubt(before, after, forebears, at) } { return none }
 
   latest = after.with_marks(
     List.filled_by(after.words.size, word => marks_for(before, after, forebears, word))
@@ -45,6 +49,39 @@ pub fn revised(before: Passage, after: Passage) -> Passage? {
   }
 
   latest
+}
+
+// A renamed diagram is only known by its position. If it gains a twin or another translation, the
+// instructor may have meant it to be its twin, and its students would get the opposite reading.
+fn is_in_doubt(before: Passage, after: Passage, forebears: [List<Size>], at: Size) -> Bool {
+  proved require at < after.diagrams.size, are_forebears(forebears, before, after)
+  claim result == is_doubtful_renaming(before, after, at)
+
+  (olds, news) = (before.diagrams, after.diagrams)
+  if not forebears[at].has(at) or olds[at].names == news[at].names { return false }
+
+  twins = news.count(it => is_same_reading(it, news[at]))
+  twins > 1
+    and (olds[at].translation != news[at].translation
+      or twins > olds.count(it => is_same_reading(it, news[at]))
+      or any other, it in news {
+        forebears[other].is_empty() and is_same_reading(it, news[at])
+      })
+}
+
+spec fn is_doubtful_renaming(before: Passage, after: Passage, at: Int) -> Bool {
+  approved = before.diagrams.get(at) else return false
+  diagram = after.diagrams.get(at) else return false
+  twins = after.diagrams.count(it => is_same_reading(it, diagram))
+  adds_twin = twins > before.diagrams.count(it => is_same_reading(it, diagram))
+    or any other, twin in after.diagrams {
+      is_same_reading(twin, diagram) and is_new(before, after, other)
+    }
+
+  lives_on(before, after, at, at)
+    and approved.names != diagram.names
+    and twins > 1
+    and (adds_twin or approved.translation != diagram.translation)
 }
 
 // Returns the word's marks in each revised diagram.
@@ -85,10 +122,7 @@ fn inherited_marks(before: Passage, forebears: [Size], word: Size) -> List<Mark>
 
 // For each revised diagram, returns the positions of the old ones that live on as it.
 fn forebears_in(before: Passage, after: Passage) -> List<List<Size>> {
-  claim result.size == after.diagrams.size
-  claim every at, forebears in result {
-    every old_at: Size { forebears.has(old_at) == lives_on(before, after, old_at, at) }
-  }
+  claim are_forebears(result, before, after)
 
   (olds, news) = (before.diagrams, after.diagrams)
   positions = List.filled_by(olds.size, at => Size(at))
@@ -105,6 +139,16 @@ fn forebears_in(before: Passage, after: Passage) -> List<List<Size>> {
   })
 }
 
+spec fn are_forebears(all: [List<Size>], before: Passage, after: Passage) -> Bool {
+  all.size == after.diagrams.size and every at, forebears in all {
+    every old_at: Size { forebears.has(old_at) == lives_on(before, after, old_at, at) }
+  }
+}
+
+spec fn is_new(before: Passage, after: Passage, at: Int) -> Bool {
+  every old_at in 0..before.diagrams.size { not lives_on(before, after, old_at, at) }
+}
+
 spec fn lives_on(before: Passage, after: Passage, old_at: Int, at: Int) -> Bool {
   approved = before.diagrams.get(old_at) else return false
   diagram = after.diagrams.get(at) else return false
@@ -118,9 +162,7 @@ spec fn lives_on(before: Passage, after: Passage, old_at: Int, at: Int) -> Bool 
 // A diagram that isn't new fits just the accepted answers that one of its forebears did. So no
 // answer is lost, and none comes to fit a reading that it had ruled out.
 spec fn fits_as_forebears(before: Passage, after: Passage, at: Int, diagram: Diagram) -> Bool {
-  if every old_at in 0..before.diagrams.size { not lives_on(before, after, old_at, at) } {
-    return true
-  }
+  if is_new(before, after, at) { return true }
 
   every answer: Answer {
     if answer.is_storable() and any approved in before.diagrams { fits(approved, answer) } {

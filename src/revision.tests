@@ -53,6 +53,19 @@ test "a diagram can't be renamed and moved at once" {
   })
 }
 
+test "a diagram can't be renamed as it gains a twin, even a copy of one that has moved" {
+  after: List<Text> = each(["c", "b", "d"], ["c", "b", "b"], ["c", "d", "b"])
+  expect revised(love_named(["a", "b"]), love_named(after)) is none
+}
+
+test "it can be renamed and translated anew as another kind of diagram is added" {
+  var one = samples.draft(samples.light_json), both = samples.draft(samples.light_json)
+  one.diagrams.truncate(1)
+  both.diagrams[0].nodes[3].construction = "temporal participle"
+  both.diagrams[0].translation = "Light shines."
+  expect revised(Passage(one), Passage(both)) is not none
+}
+
 // The marks on Χριστοῦ in each diagram, after these versions of its names.
 fn marks_after(versions: [List<Text>]) -> List<List<Size>> {
   var passage = love_named(versions[0])
