@@ -802,6 +802,36 @@ test "when twins' names are just swapped, a student keeps the name that they cho
   })
 }
 
+test "students keep their readings as names are dropped, saved again and put back" with scenarios {
+  with_server(() => {
+    (love, ann, bob) = (add_love([by_christ, for_christ]), sign_up("ann"), sign_up("bob"))
+    finish_love(ann, love, for_christ.name)
+    finish_love(bob, love, by_christ.name)
+    bare = [by_christ, for_christ].map(it => Twin { ..it, name: "" })
+    for twins in [bare, bare, [by_christ, bare[1]], [by_christ, for_christ]] {
+      expect revise_love(love, twins) == 200
+      expect reading_of(ann, love).1 == ["love for Christ"]
+      expect reading_of(bob, love).1 == ["Christ's love"]
+    }
+
+    expect reading_of(ann, love).0 == "objective genitive"
+    expect reading_of(bob, love).0 == "subjective genitive"
+  })
+}
+
+test "a diagram may be given its twin's name, and the twin may then be dropped" with scenarios {
+  with_server(() => {
+    (first, second) =
+      (Twin { ..by_christ, name: for_christ.name }, Twin { ..for_christ, name: by_christ.name })
+    (love, ann) = (add_love([first, second]), sign_up("ann"))
+    finish_love(ann, love, first.name)
+    expect revise_love(love, [by_christ, second]) == 200
+    expect reading_of(ann, love) == ("subjective genitive", ["Christ's love"])
+    expect revise_love(love, [by_christ]) == 200
+    expect reading_of(ann, love) == ("subjective genitive", ["Christ's love"])
+  })
+}
+
 // The sample about the mute man, with its main verb and the words before that fully parsed.
 fn parsed_mute() -> Text {
   var mute = samples.draft(samples.mute_json)
