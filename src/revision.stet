@@ -25,6 +25,17 @@ pub fn revised(before: Passage, after: Passage) -> Passage? {
     every at, diagram in latest.diagrams { fits_as_forebears(before, after, at, diagram) }
   }
 
+  // A revision that changes no diagram goes through, and opens or closes none for any student.
+  claim if changes_no_diagram(before, after) {
+    result is some(latest) and every attempt: Attempt {
+      if attempt.can_go_on(before) {
+        every at, diagram in latest.diagrams {
+          is_open(diagram, attempt.answers) == is_open(before.diagrams[at], attempt.answers)
+        }
+      }
+    }
+  }
+
   forebears = forebears_in(before, after)
   if any old_at in 0..before.diagrams.size { not forebears.any(it => it.has(old_at)) } {
     return none
@@ -170,6 +181,13 @@ spec fn fits_as_forebears(before: Passage, after: Passage, at: Int, diagram: Dia
         lives_on(before, after, old_at, at) and fits(approved, answer)
       }
     }
+  }
+}
+
+spec fn changes_no_diagram(before: Passage, after: Passage) -> Bool {
+  before.diagrams.size == after.diagrams.size and every at, diagram in after.diagrams {
+    is_unchanged(before.diagrams[at], diagram)
+      and before.diagrams[at].translation == diagram.translation
   }
 }
 

@@ -1,5 +1,6 @@
 import random
 import ./catalog { Catalog }
+import ./model
 import ./passage { Draft }
 import ./samples { Twin, love_draft, love_named, named }
 
@@ -136,6 +137,30 @@ test "a revision is refused, or leaves each student with the reading that they m
     all = edited
     for meaning, attempt in attempts {
       expect open_to(attempt, passage) == all.map(it => it.meaning == meaning)
+    }
+  }
+}
+
+test "saving, moving and adding diagrams opens none that was ruled out, however alike they are" (
+  seed: u32,
+) {
+  var rng = random.new(seed), all = List.filled_by(2 + rng.below(3), meaning => Meant(meaning))
+  var passage = passage_of(all)
+  attempts = all.map(it => choosing(passage, it.twin.name))
+  for edit it in all {
+    it.twin.name = model.pick(edit rng, ["", "alike", it.twin.name])
+  }
+
+  for _ in 0..6 {
+    passage = revised(passage, passage_of(all)) else panic("each revision is allowed")
+    for meaning, attempt in attempts {
+      expect open_to(attempt, passage) == all.map(it => it.meaning == meaning)
+    }
+
+    match rng.below(3) {
+      0 => rng.shuffle(edit all)
+      1 => all.insert(rng.below(all.size + 1), Meant(all.size))
+      else => {}
     }
   }
 }
