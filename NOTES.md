@@ -27,6 +27,7 @@
     attempt added for another reading.
 12. Only features that I gave are pointed out, so the right one is never given away.
 13. An attempt that I finish leaves me no new need for a name that only another reading has.
+14. A revision that changes no diagram never changes which diagrams are open to me.
 
 ## Other rules that a user would notice
 - Whoever runs the server names the instructor, anyone may sign up as a student, and all students share
@@ -67,7 +68,8 @@
 - A name that fits no diagram is no mistake if no passage gives it to any word, or if an open diagram names
   none for that word. Feedback on a wrong one doesn't give the answer away.
 - Once it's answered, a word shows the construction that the first open diagram names, if any.
-- Diagrams that differ only in their translations stay open together to the end.
+- No answer tells apart diagrams that differ only in their translations. One that the student had ruled out before
+  a revision made them alike stays ruled out, unless a later revision has their own diagram live on as it.
 - Names are compared and shown in lower case, with single spaces. In progress and practice, a word that has no
   name counts under its relation. In answers and choices, a relation doesn't stand in for a name.
 - A mistake counts against the construction of the word that it names, and of any main verb or subject that
@@ -93,9 +95,14 @@
   counted. To withdraw or correct a diagram, even by adding a gender, the instructor removes the passage,
   which deletes its attempts. A word's text may be corrected freely, and accepted answers then apply to
   the new word in that place.
-- In a revision, an old diagram lives on as every revised one with the same heads, relations, parsings and
-  names. Failing that, it lives on as the one at its position, if that differs only in names and no old diagram
-  lives on as it by the first rule. Otherwise the revision gets 409.
+- In a revision, an old diagram lives on by the first of these that applies, always with the same heads, relations
+  and parsings. Only the last gives it a diagram that an earlier one has given to another. If none applies, the
+  revision gets 409.
+  1. As itself alone, if it's unchanged at its position, translation included.
+  2. As every revised one with the same names and translation.
+  3. As every revised one with the same names.
+  4. As the one at its position. It's then *renamed*.
+  5. It's been dropped, and lives on as every revised one with the same names.
 - Twins are diagrams with the same heads, relations and parsings. If a renamed diagram has a twin in the revised
   passage, the revision gets 409 when it also adds a twin of it, even a copy, or changes its translation. A diagram
   whose names turn up on a twin has moved, and isn't renamed. So if twins' names are swapped, each student keeps

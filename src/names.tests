@@ -14,7 +14,7 @@ import ./samples { form, link, named, unnamed, verb }
 import ./state { State }
 
 // A diagram of a verb and two nouns. The first noun is genitive, and the second is `case`.
-data Reading { case: Feature, names: [Text?; 3] }
+data Reading { case: Feature, names: [Text?; 3], translation: Text? }
 
 // The last is a relation's label too, which is what an unnamed noun counts under.
 const names: List<Text> = ["a", "b", "c d", "modifier"]
@@ -23,10 +23,15 @@ fn random_name(edit rng: random.Rng) -> Text? {
   if rng.below(3) == 0 { none } else { pick(edit rng, names) }
 }
 
+fn random_translation(edit rng: random.Rng) -> Text? {
+  if rng.below(2) == 0 { none } else { "{rng.below(2)}" }
+}
+
 fn random_reading(edit rng: random.Rng) -> Reading {
   Reading {
     case: pick(edit rng, [Feature.genitive, :dative]),
     names: [none, random_name(edit rng), random_name(edit rng)],
+    translation: random_translation(edit rng),
   }
 }
 
@@ -47,7 +52,7 @@ fn passage_of(edit rng: random.Rng, readings: [Reading]) -> Passage {
       })
     }
 
-    DraftDiagram { nodes }
+    DraftDiagram { translation: reading.translation, nodes }
   })
 
   words: List<Word> = [Word { text: "ἔστιν", readings: [[:verb]] }, noun, noun]
@@ -134,24 +139,45 @@ fn Model.miss(edit self, word: Size) {
   }
 }
 
-// The positions of the revised diagrams that an old one lives on as.
-fn Model.heirs(self, at: Size, after: [Reading]) -> List<Int> {
-  twins = List.filled_by(after.size, it => it).filter(it => after[it] == @readings[at])
-  if not twins.is_empty() { return twins }
-  is_renamed = after.get(at) is some(it) and it.case == @readings[at].case and not @readings.has(it)
-  if is_renamed { [at] } else { [] }
+// For each old diagram, the positions of the revised ones that it lives on as.
+fn Model.heirs(self, after: [Reading]) -> List<List<Int>> {
+  var heirs = List.filled(@readings.size, List<Int>())
+  for rule in 0..5 {
+    taken = heirs.flat_map(it => it)
+    for old_at, was in @readings {
+      if not heirs[old_at].is_empty() { continue }
+      for at, now in after {
+        has_names = now.case == was.case and now.names == was.names
+        lives_on = match rule {
+          0 => at == old_at and now == was
+          1 => now == was and not taken.has(at)
+          2 => has_names and not taken.has(at)
+          3 => at == old_at and now.case == was.case and not taken.has(at)
+          else => has_names
+        }
+
+        if lives_on { heirs[old_at].push(at) }
+      }
+    }
+  }
+
+  heirs
 }
 
 // Returns false if the revision is refused.
 fn Model.revise(edit self, after: [Reading]) -> Bool {
-  heirs = List.filled_by(@readings.size, at => @heirs(at, after))
+  heirs = @heirs(after)
   if heirs.any(it => it.is_empty()) { return false }
   for at, reading in @readings {
     is_renamed = heirs[at].has(at) and after[at].names != reading.names
     twins = List.filled_by(after.size, it => it).filter(it => after[it].case == reading.case)
     adds_twin = twins.size > @readings.count(it => it.case == reading.case)
       or twins.any(twin => not heirs.any(it => it.has(twin)))
-    if is_renamed and adds_twin { return false }
+    if is_renamed
+        and twins.size > 1
+        and (adds_twin or after[at].translation != reading.translation) {
+      return false
+    }
   }
 
   for edit answer in @accepted {
@@ -179,11 +205,12 @@ fn random_revision(edit rng: random.Rng, before: [Reading]) -> List<Reading> {
   var after = copy before
   for _ in 0..=rng.below(3) {
     at = rng.below(after.size)
-    match rng.below(8) {
+    match rng.below(9) {
       0 => rng.shuffle(edit after)
       1 => if after.size > 1 { _ = after.remove(at) }
       2 => if after.size < 5 { after.insert(at, random_reading(edit rng)) }
       3 => if after.size < 5 { after.push(after[at]) }
+      4 => after[at].translation = random_translation(edit rng)
       else => after[at].names[1 + rng.below(2)] = random_name(edit rng)
     }
   }

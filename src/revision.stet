@@ -27,13 +27,7 @@ pub fn revised(before: Passage, after: Passage) -> Passage? {
 
   // A revision that changes no diagram goes through, and opens or closes none for any student.
   claim if changes_no_diagram(before, after) {
-    result is some(latest) and every attempt: Attempt {
-      if attempt.can_go_on(before) {
-        every at, diagram in latest.diagrams {
-          is_open(diagram, attempt.answers) == is_open(before.diagrams[at], attempt.answers)
-        }
-      }
-    }
+    result is some(latest) and opens_the_same(before, latest)
   }
 
   forebears = forebears_in(before, after)
@@ -41,7 +35,9 @@ pub fn revised(before: Passage, after: Passage) -> Passage? {
     return none
   }
 
-  if any at in 0..after.diagrams.size { is_in_doubt(before, after, forebears, at) } { return none }
+  for at in 0..after.diagrams.size {
+    if is_in_doubt(before, after, forebears, at) { return none }
+  }
 
   latest = after.with_marks(
     List.filled_by(after.words.size, word => marks_for(before, after, forebears, word))
@@ -59,13 +55,15 @@ pub fn revised(before: Passage, after: Passage) -> Passage? {
     answers_follow_marks(before, after, forebears[at], at, diagram)
   }
 
+  proof if changes_no_diagram(before, after) { copies_stay_open(before, after, latest) }
   latest
 }
 
 // A renamed diagram is only known by its position. If it gains a twin or another translation, the
 // instructor may have meant it to be its twin, and its students would get the opposite reading.
 fn is_in_doubt(before: Passage, after: Passage, forebears: [List<Size>], at: Size) -> Bool {
-  proved require at < after.diagrams.size, are_forebears(forebears, before, after)
+  proved require at < after.diagrams.size,
+    are_matches(forebears, after, (old_at, it) => lives_on(before, after, old_at, it))
   claim result == is_doubtful_renaming(before, after, at)
 
   (olds, news) = (before.diagrams, after.diagrams)
@@ -133,7 +131,7 @@ fn inherited_marks(before: Passage, forebears: [Size], word: Size) -> List<Mark>
 
 // For each revised diagram, returns the positions of the old ones that live on as it.
 fn forebears_in(before: Passage, after: Passage) -> List<List<Size>> {
-  claim are_forebears(result, before, after)
+  claim are_matches(result, after, (old_at, at) => lives_on(before, after, old_at, at))
 
   (olds, news) = (before.diagrams, after.diagrams)
   positions = List.filled_by(olds.size, at => Size(at))
@@ -141,18 +139,63 @@ fn forebears_in(before: Passage, after: Passage) -> List<List<Size>> {
     olds[old_at].names == news[at].names and is_same_reading(olds[old_at], news[at])
   }))
 
-  List.filled_by(news.size, at => {
-    is_renamed = at < olds.size
-      and unchanged[at].is_empty()
-      and not unchanged.any(it => it.has(at))
-      and is_same_reading(olds[at], news[at])
-    if is_renamed { [at] } else { unchanged[at] }
+  copies = List.filled_by(news.size, at => {
+    unchanged[at].filter(old_at => olds[old_at].translation == news[at].translation)
+  })
+
+  in_place = List.filled_by(news.size, at => copies[at].filter(old_at => old_at == at))
+  renamed = List.filled_by(news.size, at => {
+    positions.filter(old_at => old_at == at and is_same_reading(olds[old_at], news[at]))
+  })
+
+  // The closest matches come first.
+  copied = failing_that(in_place, copies)
+  named_alike = failing_that(copied, unchanged)
+  matched = failing_that(named_alike, renamed)
+
+  // A diagram that's dropped joins those that differ from it only in translation.
+  forebears = List.filled_by(news.size, at => matched[at] + unmatched(unchanged[at], matched))
+  proof {
+    copies_match(before, after, in_place, copies, copied)
+    names_match(before, after, copied, unchanged, named_alike)
+    places_match(before, after, named_alike, renamed, matched)
+    dropped_ones_match(before, after, matched, unchanged, forebears)
+  }
+
+  forebears
+}
+
+// Each list has the old diagrams that match a revised one. This adds the `looser` matches among the
+// diagrams that `closer` leaves over.
+fn failing_that(closer: [List<Size>], looser: [List<Size>]) -> List<List<Size>> {
+  require closer.size == looser.size
+  claim adds_leftovers(result, closer, looser)
+
+  List.filled_by(closer.size, at => {
+    if closer[at].is_empty() { unmatched(looser[at], closer) } else { closer[at] }
   })
 }
 
-spec fn are_forebears(all: [List<Size>], before: Passage, after: Passage) -> Bool {
-  all.size == after.diagrams.size and every at, forebears in all {
-    every old_at: Size { forebears.has(old_at) == lives_on(before, after, old_at, at) }
+fn unmatched(olds: [Size], matches: [List<Size>]) -> List<Size> {
+  olds.filter(old_at => not matches.any(it => it.has(old_at)))
+}
+
+spec fn adds_leftovers(all: [List<Size>], closer: [List<Size>], looser: [List<Size>]) -> Bool {
+  all.size == closer.size == looser.size and every at, olds in all {
+    every old_at: Size {
+      olds.has(old_at)
+        == (closer[at].has(old_at)
+          or (looser[at].has(old_at)
+            and closer[at].is_empty()
+            and not closer.any(it => it.has(old_at))))
+    }
+  }
+}
+
+// For each revised diagram, `all` lists just the old ones that match it.
+spec fn are_matches(all: [List<Size>], after: Passage, is_match: fn(Int, Int) -> Bool) -> Bool {
+  all.size == after.diagrams.size and every at, olds in all {
+    every old_at: Size { olds.has(old_at) == is_match(old_at, at) }
   }
 }
 
@@ -160,14 +203,58 @@ spec fn is_new(before: Passage, after: Passage, at: Int) -> Bool {
   every old_at in 0..before.diagrams.size { not lives_on(before, after, old_at, at) }
 }
 
+// It's matched with the revised diagram, or it's dropped and differed only in translation.
 spec fn lives_on(before: Passage, after: Passage, old_at: Int, at: Int) -> Bool {
+  opaque
+
+  claim if result {
+    0 <= old_at < before.diagrams.size
+      and 0 <= at < after.diagrams.size
+      and is_same_reading(before.diagrams[old_at], after.diagrams[at])
+  }
+
   approved = before.diagrams.get(old_at) else return false
   diagram = after.diagrams.get(at) else return false
-  is_unchanged(approved, diagram)
+  is_matched(before, after, old_at, at)
+    or (is_unchanged(approved, diagram)
+      and every other in 0..after.diagrams.size { not is_matched(before, after, old_at, other) })
+}
+
+// It keeps its names, or failing that, it's renamed in its place.
+spec fn is_matched(before: Passage, after: Passage, old_at: Int, at: Int) -> Bool {
+  opaque
+  approved = before.diagrams.get(old_at) else return false
+  diagram = after.diagrams.get(at) else return false
+  keeps_names(before, after, old_at, at)
     or (old_at == at
       and is_same_reading(approved, diagram)
-      and (every other in after.diagrams { not is_unchanged(approved, other) })
-      and every other in before.diagrams { not is_unchanged(other, diagram) })
+      and (every other in 0..after.diagrams.size { not keeps_names(before, after, old_at, other) })
+      and every other in 0..before.diagrams.size { not keeps_names(before, after, other, at) })
+}
+
+// It keeps its translation too, or failing that, only its translation changes.
+spec fn keeps_names(before: Passage, after: Passage, old_at: Int, at: Int) -> Bool {
+  opaque
+  approved = before.diagrams.get(old_at) else return false
+  diagram = after.diagrams.get(at) else return false
+  keeps_all(before, after, old_at, at)
+    or (is_unchanged(approved, diagram)
+      and (every other in 0..after.diagrams.size { not keeps_all(before, after, old_at, other) })
+      and every other in 0..before.diagrams.size { not keeps_all(before, after, other, at) })
+}
+
+// It's just as it was, in its place, or failing that, in another.
+spec fn keeps_all(before: Passage, after: Passage, old_at: Int, at: Int) -> Bool {
+  opaque
+  is_copy(before, after, old_at, at)
+    and (old_at == at
+      or not (is_copy(before, after, old_at, old_at) or is_copy(before, after, at, at)))
+}
+
+spec fn is_copy(before: Passage, after: Passage, old_at: Int, at: Int) -> Bool {
+  approved = before.diagrams.get(old_at) else return false
+  diagram = after.diagrams.get(at) else return false
+  is_unchanged(approved, diagram) and approved.translation == diagram.translation
 }
 
 // A diagram that isn't new fits just the accepted answers that one of its forebears did. So no
@@ -185,9 +272,17 @@ spec fn fits_as_forebears(before: Passage, after: Passage, at: Int, diagram: Dia
 }
 
 spec fn changes_no_diagram(before: Passage, after: Passage) -> Bool {
-  before.diagrams.size == after.diagrams.size and every at, diagram in after.diagrams {
-    is_unchanged(before.diagrams[at], diagram)
-      and before.diagrams[at].translation == diagram.translation
+  before.diagrams.size == after.diagrams.size
+    and every at in 0..after.diagrams.size { is_copy(before, after, at, at) }
+}
+
+spec fn opens_the_same(before: Passage, latest: Passage) -> Bool {
+  before.diagrams.size == latest.diagrams.size and every attempt: Attempt {
+    if attempt.can_go_on(before) {
+      every at, diagram in latest.diagrams {
+        is_open(diagram, attempt.answers) == is_open(before.diagrams[at], attempt.answers)
+      }
+    }
   }
 }
 

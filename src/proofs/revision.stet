@@ -1,6 +1,87 @@
 // Why passing on the marks passes on the answers.
 part of revision
 
+// These four take `forebears_in` through the rule for living on, a step at a time.
+proof fn copies_match(
+  before: Passage,
+  after: Passage,
+  closer: [List<Size>],
+  looser: [List<Size>],
+  all: [List<Size>],
+) {
+  require adds_leftovers(all, closer, looser)
+  require are_matches(
+    closer,
+    after,
+    (old_at, at) => old_at == at and is_copy(before, after, old_at, at),
+  )
+  require are_matches(looser, after, (old_at, at) => is_copy(before, after, old_at, at))
+  claim are_matches(all, after, (old_at, at) => keeps_all(before, after, old_at, at))
+}
+
+proof fn names_match(
+  before: Passage,
+  after: Passage,
+  closer: [List<Size>],
+  looser: [List<Size>],
+  all: [List<Size>],
+) {
+  require adds_leftovers(all, closer, looser), are_unchanged(looser, before, after)
+  require are_matches(closer, after, (old_at, at) => keeps_all(before, after, old_at, at))
+  claim are_matches(all, after, (old_at, at) => keeps_names(before, after, old_at, at))
+
+  prove every at, olds in closer { olds.is_empty() or keeps_all(before, after, olds[0], at) }
+}
+
+proof fn places_match(
+  before: Passage,
+  after: Passage,
+  closer: [List<Size>],
+  looser: [List<Size>],
+  all: [List<Size>],
+) {
+  require adds_leftovers(all, closer, looser)
+  require are_matches(closer, after, (old_at, at) => keeps_names(before, after, old_at, at))
+  require are_matches(looser, after, (old_at, at) => {
+    old_at == at
+      and before.diagrams.get(at) is some(approved)
+      and after.diagrams.get(at) is some(diagram)
+      and is_same_reading(approved, diagram)
+  })
+
+  claim are_matches(all, after, (old_at, at) => is_matched(before, after, old_at, at))
+
+  prove every at, olds in closer { olds.is_empty() or keeps_names(before, after, olds[0], at) }
+}
+
+proof fn dropped_ones_match(
+  before: Passage,
+  after: Passage,
+  matched: [List<Size>],
+  unchanged: [List<Size>],
+  all: [List<Size>],
+) {
+  require are_matches(matched, after, (old_at, at) => is_matched(before, after, old_at, at))
+  require are_unchanged(unchanged, before, after), all.size == matched.size
+  require every at, olds in all {
+    every old_at: Size {
+      olds.has(old_at)
+        == (matched[at].has(old_at)
+          or (unchanged[at].has(old_at) and not matched.any(it => it.has(old_at))))
+    }
+  }
+
+  claim are_matches(all, after, (old_at, at) => lives_on(before, after, old_at, at))
+}
+
+spec fn are_unchanged(all: [List<Size>], before: Passage, after: Passage) -> Bool {
+  are_matches(all, after, (old_at, at) => {
+    before.diagrams.get(old_at) is some(approved)
+      and after.diagrams.get(at) is some(diagram)
+      and is_unchanged(approved, diagram)
+  })
+}
+
 // Of the marks that were in use, a diagram that isn't new has just those of its forebears.
 spec fn are_marks_from(marks: [Mark], before: Passage, forebears: [Size], word: Int) -> Bool {
   forebears.is_empty() or every mark: Mark {
@@ -37,6 +118,27 @@ proof fn answers_follow_marks(
     every answer: Answer {
       if lives_on(before, after, old_at, at) and answer.named_word() is none {
         fits(diagram, answer) == fits(approved, answer)
+      }
+    }
+  }
+}
+
+proof fn copies_stay_open(before: Passage, after: Passage, latest: Passage) {
+  require changes_no_diagram(before, after), latest.diagrams.size == after.diagrams.size
+  require every at, diagram in latest.diagrams { fits_as_forebears(before, after, at, diagram) }
+  claim opens_the_same(before, latest)
+
+  prove every at in 0..after.diagrams.size { keeps_all(before, after, at, at) }
+  prove every at in 0..after.diagrams.size { keeps_names(before, after, at, at) }
+  prove every at in 0..after.diagrams.size { is_matched(before, after, at, at) }
+  prove every old_at in 0..before.diagrams.size {
+    every at in 0..after.diagrams.size { lives_on(before, after, old_at, at) == (old_at == at) }
+  }
+
+  prove every at, diagram in latest.diagrams {
+    every answer: Answer {
+      if answer.is_storable() and any approved in before.diagrams { fits(approved, answer) } {
+        fits(diagram, answer) == fits(before.diagrams[at], answer)
       }
     }
   }
