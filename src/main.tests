@@ -9,9 +9,9 @@ import server/scenarios {
 }
 import server/two_worlds
 import ./answers { Answer }
-import ./grammar { Feature }
+import ./grammar { Feature, Parsing }
 import ./model
-import ./passage { Draft, Passage }
+import ./passage { Draft, DraftNode, Passage, Word }
 import ./samples { Twin, form, link, named, unnamed, verb }
 
 fn with_server(scenario: fn()) {
@@ -384,6 +384,57 @@ test "another passage's reading counts only until it's revised out or removed" w
 
     expect instructor.delete("/passages/{hates}").status() == 204
     expect verdict_on_light(ann, shines, :accusative) == "impossible_form"
+  })
+}
+
+// Adds a passage that's this subject, with its one reading, and ἐστιν.
+fn add_subject(text: Str, reading: Parsing) -> Text {
+  var draft = samples.draft(samples.word_json)
+  draft.words = [Word { text, readings: [reading] }, Word { text: "ἐστιν", readings: [[:verb]] }]
+  draft.diagrams.truncate(1)
+  draft.diagrams[0].nodes = [
+    DraftNode { head: 1, relation: :subject },
+    DraftNode { relation: :main_verb },
+  ]
+  add_passage(json.encode(draft))
+}
+
+test "a reading is possible if it's listed for the word as it's typed another way" with scenarios {
+  (here, there) = each(
+    ("τοῦτ\u{2019}", "τοῦτ\u{2bc}"),
+    ("\u{1fce}Εργα", "ἔργα"),
+    ("ὍΣ’", "ὅσ’"),
+    ("ΠΑ\u{342}Σ’", "πᾶσ’"),
+  )
+
+  with_server(() => {
+    (id, _) =
+      (add_subject(here, [:pronoun, :nominative]), add_subject(there, [:pronoun, :accusative]))
+    ann = sign_up("ann")
+    _ = begin(ann, id)
+    expect verdict(ann, id, form(0, [:pronoun, :accusative])) == "possible_form"
+  })
+}
+
+test "a breathing that's typed before its capital still tells words apart" with scenarios {
+  with_server(() => {
+    (id, ann) = (add_subject("\u{1ffe}Η", [:article]), sign_up("ann"))
+    _ = (begin(ann, id), add_subject("\u{1fce}Η", [:conjunction]), add_subject("ἡ", [:pronoun]))
+    expect verdict(ann, id, form(0, [:conjunction])) == "impossible_form"
+    expect verdict(ann, id, form(0, [:pronoun])) == "possible_form"
+  })
+}
+
+test "a word is numbered if its passage has it again with another apostrophe" with scenarios {
+  with_server(() => {
+    var draft = samples.draft(samples.wept_json)
+    draft.words[1].text = "τοῦτ\u{2019}"
+    draft.words[2].text = "τοῦτ\u{2bc}"
+    (id, ann) = (add_passage(json.encode(draft)), sign_up("ann"))
+    _ = (begin(ann, id), accept_all(ann, id, samples.drawing(Passage(draft).diagrams[0])[..2]))
+    reply = give(ann, id, link(2, 0, :subject))
+    expect reply.text_at("feedback") == "Yes, τοῦτ\u{2bc} (word 2) depends on ἐδάκρυσεν as subject."
+    expect reply.text_at("attempt.question.prompt").starts_with("Parse τοῦτ\u{2bc} (word 2): ")
   })
 }
 
