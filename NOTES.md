@@ -28,6 +28,8 @@
 12. Only features that I gave are pointed out, so the right one is never given away.
 13. An attempt that I finish leaves me no new need for a name that only another reading has.
 14. A revision that changes no diagram never changes which diagrams are open to me.
+15. A reading that's listed for a form is never called impossible because of how its capitals, apostrophe or
+    breathing were typed.
 
 ## Other rules that a user would notice
 - Whoever runs the server names the instructor, anyone may sign up as a student, and all students share
@@ -48,8 +50,12 @@
   removing a passage changes that at once, for attempts under way too, but changes no other verdict in
   another passage. No feedback names another passage.
 - Words are the same form if they differ only in capitals, punctuation at either end, a grave for an acute,
-  a second accent from an enclitic, or Unicode encoding. A diagram's parsing has to be listed for that very
-  word.
+  a second accent from an enclitic, the kind of apostrophe, a breathing that's typed before its letter, an iota
+  subscript that's written beside its vowel (ΤΩ͂Ι, Ἅιδης), or Unicode encoding. A diagram's parsing has to be
+  listed for that very word.
+- A spelling that could be two words is the same form as each, though they stay apart. ΠΑ͂Σ’ is πᾶσ’, or πᾶς at the
+  end of a quotation. ἩΜΈΡΑΙ is ἡμέραι or ἡμέρᾳ. An apostrophe before a vowel that has no breathing is either
+  breathing, or a quotation mark.
 - Questions and feedback give a word's number if its passage has that form more than once.
 - A reading may leave out features, even a verb's mood, but one with no degree is the positive. So a word
   that's listed as both positive and comparative, in readings that are otherwise alike, is refused.

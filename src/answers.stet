@@ -5,7 +5,7 @@ import ./catalog { Catalog, has_name, is_possible }
 import ./grammar { Feature, Parsing, Relation, allows, includes }
 import ./marks { Mark }
 import ./passage { Diagram, Passage, normalized }
-import ./spelling { form_key }
+import ./spelling { Spelling }
 
 // An answer is a whole statement, which means the same whichever question it follows. So it can't
 // be misjudged by arriving late or twice, and a student may run ahead of the questions.
@@ -187,11 +187,11 @@ pub fn judge(library: Catalog, passage: Passage, earlier: [Answer], answer: Answ
         not includes(reading, form.parsing) and not allows(reading, form.parsing)
       })
       and (every word in passage.words {
-        if form_key(word.text) == form_key(passage.words[form.word].text) {
+        if Spelling(word.text).matches(Spelling(passage.words[form.word].text)) {
           every reading in word.readings { not allows(reading, form.parsing) }
         }
       })
-      and not is_possible(library, form_key(passage.words[form.word].text), form.parsing))
+      and not is_possible(library, Spelling(passage.words[form.word].text), form.parsing))
 
   // Of the forms that no diagram has, just those that could be true of one are let off.
   claim if answer is :form(form)
@@ -245,16 +245,16 @@ pub fn judge(library: Catalog, passage: Passage, earlier: [Answer], answer: Answ
 
       // A reading that's listed for a word counts for every word of the same form. This passage is
       // read directly, so the claims about its own readings don't rest on the library's index.
-      key = form_key(passage.words[form.word].text)
+      spelling = Spelling(passage.words[form.word].text)
       for word in passage.words {
         if word.readings.any(reading => allows(reading, form.parsing))
-            and form_key(word.text) == key {
+            and Spelling(word.text).matches(spelling) {
           return :possible_form
         }
       }
 
       prove every word in passage.words {
-        if form_key(word.text) == key {
+        if Spelling(word.text).matches(spelling) {
           every reading in word.readings { not allows(reading, form.parsing) }
         }
       }
@@ -263,7 +263,7 @@ pub fn judge(library: Catalog, passage: Passage, earlier: [Answer], answer: Answ
         not includes(reading, form.parsing) and not allows(reading, form.parsing)
       }
 
-      if is_possible(library, key, form.parsing) { :possible_form } else { :impossible_form }
+      if is_possible(library, spelling, form.parsing) { :possible_form } else { :impossible_form }
     }
     :connection(link) => {
       has_head = diagrams.any(diagram => diagram.nodes[link.word].head == link.head)

@@ -3,12 +3,12 @@
 import server/store
 import ./grammar { Feature, Parsing, allows, kind_of }
 import ./passage { Diagram, Passage }
-import ./spelling { form_key }
+import ./spelling { Spelling }
 
 pub type Catalog = store.Table<Text, Passage, store.InMemory, PassageIndexes>
 
 pub data PassageIndexes {
-  reading: store.Index<(Text, u64)>,  // a word's `form_key`, and a reading's features as bits
+  reading: store.Index<(Text, u64)>,  // a `Spelling`'s key, and a reading's features as bits
   construction: store.Index<Text>,    // names, and the relations that stand in for them
   name: store.Index<Text>,
   kind_and_name: store.Index<(Text, Text)>,
@@ -46,8 +46,9 @@ pub PassageIndexes is store.Indexes<Text, Passage> {
     }
 
     for word in passage.words {
-      form = form_key(word.text)
-      for reading in word.readings { @reading.add((form, to_bits(reading))) }
+      for key in Spelling(word.text).keys {
+        for reading in word.readings { @reading.add((key, to_bits(reading))) }
+      }
     }
   }
 }
@@ -89,14 +90,15 @@ pub fn first_names(library: Catalog, kind: Feature, limit: Size) -> List<Text> {
   names
 }
 
-// Whether any passage lists a reading that could have the features, for a word whose `form_key` is
-// `form`.
-pub fn is_possible(library: Catalog, form: Str, features: Parsing) -> Bool {
-  // Most passages have καί, so each step skips the rest of those that list the same reading.
-  var bits: u64 = 0
-  while library.all_by(it => it.reading).under(form).after((form, bits)).first() is some(row) {
-    bits = row.walk_key().1
-    if allows(from_bits(bits), features) { return true }
+// Whether any passage lists a reading that could have the features, for a word of that spelling.
+pub fn is_possible(library: Catalog, spelling: Spelling, features: Parsing) -> Bool {
+  for key in spelling.keys {
+    // Most passages have καί, so each step skips the rest of those that list the same reading.
+    var bits: u64 = 0
+    while library.all_by(it => it.reading).under(key).after((key, bits)).first() is some(row) {
+      bits = row.walk_key().1
+      if allows(from_bits(bits), features) { return true }
+    }
   }
 
   false

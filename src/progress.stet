@@ -335,9 +335,15 @@ pub proof fn each_mistake_misses_something(
 
   prove not fits(diagram, answer)
   if word_of(answer) is some(word) {
-    prove word < diagram.nodes.size
-      and (overlooks(answer, diagram, word) or word_of(answer) == word)
+    is_a_miss(diagram, answer, word)
   } else if main_subject(diagram) is some(word) {
-    prove overlooks(answer, diagram, word)
+    is_a_miss(diagram, answer, word)
+  }
+}
+
+proof fn is_a_miss(diagram: Diagram, answer: Answer, at: Size) {
+  require at < diagram.nodes.size, word_of(answer) == at or overlooks(answer, diagram, at)
+  claim any word in 0..diagram.nodes.size {
+    word_of(answer) == word or overlooks(answer, diagram, word)
   }
 }

@@ -1,18 +1,18 @@
 import random
 import ./model { pick }
 
-fn is_same_form(a: Str, b: Str) -> Bool { form_key(a) == form_key(b) }
+fn is_same_form(a: Str, b: Str) -> Bool { Spelling(a).matches(Spelling(b)) }
 
 test "a form is the same wherever it stands in a sentence" {
-  expect form_key(each("Τὸ", "τὸ", "“τὸ")) == form_key("τό")
-  expect form_key(each("λόγος,", "λόγος·", "[λόγος]", "ΛΌΓΟΣ", "λόγος ")) == form_key("λόγος")
-  expect form_key("ὄνομά") == form_key("ὄνομα")
-  expect form_key("δῶρόν") == form_key("δῶρον")
+  expect is_same_form(each("Τὸ", "τὸ", "“τὸ"), "τό")
+  expect is_same_form(each("λόγος,", "λόγος·", "[λόγος]", "ΛΌΓΟΣ", "λόγος "), "λόγος")
+  expect is_same_form("ὄνομά", "ὄνομα")
+  expect is_same_form("δῶρόν", "δῶρον")
 }
 
 test "a form is the same however it was typed" {
-  expect form_key(each("λο\u{301}γος", "λ\u{1f79}γος", "λό\u{ad}γος")) == form_key("λ\u{3cc}γος")
-  expect form_key("τη\u{345}\u{342}") == form_key("τ\u{1fc7}")
+  expect is_same_form(each("λο\u{301}γος", "λ\u{1f79}γος", "λό\u{ad}γος"), "λ\u{3cc}γος")
+  expect is_same_form("τη\u{345}\u{342}", "τ\u{1fc7}")
 }
 
 test "forms that differ by an accent, a breathing or an iota subscript are kept apart" {
@@ -26,7 +26,7 @@ test "forms that differ by an accent, a breathing or an iota subscript are kept 
     ("ἡμέρᾳ", "ἡμέραι"),
     ("ὅ,τι", "ὅτι"),
   )
-  expect form_key(a) != form_key(b)
+  expect not is_same_form(a, b)
 }
 
 // No two of these are the same form.
@@ -118,4 +118,10 @@ test "different forms stay apart when they're typed in other ways" (seed: u32) {
   for at, one in typed {
     for other in typed[..at] { expect not is_same_form(one, other) }
   }
+}
+
+// The first of these decomposes into a mark that's longer than a Greek letter.
+test "any text is the same form as itself" (text: Text) {
+  word = each("\u{cc0}", "", "\u{1ffe}", "’ρ", "ΑΙ") + text
+  expect is_same_form(word, word)
 }

@@ -5,7 +5,7 @@ import ./grammar { Category, Feature, has_category }
 import ./passage { Passage }
 import ./questions { Question }
 import ./sketch { entry_of, names_shown }
-import ./spelling { form_key }
+import ./spelling { Spelling }
 
 pub fn prompt(passage: Passage, answers: [Answer], question: Question) -> Text {
   names = names_of(passage)
@@ -64,7 +64,7 @@ pub fn feedback(
   // No part of a reading is called impossible if it's listed for that form anywhere in the passage.
   claim if answer is :form(form) {
     every word in passage.words {
-      if form_key(word.text) == form_key(passage.words[form.word].text) {
+      if Spelling(word.text).matches(Spelling(passage.words[form.word].text)) {
         every reading in word.readings {
           if every feature in form.parsing { reading.has(feature) } {
             not result.starts_with("That isn't a possible form")
@@ -138,10 +138,15 @@ fn naming(word: Str, construction: Text?) -> Text {
 
 // What to call each word. A form that the sentence repeats is told apart by its number.
 fn names_of(passage: Passage) -> List<Text> {
-  keys = passage.words.map(word => form_key(word.text))
+  keys = passage.words.map(word => Spelling(word.text).keys)
+  var uses = Map<Text, Int>()
+  for own in keys {
+    for key in own { uses.increment(key) }
+  }
+
   List.filled_by(passage.words.size, word => {
     text = passage.words[word].text
-    if keys.count(key => key == keys[word]) > 1 { "{text} (word {word})" } else { text }
+    if keys[word].any(key => uses.get(key) != 1) { "{text} (word {word})" } else { text }
   })
 }
 
