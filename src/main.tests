@@ -883,6 +883,31 @@ test "a diagram may be given its twin's name, and the twin may then be dropped" 
   })
 }
 
+test "names that look the same are one name" with scenarios {
+  with_server(() => {
+    (love, ann) = (add_passage(samples.love_json), sign_up("ann"))
+    spellings: List<Text> = ["objec\u{ad}tive genitive", "Colwell's rule", "Colwell\u{2019}s rule"]
+    kingdoms =
+      spellings.map(name => add_passage(samples.kingdom_json.replace("possessive genitive", name)))
+    _ = begin(ann, love)
+    expect asks_name(work_through(ann, love), 3, [
+      "colwell's rule",
+      "objective genitive",
+      "subjective genitive",
+    ])
+    expect verdict(ann, love, named(3, spellings[0])) == "accepted"
+
+    for id in kingdoms[1..] {
+      for name in spellings[1..] {
+        _ = (begin(ann, id), work_through(ann, id))
+        view = accept_all(ann, id, [named(4, name)])
+        expect view.text_at("words.4.construction") == "colwell's rule"
+        expect view.text_at("approved.0.nodes.4.construction") == "Colwell's rule"
+      }
+    }
+  })
+}
+
 // The sample about the mute man, with its main verb and the words before that fully parsed.
 fn parsed_mute() -> Text {
   var mute = samples.draft(samples.mute_json)
