@@ -17,7 +17,7 @@ import ./state { State }
 data Reading { case: Feature, names: [Text?; 3], translation: Text? }
 
 // The last is a relation's label too, which is what an unnamed noun counts under.
-const names: List<Text> = ["a", "b", "c d", "modifier"]
+const names: List<Text> = ["a", "b", "c's d", "modifier"]
 
 fn random_name(edit rng: random.Rng) -> Text? {
   if rng.below(3) == 0 { none } else { pick(edit rng, names) }
@@ -35,8 +35,39 @@ fn random_reading(edit rng: random.Rng) -> Reading {
   }
 }
 
+const invisibles: List<Text> = [
+  "\u{ad}",
+  "\u{200b}",
+  "\u{200e}",
+  "\u{2060}",
+  "\u{fe0f}",
+  "\u{feff}",
+  "\u{2}",
+]
+
+const apostrophes: List<Text> = [
+  "'",
+  "\u{2019}",
+  "\u{2018}",
+  "\u{2bc}",
+  "\u{1fbd}",
+  "\u{b4}",
+  "\u{ff07}",
+]
+
+// The model only sees the plain name, so the server has to compare and show this one as that.
 fn respelled(edit rng: random.Rng, name: Str) -> Text {
-  if rng.below(2) == 0 { name } else { " {name.upper_ascii().replace(" ", "  ")}" }
+  var typed: Text = if rng.below(2) == 0 {
+    name
+  } else {
+    " {name.upper_ascii().replace(" ", "  ")}"
+  }
+
+  if rng.below(2) == 0 {
+    typed.insert(rng.below(typed.size + 1), pick(edit rng, invisibles))
+  }
+
+  typed.replace("'", pick(edit rng, apostrophes))
 }
 
 fn passage_of(edit rng: random.Rng, readings: [Reading]) -> Passage {
@@ -48,7 +79,8 @@ fn passage_of(edit rng: random.Rng, readings: [Reading]) -> Passage {
         parsing: [:noun, if word == 1 { :genitive } else { reading.case }],
         head: 0,
         relation: :modifier,
-        construction: reading.names[word].map(name => respelled(edit rng, name)),
+        construction: reading.names[word].map(name => respelled(edit rng, name))
+          else pick<Text?>(edit rng, [none, none, "\u{ad}", "\u{200e} "]),
       })
     }
 
@@ -242,7 +274,17 @@ fn expect_agreement(state: State, model: Model) {
   expect view.open_diagrams == model.open().size and view.open_diagrams > 0
   expect view.finished == model.is_finished()
   expect view.words.map(it => it.construction) == model.shown()
-  if view.approved is some(diagrams) { expect diagrams.map(it => it.is_yours) == model.is_open() }
+  if view.approved is some(diagrams) {
+    expect diagrams.map(it => it.is_yours) == model.is_open()
+    for at, diagram in diagrams {
+      // These keep the instructor's capitals and spacing.
+      typed = diagram.nodes.map(
+        node => node.construction.map(it => it.lower_ascii().words().list().join(" "))
+      )
+      expect typed == model.readings[at].names[..]
+    }
+  }
+
   if model.asked() is some(word) {
     expect view.question?.word == word and view.question?.choices == model.choices(word)
   }
