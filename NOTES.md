@@ -76,7 +76,12 @@
 - Once it's answered, a word shows the construction that the first open diagram names, if any.
 - No answer tells apart diagrams that differ only in their translations. One that the student had ruled out before
   a revision made them alike stays ruled out, unless a later revision has their own diagram live on as it.
-- Names are compared and shown in lower case, with single spaces. In progress and practice, a word that has no
+- Names are compared and shown in lower case, with single spaces, without invisible or control characters, and with
+  ' for any apostrophe. The `approved` diagrams keep the instructor's capitals and spacing, and the answer key has
+  each name just as it was sent. A name with nothing visible in it is no name.
+- Saved names that differ only by such characters are one name, and their counts are added. A student who had chosen
+  between two of them keeps their own diagram.
+- In progress and practice, a word that has no
   name counts under its relation. In answers and choices, a relation doesn't stand in for a name.
 - A mistake counts against the construction of the word that it names, and of any main verb or subject that
   it overlooked, in each open diagram. An attempt counts each construction once, unless other passages

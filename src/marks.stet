@@ -5,13 +5,18 @@
 // Each word numbers its own.
 pub type Mark = Size
 
+// A revision raises a word's highest mark by at most 64, so no passage comes near this.
+pub fn has_room(marks: [Mark]) -> Bool { marks.all(mark => mark < 1 << 55) }
+
 // Returns one word's marks in each revised diagram. `names` has what each calls the word, and
 // `inherited` has the marks that each gets from older diagrams, or none if it's new. Each name ends
 // up with a mark that's on just the diagrams that give it. An old mark serves if it can, so
 // correcting a name adds nothing to the passage, however often it's done.
 pub fn assign_marks(names: [Text?], inherited: [List<Mark>?]) -> List<List<Mark>> {
   require names.size == inherited.size
+  require inherited.all(given => given is none or given is some(marks) and has_room(marks))
   claim result.size == names.size
+  claim never panics  // A passage's upgrade mustn't.
 
   // A diagram keeps the marks that it inherits, and gains none that another one inherits.
   claim every at, given in inherited {
@@ -22,16 +27,22 @@ pub fn assign_marks(names: [Text?], inherited: [List<Mark>?]) -> List<List<Mark>
   }
 
   positions = List.filled_by(names.size, at => Size(at))
-  groups = positions.group_by(at => names[at])
+  by_name = positions.group_by(at => names[at])
+  groups = positions.map(at => by_name[names[at]])
+  prove every group in groups {
+    group.size > 0 and every other in group { other < names.size }
+  }
+
   carried = positions.map(at => inherited[at] else {
     // An answer fits a new diagram if it fits one that gives the word the same name.
-    merged(groups[names[at]].filter_map(other => inherited[other]))
+    merged(groups[at].filter_map(other => inherited[other]))
   })
 
+  prove every marks in carried { has_room(marks) }
   marked = holders(carried)
   unused = (merged(carried).max() else -1) + 1
   positions.map(at => {
-    group = groups[names[at]]
+    group = groups[at]
     if marked.has(group) { carried[at] } else { carried[at] + [unused + group[0]] }
   })
 }

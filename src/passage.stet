@@ -4,7 +4,8 @@ import json { Json }
 import unicode
 import server/store
 import ./grammar { Parsing, Relation, includes, is_same }
-import ./marks { Mark }
+import ./marks { Mark, assign_marks, has_room }
+import ./spelling { as_seen }
 
 // The longest sentence in the New Testament has a little over 200 words.
 const max_words = 256
@@ -56,9 +57,26 @@ pub fn Diagram.name(self, word: Int) -> Text? { @names.get(word) else none }
 pub data Node is Json { parsing: Parsing, head: Size?, relation: Relation, construction: Label? }
 
 // A construction's name, as it's compared and shown.
-pub fn normalized(name: Str) -> Text { unicode.words(unicode.nfc(unicode.lower(name))).join(" ") }
+pub fn normalized(name: Str) -> Text { folded(as_seen(name)) }
 
-fn Node.name(self) -> Text? { normalized(try @construction) }
+fn folded(name: Str) -> Text { unicode.words(unicode.nfc(unicode.lower(name))).join(" ") }
+
+// A name that has nothing to see is no name.
+fn Node.name(self) -> Text? {
+  name = normalized(try @construction)
+  if name.is_empty() { none } else { name }
+}
+
+// The node as a student is shown it. Its name keeps the instructor's capitals and spacing.
+pub fn Node.shown(self) -> Node {
+  typed = @construction else return self
+  Node {
+    parsing: @parsing,
+    head: @head,
+    relation: @relation,
+    construction: Label.of(as_seen(typed)),
+  }
+}
 
 // What the word gives practice in: the instructor's name for it, or else its relation.
 pub fn Node.construction_name(self) -> Text { @name() else @relation.label }
@@ -75,13 +93,46 @@ pub type Passage {
   claim every diagram in @diagrams { is_tree(diagram) }
 
 pub Passage is store.Row {
-  version = 2
+  version = 3
 
-  fn upgrade(take old: PassageV1) -> Passage {
+  // Names that were different may now be one, as if a revision had corrected them.
+  fn upgrade(take old: PassageV2) -> Passage {
+    _ = old.constructions  // They're worked out again.
+    diagrams = with_names_and_marks(old.diagrams, node => node.name())
+    marks = List.filled_by(
+      old.words.size,
+      word => assign_marks(
+        diagrams.map(diagram => diagram.name(word)),
+        old.diagrams.map(diagram => diagram.marks.get(word)),
+      ),
+    )
+
     Passage {
       reference: old.reference,
       words: old.words,
-      diagrams: with_names_and_marks(old.diagrams),
+      diagrams,
+      constructions: constructions_in(diagrams),
+    }.with_marks(marks)
+  }
+}
+
+// A passage as it was saved when its names were only `folded`.
+type PassageV2 { reference: Label, words: Words, diagrams: List<Diagram>, constructions: Set<Text> }
+  claim @diagrams.size > 0
+  claim every word in @words { has_distinct_readings(word) }
+  claim every diagram in @diagrams { is_diagram_of(diagram, @words) }
+  claim every diagram in @diagrams { is_tree(diagram) }
+  claim every diagram in @diagrams { diagram.marks.all(marks => has_room(marks)) }
+
+pub PassageV2 is store.Row {
+  version = 2
+
+  // Saved attempts may have the marks that this gives, so it mustn't follow changes to `name`.
+  fn upgrade(take old: PassageV1) -> PassageV2 {
+    PassageV2 {
+      reference: old.reference,
+      words: old.words,
+      diagrams: with_names_and_marks(old.diagrams, node => folded(try node.construction)),
       constructions: old.constructions,
     }
   }
@@ -126,15 +177,19 @@ pub spec fn Passage.has_content_of(self, other: Passage) -> Bool {
 }
 
 // Until a passage is revised, a name's mark is the position of the first diagram that gives it.
-fn with_names_and_marks(diagrams: [Diagram]) -> List<Diagram> {
+fn with_names_and_marks(diagrams: [Diagram], name_of: fn(Node) -> Text?) -> List<Diagram> {
   claim result.size == diagrams.size
   claim every at, diagram in result {
     diagram.nodes == diagrams[at].nodes and diagram.translation == diagrams[at].translation
   }
 
-  claim every diagram in result { has_own_names(diagram) }
+  claim every diagram in result {
+    every word, node in diagram.nodes { diagram.name(word) == name_of(node) }
+  }
 
-  names = diagrams.map(diagram => diagram.nodes.map(node => node.name()))
+  claim every diagram in result { diagram.marks.all(marks => has_room(marks)) }
+
+  names = diagrams.map(diagram => diagram.nodes.map(node => name_of(node)))
   var marked = List<Diagram>()
   for at, diagram in diagrams {
     var marks = List<List<Mark>>()
@@ -235,14 +290,16 @@ pub fn Passage.new(draft: Draft) -> Passage {
     diagrams.push(checked_diagram(diagram, number, draft.words))
   }
 
-  constructions =
-    Set.of(diagrams.flat_map(diagram => diagram.nodes.map(node => node.construction_name())))
   Passage {
     reference: draft.reference,
     words: draft.words,
-    diagrams: with_names_and_marks(diagrams),
-    constructions,
+    diagrams: with_names_and_marks(diagrams, node => node.name()),
+    constructions: constructions_in(diagrams),
   }
+}
+
+fn constructions_in(diagrams: [Diagram]) -> Set<Text> {
+  Set.of(diagrams.flat_map(diagram => diagram.nodes.map(node => node.construction_name())))
 }
 
 fn checked_diagram(draft: DraftDiagram, number: Int, words: [Word]) -> Diagram {

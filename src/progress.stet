@@ -5,7 +5,7 @@ import ./answers {
 }
 import ./attempt { Attempt, extends_by }
 import ./catalog { Catalog }
-import ./passage { Diagram, Passage }
+import ./passage { Diagram, Passage, normalized }
 import ./questions { next_question }
 import ./sketch { has_named, names_shown }
 
@@ -17,7 +17,29 @@ pub type Progress {
 }
   claim every _, need in @needs { need > 0 }
 
-pub Progress is store.Row
+pub Progress is store.Row {
+  version = 2
+
+  fn upgrade(take old: ProgressV1) -> Progress {
+    var needs = Map<Text, Int>()
+    for done, entry in old.needs.entry_list() {
+      invariant every _, need in needs { 0 < need <= done * (1 << 32) }
+
+      needs.get_or_insert(normalized(entry.key), 0) += entry.value
+    }
+
+    Progress { needs, latest: old.latest, attempts_begun: old.attempts_begun }
+  }
+}
+
+// Progress as it was saved when invisible characters and apostrophes told names apart.
+type ProgressV1 { needs: Map<Text, Int> = Map(), latest: Text? = none, attempts_begun: Size = 0 }
+  claim every _, need in @needs { need > 0 }
+
+  // So that counts can be added. It would take a billion mistakes to break this.
+  claim @needs.size <= 1 << 30 and every _, need in @needs { need <= 1 << 32 }
+
+pub ProgressV1 is store.Row
 
 pub fn Progress.new() -> Progress { Progress {} }
 
@@ -103,7 +125,7 @@ pub fn Progress.answer(
           and is_only_in_other_readings(passage, attempt.answers, name)) {
       any diagram in passage.diagrams {
         any word, node in diagram.nodes {
-          (node.construction is none and node.relation.label == name)
+          (diagram.name(word) is none and node.relation.label == name)
             or (diagram.name(word) == name
               and is_open(diagram, attempt.answers)
               and has_named(attempt.answers, word))
@@ -195,8 +217,8 @@ fn practiced(passage: Passage, answers: [Answer]) -> Set<Text> {
 
   var names = Set.of(names_shown(passage, answers).filter_map(name => name))
   for diagram in passage.diagrams {
-    for node in diagram.nodes {
-      if node.construction is none { names.add(node.relation.label) }
+    for word, node in diagram.nodes {
+      if diagram.name(word) is none { names.add(node.relation.label) }
     }
   }
 
@@ -206,7 +228,7 @@ fn practiced(passage: Passage, answers: [Answer]) -> Set<Text> {
 spec fn is_practiced(passage: Passage, answers: [Answer], name: Str) -> Bool {
   (any shown in names_shown(passage, answers) { shown == name })
     or any diagram in passage.diagrams {
-      any node in diagram.nodes { node.construction is none and node.relation.label == name }
+      any word, node in diagram.nodes { diagram.name(word) is none and node.relation.label == name }
     }
 }
 

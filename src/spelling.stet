@@ -1,4 +1,4 @@
-// When two words of a sentence are the same form.
+// When two words of a sentence are the same form, and what can't be seen in a name.
 import unicode
 
 const grave = '\u{300}'
@@ -14,7 +14,7 @@ const subscript = '\u{345}'
 pub type Spelling { pub readonly keys: List<Text> } where not keys.is_empty()
 
 pub fn Spelling.new(text: Str) -> Spelling {
-  visible = without(text, unicode.is_default_ignorable)
+  visible = without_ignorables(text)
   (before, rest) = unicode.split_prefix_where(visible, it => is_around_word(it) or is_mark(it))
   (word, after) = unicode.split_suffix_where(rest, is_around_word)
 
@@ -139,8 +139,20 @@ fn with_iotas_below(letters: Str) -> Text {
   moved
 }
 
+// A construction's name without invisible characters, and with ' for any apostrophe.
+pub fn as_seen(name: Str) -> Text {
+  var seen = ""
+  for char in name.chars {
+    is_control = unicode.category(char) is :control and not char.is_space()
+    if is_control or unicode.is_default_ignorable(char) { continue }
+    seen.push_char(if is_apostrophe(char) { '\'' } else { char })
+  }
+
+  seen
+}
+
 // These are the quotation marks, accents, primes and Greek signs that get typed for one.
-pub fn is_apostrophe(char: Char) -> Bool {
+fn is_apostrophe(char: Char) -> Bool {
   char is '\'' | '\u{2018}' | '\u{2019}' | '\u{201b}' | '\u{ff07}' | '\u{55a}' | '\u{2b9}'
     | '\u{2bb}'..='\u{2bd}' | '\u{a78b}' | '\u{a78c}' | '`' | '\u{b4}' | '\u{2032}' | '\u{315}'
     | '\u{374}' | '\u{384}' | '\u{1fbd}' | '\u{1fbf}' | '\u{1fef}' | '\u{1ffd}'
@@ -156,10 +168,10 @@ fn is_vowel_or_mark(char: Char) -> Bool {
   unicode.lower_char(char) is 'α' | 'ε' | 'η' | 'ι' | 'ο' | 'υ' | 'ω' or is_mark(char)
 }
 
-fn without(text: Str, is_dropped: fn(Char) -> Bool) -> Text {
+fn without_ignorables(text: Str) -> Text {
   var kept = ""
   for char in text.chars {
-    if not is_dropped(char) { kept.push_char(char) }
+    if not unicode.is_default_ignorable(char) { kept.push_char(char) }
   }
 
   kept

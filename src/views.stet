@@ -155,6 +155,6 @@ fn diagram_views(passage: Passage, answers: [Answer]) -> List<DiagramView> {
   passage.diagrams.map(diagram => DiagramView {
     is_yours: is_open(diagram, answers),
     translation: diagram.translation,
-    nodes: diagram.nodes,
+    nodes: diagram.nodes.map(node => node.shown()),
   })
 }
