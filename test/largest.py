@@ -90,6 +90,8 @@ def work_through(student, id, nodes):
             assert len(choices) == 100 and name in choices and choices == sorted(set(choices))
             if word % 16 == 0:
                 answer({"type": "no_construction", "word": word}, "wrong_construction")
+            if word == WORDS - 1:
+                assert len(call(student, "GET", "/progress")["missed"]) == DIAGRAMS * WORDS // 16
             view = answer({"type": "construction", "word": word, "name": name})
         else:
             word = word + 1 if kind == "dependent" else word
@@ -121,6 +123,39 @@ def correct_every_name(instructor, student, id, passage):
     names = [node["construction"] for node in passage["diagrams"][0]["nodes"]]
     assert [word["construction"] for word in view["words"]] == names
     return view
+
+
+def check_twins(instructor, student):
+    """All of its diagrams are twins, each word could be 20 others, and each name has look-alikes."""
+    passage = largest_passage()
+    passage["words"] = [word | {"text": "’ΟΥ" + "ΑΙ" * 48} for word in passage["words"]]
+    for number, diagram in enumerate(passage["diagrams"]):
+        diagram["translation"] = str(number).ljust(4000, "ω")
+        diagram["nodes"][-1]["head"] = 0
+        for node in diagram["nodes"]:
+            node["construction"] = node["construction"].replace("ααα", "’\u00ad")
+    id = call(instructor, "POST", "/passages", passage, status=201)["id"]
+    call(student, "POST", "/passages/:id/attempt", id=id, status=201)
+    name = passage["diagrams"][1]["nodes"][0]["construction"]
+    call(student, "POST", "/passages/:id/answers", {"type": "construction", "word": 0, "name": name}, id)
+
+    def revise(status):
+        call(instructor, "PUT", "/passages/:id", passage, id, status)
+        reply = call(student, "POST", "/passages/:id/answers", {"type": "form", "word": 0, "parsing": ["noun"]}, id)
+        assert reply["verdict"] == "impossible_form" and reply["attempt"]["open_diagrams"] == 1
+
+    for diagram in passage["diagrams"]:
+        for word, node in enumerate(diagram["nodes"]):
+            node["construction"] = f"{word} ".ljust(100, "α")
+    last = passage["diagrams"][-1]
+    translation, last["translation"] = last["translation"], "another"
+    revise(409)
+    last["translation"] = translation
+    revise(200)
+    revise(200)
+    passage["diagrams"].reverse()
+    revise(200)
+    call(instructor, "DELETE", "/passages/:id", id=id, status=204)
 
 
 def fill_library(instructor, student):
@@ -170,8 +205,9 @@ try:
     call(instructor, "PUT", "/passages/:id", passage, id)
     work_through(student, id, passage["diagrams"][0]["nodes"])
     check_wrong_features(student, id)
-    assert len(call(student, "GET", "/progress")["missed"]) == DIAGRAMS * WORDS // 16
+    assert len(call(student, "GET", "/progress")["missed"]) == WORDS // 16  # The rest are taken back.
     finished = correct_every_name(instructor, student, id, passage)
+    check_twins(instructor, student)
     short = fill_library(instructor, student)
     check_shared_readings(student, short)
     check_choices(student, short)
