@@ -121,12 +121,15 @@ try:
     unnamed = call(bob, "GET", f"{blank}/attempt")
     assert yours(unnamed) == [True] and "construction" not in unnamed["words"][4]
 
-    for path in paths:
-        call(prof, "PUT", path, call(prof, "GET", path))
-    server.kill()
-    server.wait()
-    server = start()
-    assert missed(ann) == [("colwell's rule", 2)] and call(ann, "GET", f"{curly}/attempt") == kept
-    assert yours(call(bob, "GET", f"{both}/attempt")) == [False, True]
+    # All of that holds after a crash, both before and after the passages are saved in the new layout.
+    for resaved in [[], paths]:
+        for path in resaved:
+            call(prof, "PUT", path, call(prof, "GET", path))
+        server.kill()
+        server.wait()
+        server = start()
+        assert missed(ann) == [("colwell's rule", 2)] and call(ann, "GET", f"{curly}/attempt") == kept
+        assert yours(call(bob, "GET", f"{both}/attempt")) == [False, True]
+        assert call(cat, "GET", f"{both}/attempt")["open_diagrams"] == 2
 finally:
     server.kill()
