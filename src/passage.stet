@@ -97,7 +97,18 @@ pub Passage is store.Row {
 
   // Names that were different may now be one, as if a revision had corrected them.
   fn upgrade(take old: PassageV2) -> Passage {
-    _ = old.constructions  // They're worked out again.
+    // A row may be upgraded again at each start, and most have nothing to change.
+    if old.diagrams.all(diagram => every word, node in diagram.nodes {
+      diagram.name(word) == node.name()
+    }) {
+      return Passage {
+        reference: old.reference,
+        words: old.words,
+        diagrams: old.diagrams,
+        constructions: old.constructions,
+      }
+    }
+
     diagrams = with_names_and_marks(old.diagrams, node => node.name())
     marks = List.filled_by(
       old.words.size,

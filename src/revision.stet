@@ -313,7 +313,7 @@ fn is_same_reading(a: Diagram, b: Diagram) -> Bool {
   a.nodes.size == b.nodes.size and every word, node in a.nodes {
     node.head == b.nodes[word].head
       and node.relation == b.nodes[word].relation
-      and is_same(node.parsing, b.nodes[word].parsing)
+      and (node.parsing == b.nodes[word].parsing or is_same(node.parsing, b.nodes[word].parsing))
   }
 }
 

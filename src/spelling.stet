@@ -36,13 +36,18 @@ pub fn Spelling.matches(self, other: Spelling) -> Bool { @keys.any(key => other.
 // Only a sigma keeps the apostrophe of an elision, to tell ὅσ’ from ὅς.
 fn with_endings(word: Str, after: Str) -> List<Text> {
   // Some texts type that apostrophe as a breathing on the last consonant.
-  has_comma = word.char_list() is [.., last, mark] and mark == smooth and not is_vowel_or_mark(last)
-  bare = if has_comma { word.trim_suffix("{smooth}") } else { word }
-  has_apostrophe = has_comma or (after.char_list() is [next, ..] and is_apostrophe(next))
-  match (bare.char_list().last(), has_apostrophe) {
-    (some('σ'), true) => ["{bare}'"]
-    (some('σ'), false) | (some('ς' | 'Σ'), true) => [bare, "{bare}'"]
-    else => [bare]
+  has_comma =
+    word.ends_with("\u{313}") and word.char_list() is [.., last, _] and not is_vowel_or_mark(last)
+  bare = if has_comma { word.trim_suffix("\u{313}") } else { word }
+  has_apostrophe = has_comma or unicode.split_prefix_where(after, is_apostrophe).0 != ""
+  if bare.ends_with("σ") {
+    return if has_apostrophe { ["{bare}'"] } else { [bare, "{bare}'"] }
+  }
+
+  if has_apostrophe and (bare.ends_with("ς") or bare.ends_with("Σ")) {
+    [bare, "{bare}'"]
+  } else {
+    [bare]
   }
 }
 
@@ -60,6 +65,7 @@ fn with_subscripts(word: Str) -> List<Text> {
 
 // Puts a breathing that was typed before the word onto the letter that it's for.
 fn with_breathings(before: Str, word: Str) -> List<Text> {
+  if before.is_empty() { return [word] }
   (opening, _) = unicode.split_prefix_where(word.trim_prefix("ρ"), is_vowel_or_mark)
   if opening.is_empty() or opening.contains("{smooth}") or opening.contains("{rough}") {
     return [word]
