@@ -1,11 +1,10 @@
 # Notes
 
 ## Open questions about the spec
-- **Should `wrong_features` list a feature that another approved diagram gives the word?** It doesn't, even if
-  the student has ruled that diagram out. The ticket goes by the first open diagram alone, but that would break
-  rule 2. Where ἐραυνᾶτε is approved as both indicative and imperative, "aorist imperative" would be told that
-  imperative doesn't fit here, so it gets just `["aorist"]`. The list is empty if each feature is in some diagram,
-  and only their combination is wrong.
+- **Should twins that have the same names stay apart when one is translated anew?** They do if the others are
+  unchanged. But if two unnamed twins both get new translations in one revision, each lives on as both, and a
+  student who had ruled one out has it again. If one gets a new translation as the other gets a name, both live on
+  as the first. The ticket only keeps apart diagrams that are unchanged, so these follow the earlier rule.
 
 ## What must always hold
 1. My answer is accepted exactly when it fits an approved diagram together with my earlier accepted
@@ -61,8 +60,8 @@
   that's listed as both positive and comparative, in readings that are otherwise alike, is refused.
 - `wrong_features` takes each of the answer's features by itself. It lists one if the word's parsing in the first
   open diagram has another of that category, or if such a word can't have it at all, unless an approved diagram
-  gives the word that feature. One that the parsing merely leaves out isn't listed, but a degree is, since a
-  parsing with none is the positive.
+  gives the word that feature, even one that the student has ruled out. One that the parsing merely leaves out
+  isn't listed, but a degree is, since a parsing with none is the positive.
 - Every word has to be both placed and parsed. The student is then asked about the first word that some open
   diagram names, and that has neither `construction` nor `no_construction` accepted. The attempt is finished
   when there's none.
@@ -81,8 +80,8 @@
   each name just as it was sent. A name with nothing visible in it is no name.
 - Saved names that differ only by such characters are one name, and their counts are added. A student who had chosen
   between two of them keeps their own diagram.
-- In progress and practice, a word that has no
-  name counts under its relation. In answers and choices, a relation doesn't stand in for a name.
+- In progress and practice, a word that has no name counts under its relation. In answers and choices, a relation
+  doesn't stand in for a name.
 - A mistake counts against the construction of the word that it names, and of any main verb or subject that
   it overlooked, in each open diagram. An attempt counts each construction once, unless other passages
   have cleared it since.
@@ -90,7 +89,8 @@
   of each relation that stands in for a name in any of the diagrams, unless the attempt missed it. A name
   that's spelled like a relation shares its count. Answers after that are still judged, but count for nothing.
 - That answer also takes one off each name that the attempt missed and that only its ruled-out diagrams have.
-  A relation that stands in for a name isn't taken back, and nor is a name that the passage no longer has.
+  A relation that stands in for a name isn't taken back, and nor is a name that the passage no longer has, or one
+  that shares its count with a relation in an open diagram.
 - An attempt that an answer has finished stays finished, as does one that was finished before names were asked
   for. One that a revision leaves with nothing to ask shows as finished and clears nothing, and is asked again
   if a later revision gives it a question.

@@ -35,8 +35,8 @@ A start with no name, a name that was used before or a student's name changes no
 nor does one whose password is refused, so check that the new instructor can log in. If you replaced an
 instructor under an older version, they kept their rights, so name a new one once more.
 
-**Back up data/ before you upgrade** from a version that didn't ask for constructions. This one opens the old
-data, but the old one can't open it afterward.
+**Back up data/ before you upgrade** from a version that didn't ask for constructions, or that told names apart by
+invisible characters and apostrophes. This one opens the old data, but the old one can't open it afterward.
 
 ## Routes
 | Route | For | What it does |
@@ -62,9 +62,19 @@ a form could have in any sentence, since one that no passage lists is called imp
 listed as both positive and comparative in readings that are otherwise alike, as πρότερον might be: that
 passage gets 422.
 
+**Words are matched** whatever their capitals, their kind of apostrophe, or whether a breathing is typed before its
+capital. Brackets inside a word make another form, so `[ἐκ]βάλλον` isn't `ἐκβάλλον`. So does leaving out an accent
+or a breathing, even in capitals.
+
 **A revision** may correct, add and drop names, and add or reorder diagrams, while students work. It gets 409
-`diagram_withdrawn` if it loses a diagram, or both moves and renames one, so do those in two revisions. NOTES.md
-has the exact rule.
+`diagram_withdrawn` if it loses a diagram, or both moves and renames one. *Twins* are diagrams with the same heads,
+relations and parsings. A revision also gets 409 if it renames a diagram as it adds a twin of it, or renames a twin
+as it changes its translation. Make those changes in two revisions. Twins with no distinct translations are renamed
+by position, so moving and renaming them at once isn't noticed, and gives a student whichever is now in their
+diagram's place. NOTES.md has the exact rule.
+
+**A mistake** counts against each reading that's still open. Finishing takes back what the attempt added for names
+that only the other readings have. An abandoned attempt's counts stay, even for those names.
 
 | A question's `type` | Asks for | Answer with |
 |-|-|-|
@@ -75,8 +85,8 @@ has the exact rule.
 | `head` | What `word` depends on | A connection |
 | `construction` | Which of the `choices` names `word`'s construction, if any | `{"type": "construction", "word": 3, "name": "objective genitive"}` or `{"type": "no_construction", "word": 3}` |
 
-A name has 1 to 100 characters, and its capitals and spacing don't matter. Once a word's construction is
-answered, the attempt shows it as that word's `construction`.
+A name has 1 to 100 characters, and its capitals, spacing, invisible characters and kind of apostrophe don't
+matter. Once a word's construction is answered, the attempt shows it as that word's `construction`.
 
 | Verdict | Meaning | A mistake? |
 |-|-|-|
@@ -101,8 +111,9 @@ The numbers are those of the rules in NOTES.md. The proofs cover every passage a
 answers, in calls that don't panic, and they trust signing in and the store. Several rules rest on these
 jobs, which are only tested:
 - Reading and writing JSON, and passing each request's caller and inputs on to the proved code.
-- Telling which spellings are the same form, or the same construction name.
-- Saving a student's new counts, and the fact that an attempt is finished for good. What 2, 5, 7 and 11 say of
+- Telling which spellings are the same form, or the same construction name. That includes all of rule 15.
+- Upgrading older data, though it's proved that each row can be upgraded.
+- Saving a student's new counts, and the fact that an attempt is finished for good. What 2, 5, 7, 11 and 13 say of
   those is proved of how they're worked out. Accepted answers are proved to be saved, and so is that a
   construction was missed.
 
@@ -146,20 +157,28 @@ jobs, which are only tested:
 9. **Names.** A name that an approved diagram gives a word is never a mistake for that word, and each open
    diagram's name is among the choices. Which other names are offered, their order and the limit of 100 are
    only tested, as is that feedback doesn't give a name away.
-10. **Corrections.** A revision is refused if it loses a diagram. Each diagram that it keeps fits just the
-    accepted answers that it did before, or if several became one, those that any of them did. Diagrams are
-    matched without their translations, so swapping two diagrams' names can change which translation is a
-    student's. It's only tested that a revision which just corrects names goes through, and which accepted
-    names fit a diagram that a revision adds.
+10. **Corrections.** A revision is refused exactly when it loses a diagram, or renames one that has a twin while adding
+    a twin or changing its translation, by the rule in NOTES.md. Each diagram that it keeps fits just the
+    accepted answers that it did before, or if several became one, those that any of them did. Names come before
+    translations, so swapping two diagrams' names can change which translation is a student's. It's only tested
+    that the rule leaves a student with the diagram that the instructor meant, that a revision which just corrects
+    names goes through, and which accepted names fit a diagram that a revision adds.
 11. **Clearing names.** A construction's count only falls if the student answered for a word that an open diagram
-    gives that name, or if it's the relation of an unnamed word in one of the passage's diagrams.
+    gives that name, if it's the relation of an unnamed word in one of the passage's diagrams, or if this attempt
+    missed it and only ruled-out diagrams have it.
 12. **Wrong features.** A reply has `wrong_features` exactly when its verdict is `possible_form` or
     `impossible_form`. It lists just the features that the student sent, that the word couldn't have in the first
     open diagram (by the paradigms in 2), and that no approved diagram gives the word. Their order, and that the
     feedback's last sentence names just those, are only tested.
+13. **Other readings' names.** An attempt's answers add at most one to a count. The answer that finishes it takes that
+    back for each name that only ruled-out diagrams have. An attempt that a revision finishes takes nothing back.
+14. **Unchanged diagrams.** A revision that leaves every diagram as it was, and in its place, goes through, and each
+    student has the same diagrams open after it. That moving diagrams opens or closes none is only tested, and needs
+    twins to differ in a name or a translation.
 
 The store also checks the rules about changes in 6 to 8 before it saves each one. The limit of 10,000
 passages is only checked there. test/largest.py runs the built server at the limits on words, readings,
 diagrams and passages. Judging a wrong form takes about a microsecond for each different reading that the
 library lists for that word, however many passages list it. The choices take at most 100 steps through an
-index, however large the library is. test/upgrade.py runs the server on data from before names were asked for.
+index, however large the library is. test/upgrade.py runs the server on data from before names were asked for,
+and on data with names that look alike.
