@@ -170,8 +170,9 @@ jobs, which are only tested:
     `impossible_form`. It lists just the features that the student sent, that the word couldn't have in the first
     open diagram (by the paradigms in 2), and that no approved diagram gives the word. Their order, and that the
     feedback's last sentence names just those, are only tested.
-13. **Other readings' names.** An attempt's answers add at most one to a count. The answer that finishes it takes that
-    back for each name that only ruled-out diagrams have. An attempt that a revision finishes takes nothing back.
+13. **Other readings' names.** An attempt's answers add at most one to a count, unless other passages clear it meanwhile.
+    The answer that finishes it takes one back for each name that it missed and that only ruled-out diagrams have. An
+    attempt that a revision leaves with nothing to ask takes nothing back.
 14. **Unchanged diagrams.** A revision that leaves every diagram as it was, and in its place, goes through, and each
     student has the same diagrams open after it. That moving diagrams opens or closes none is only tested, and needs
     twins to differ in a name or a translation.

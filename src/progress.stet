@@ -355,10 +355,10 @@ pub proof fn each_mistake_misses_something(
     word_of(answer) == word or overlooks(answer, diagram, word)
   }
 
-  prove not fits(diagram, answer)
   if word_of(answer) is some(word) {
     is_a_miss(diagram, answer, word)
   } else if main_subject(diagram) is some(word) {
+    // The subject was called implied, so the real one was overlooked.
     is_a_miss(diagram, answer, word)
   }
 }

@@ -129,18 +129,9 @@ proof fn copies_stay_open(before: Passage, after: Passage, latest: Passage) {
   claim opens_the_same(before, latest)
 
   prove every at in 0..after.diagrams.size { keeps_all(before, after, at, at) }
-  prove every at in 0..after.diagrams.size { keeps_names(before, after, at, at) }
   prove every at in 0..after.diagrams.size { is_matched(before, after, at, at) }
   prove every old_at in 0..before.diagrams.size {
     every at in 0..after.diagrams.size { lives_on(before, after, old_at, at) == (old_at == at) }
-  }
-
-  prove every at, diagram in latest.diagrams {
-    every answer: Answer {
-      if answer.is_storable() and any approved in before.diagrams { fits(approved, answer) } {
-        fits(diagram, answer) == fits(before.diagrams[at], answer)
-      }
-    }
   }
 }
 
