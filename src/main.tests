@@ -11,7 +11,7 @@ import server/two_worlds
 import ./answers { Answer }
 import ./grammar { Feature, Parsing }
 import ./model
-import ./passage { Draft, DraftNode, Passage, Word }
+import ./passage { Draft, DraftDiagram, DraftNode, Passage, Word }
 import ./samples { Twin, form, link, named, unnamed, verb }
 
 fn with_server(scenario: fn()) {
@@ -1193,5 +1193,159 @@ test "an old session needs the password to delete the account" with scenarios {
     wait(day)
     expect ann.delete("/me").status() == 403
     expect ann.call("DELETE", "/me", `{"password":"ann password"}`).status() == 204
+  })
+}
+
+// Ann has finished the objective reading, and the instructor has then dropped both names.
+fn with_unnamed_twins(scene: fn(TestClient, Text)) {
+  with_server(() => {
+    (love, ann) = (add_love([by_christ, for_christ]), sign_up("ann"))
+    finish_love(ann, love, for_christ.name)
+    expect revise_love(love, [by_christ, for_christ].map(it => Twin { ..it, name: "" })) == 200
+    scene(ann, love)
+  })
+}
+
+fn translated(translations: [Text]) -> List<Twin> {
+  translations.map(translation => Twin { name: "", translation })
+}
+
+// This and the next show the limit on twins that README.md gives.
+test "unnamed twins stay apart if they're translated anew one at a time, but not at once"
+    with scenarios {
+  with_unnamed_twins((ann, love) => {
+    expect revise_love(love, translated(["his love", for_christ.translation])) == 200
+    expect revise_love(love, translated(["his love", "our love"])) == 200
+    expect yours(ann.get("/passages/{love}/attempt")) == [false, true]
+
+    expect revise_love(love, translated(["love from him", "love to him"])) == 200
+    expect yours(ann.get("/passages/{love}/attempt")) == [true, true]
+  })
+}
+
+test "if one unnamed twin is translated anew as the other is named, both live on as the first"
+    with scenarios {
+  with_unnamed_twins((ann, love) => {
+    expect revise_love(love, translated(["his love"]) + [for_christ]) == 200
+    expect yours(ann.get("/passages/{love}/attempt")) == [true, false]
+  })
+}
+
+test "finishing doesn't take back a name that the passage no longer has" with scenarios {
+  with_server(() => {
+    (search, ann) = (add_search(), sign_up("ann"))
+    begin_with_slip(ann, search)
+    expect revise(search, draft => draft.diagrams[1].nodes[0].construction = "exhortation") == 200
+    expect yours(work_through(ann, search)) == [true, false] and needs(ann) == "main verb 1"
+    expect revise(search, draft => draft.diagrams[1].nodes[0].construction = "command") == 200
+    expect needs(ann) == "command 1, main verb 1"
+  })
+}
+
+test "brackets around a word keep its form, but not brackets inside it or bare capitals"
+    with scenarios {
+  with_server(() => {
+    (_, ann) = (add_subject("ἔργον", [:noun, :accusative]), sign_up("ann"))
+    for (text, expected) in [
+      ("[ἔργον]", "possible_form"),
+      ("ἔρ[γο]ν", "impossible_form"),
+      ("ΕΡΓΟΝ", "impossible_form"),
+    ] {
+      id = add_subject(text, [:noun, :nominative])
+      _ = begin(ann, id)
+      expect verdict(ann, id, form(0, [:noun, :accusative])) == expected
+    }
+  })
+}
+
+test "a finished attempt keeps its answers when a word's text is corrected" with scenarios {
+  with_server(() => {
+    (kingdom, ann) = (add_passage(samples.kingdom_json), sign_up("ann"))
+    _ = (begin(ann, kingdom), work_through(ann, kingdom))
+    _ = accept_all(ann, kingdom, [named(4, "possessive genitive")])
+    expect revise(kingdom, draft => {
+      draft.words[4].text = "κυρίου"
+      draft.words[4].gloss = "lord"
+    }) == 200
+
+    view = ann.get("/passages/{kingdom}/attempt")
+    expect view.json_at("finished") == "true"
+    expect view.text_at("words.4.text") == "κυρίου" and view.text_at("words.4.gloss") == "lord"
+    expect view.int_at("words.4.head") == 2
+    expect view.text_at("words.4.construction") == "possessive genitive"
+  })
+}
+
+test "a form is asked about in general if the open diagrams lack no category in common"
+    with scenarios {
+  with_server(() => {
+    readings: List<Parsing> = [[:verb, :indicative], [:verb, :present]]
+    says = add_passage(json.encode(Draft {
+      reference: "invented",
+      words: [Word { text: "λέγει", readings }],
+      diagrams: readings.map(parsing => DraftDiagram {
+        nodes: [DraftNode { parsing, relation: :main_verb }],
+      }),
+    }))
+
+    ann = sign_up("ann")
+    _ = begin(ann, says)
+    view = accept_all(ann, says, [verb(0), form(0, [:verb])])
+    expect view.json_at("question.missing") == "[]"
+    expect view.text_at("question.prompt") == "What else can you say about the form of λέγει?"
+  })
+}
+
+// A passage whose words all depend on the first. It's built as text, since no Draft can be over the
+// limits.
+fn passage_with(words: Size = 1, readings: Size = 1, diagrams: Size = 1) -> Text {
+  parsings = Feature.all.filter(it => it.category is :tense).flat_map(tense => {
+    Feature.all.filter(it => it.category is :mood).map(mood => [Feature.verb, tense, mood])
+  })
+
+  word = json.object().put("text", "λέγει").put("readings", parsings[..readings]).finish()
+  nodes = List.filled_by(words, at => DraftNode {
+    parsing: [:verb, :present, :indicative],
+    head: if at == 0 { none } else { 0 },
+    relation: if at == 0 { :main_verb } else { :coordinate },
+  })
+
+  all_words = List.filled(words, word).join(",")
+  all_diagrams = json.encode(List.filled(diagrams, DraftDiagram { nodes }))
+  `{"reference":"invented","words":[` + all_words + `],"diagrams":` + all_diagrams + "}"
+}
+
+test "a passage may have 256 words, 32 readings for a word and 64 diagrams" with scenarios {
+  with_server(() => {
+    instructor = log_in("prof")
+    for (extra, status) in [(0, 201), (1, 400)] {
+      expect instructor.post("/passages", passage_with(words: 256 + extra)).status() == status
+      expect instructor.post("/passages", passage_with(readings: 32 + extra)).status() == status
+      expect instructor.post("/passages", passage_with(diagrams: 64 + extra)).status() == status
+    }
+  })
+}
+
+test "a page of the library has 1 to 200 passages" with scenarios {
+  with_server(() => {
+    ann = sign_up("ann")
+    expect [0, 1, 200, 201].map(limit => ann.get("/passages?limit={limit}").status())
+      == [400, 200, 200, 400]
+  })
+}
+
+test "a student's work outlasts logging out, but not their account" with scenarios {
+  with_server(() => {
+    (search, ann) = (add_search(), sign_up("ann"))
+    begin_with_slip(ann, search)
+    expect ann.post("/logout", "").status() == 204
+    expect ann.get("/progress").status() == 401
+
+    returned = log_in("ann")
+    expect needs(returned) == "command 1, main verb 1"
+    expect returned.delete("/me").status() == 204
+
+    namesake = sign_up("ann")
+    expect needs(namesake) == "" and namesake.get("/passages/{search}/attempt").status() == 404
   })
 }
