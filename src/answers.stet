@@ -4,7 +4,8 @@ import server/store
 import ./catalog { Catalog, has_name, is_possible }
 import ./grammar { Feature, Parsing, Relation, allows, includes }
 import ./marks { Mark }
-import ./passage { Diagram, Passage, normalized }
+import ./names { normalized }
+import ./passage { Diagram, Passage }
 import ./spelling { Spelling }
 
 // An answer is a whole statement, which means the same whichever question it follows. So it can't

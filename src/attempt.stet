@@ -2,7 +2,8 @@
 import server/store
 import ./answers { Answer, Verdict, as_kept, fits, is_open, judge }
 import ./catalog { Catalog }
-import ./passage { Diagram, Passage, normalized }
+import ./names { normalized }
+import ./passage { Diagram, Passage }
 import ./questions { Question, next_question }
 import ./sketch { is_kept }
 

@@ -8,6 +8,16 @@ pub type Mark = Size
 // A revision raises a word's highest mark by at most 64, so no passage comes near this.
 pub fn has_room(marks: [Mark]) -> Bool { marks.all(mark => mark < 1 << 55) }
 
+// Returns each word's marks in diagram `at` of a new passage, where a name's mark is the position
+// of the first diagram that gives it. `names` has what each diagram calls each word.
+pub fn first_marks(names: [List<Text?>], at: Size) -> List<List<Mark>> {
+  require at < names.size
+
+  List.filled_by<List<Mark>>(names[at].size, word => {
+    [names[..at].find_where(other => other.get(word) == some(names[at][word])) else at]
+  })
+}
+
 // Returns one word's marks in each revised diagram. `names` has what each calls the word, and
 // `inherited` has the marks that each gets from older diagrams, or none if it's new. Each name ends
 // up with a mark that's on just the diagrams that give it. An old mark serves if it can, so
@@ -71,6 +81,7 @@ pub fn merged(lists: [List<Mark>]) -> List<Mark> {
   marks
 }
 
+expect first_marks([["a", none], ["b", none], ["b", "a"]], 2) == [[1], [2]]
 expect assign_marks(["a", none, "a"], [none, none, none]) == [[0], [1], [0]]
 
 // Names are corrected, made the same and made different, and a diagram is added.

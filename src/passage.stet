@@ -1,11 +1,10 @@
 // A sentence as its instructor describes it. Words and diagrams are numbered from 0.
 import error { Sentence }
 import json { Json }
-import unicode
 import server/store
 import ./grammar { Parsing, Relation, includes, is_same }
-import ./marks { Mark, assign_marks, has_room }
-import ./spelling { as_seen }
+import ./marks { Mark, assign_marks, first_marks, has_room }
+import ./names { as_seen, folded, normalized }
 
 // The longest sentence in the New Testament has a little over 200 words.
 const max_words = 256
@@ -55,11 +54,6 @@ pub fn Diagram.name(self, word: Int) -> Text? { @names.get(word) else none }
 
 // `head` is the word that this one depends on. Only the main verb has none.
 pub data Node is Json { parsing: Parsing, head: Size?, relation: Relation, construction: Label? }
-
-// A construction's name, as it's compared and shown.
-pub fn normalized(name: Str) -> Text { folded(as_seen(name)) }
-
-fn folded(name: Str) -> Text { unicode.words(unicode.nfc(unicode.lower(name))).join(" ") }
 
 // A name that has nothing to see is no name.
 fn Node.name(self) -> Text? {
@@ -187,7 +181,7 @@ pub spec fn Passage.has_content_of(self, other: Passage) -> Bool {
     }
 }
 
-// Until a passage is revised, a name's mark is the position of the first diagram that gives it.
+// Fills in each diagram's `names`, and its `marks` as they are until the passage is revised.
 fn with_names_and_marks(diagrams: [Diagram], name_of: fn(Node) -> Text?) -> List<Diagram> {
   claim result.size == diagrams.size
   claim every at, diagram in result {
@@ -201,17 +195,11 @@ fn with_names_and_marks(diagrams: [Diagram], name_of: fn(Node) -> Text?) -> List
   claim every diagram in result { diagram.marks.all(marks => has_room(marks)) }
 
   names = diagrams.map(diagram => diagram.nodes.map(node => name_of(node)))
-  var marked = List<Diagram>()
-  for at, diagram in diagrams {
-    var marks = List<List<Mark>>()
-    for word, name in names[at] {
-      marks.push([names[..at].find_where(other => other.get(word) == some(name)) else at])
-    }
-
-    marked.push(Diagram { ..diagram, names: Frozen.of(names[at]), marks: Frozen.of(marks) })
-  }
-
-  marked
+  List.filled_by(diagrams.size, at => Diagram {
+    ..diagrams[at],
+    names: Frozen.of(names[at]),
+    marks: Frozen.of(first_marks(names, at)),
+  })
 }
 
 pub fn Passage.text(self) -> Text { @words.map(word => word.text).join(" ") }

@@ -59,12 +59,6 @@ test "a chain as long as the sentence still leads to the main verb" {
   expect passage.diagrams[0].nodes.map(node => node.head) == [1, none, 3, 0]
 }
 
-// Otherwise a student who sends back one of their choices could be refused.
-test "a name that's shown is unchanged when it's normalized again" (text: Text) {
-  shown = normalized(each("", "İ", "ΓΕΝΙΚΗΣ ", "J\u{30c}", "ᾼ\u{344}") + text)
-  expect normalized(shown) == shown
-}
-
 // A row can stay in its first layout for as long as its passage isn't revised.
 test "an old passage keeps the marks that attempts have, though two of its names become one" {
   sent = samples.love_named(["a'", "a\u{2019}"])

@@ -5,7 +5,8 @@ import ./answers {
 }
 import ./attempt { Attempt, extends_by }
 import ./catalog { Catalog }
-import ./passage { Diagram, Passage, normalized }
+import ./names { normalized }
+import ./passage { Diagram, Passage }
 import ./questions { next_question }
 import ./sketch { has_named, names_shown }
 

@@ -1,4 +1,4 @@
-// When two words of a sentence are the same form, and what can't be seen in a name.
+// When two words of a sentence are the same form.
 import unicode
 
 const grave = '\u{300}'
@@ -145,20 +145,8 @@ fn with_iotas_below(letters: Str) -> Text {
   moved
 }
 
-// A construction's name without invisible characters, and with ' for any apostrophe.
-pub fn as_seen(name: Str) -> Text {
-  var seen = ""
-  for char in name.chars {
-    is_control = unicode.category(char) is :control and not char.is_space()
-    if is_control or unicode.is_default_ignorable(char) { continue }
-    seen.push_char(if is_apostrophe(char) { '\'' } else { char })
-  }
-
-  seen
-}
-
 // These are the quotation marks, accents, primes and Greek signs that get typed for one.
-fn is_apostrophe(char: Char) -> Bool {
+pub fn is_apostrophe(char: Char) -> Bool {
   char is '\'' | '\u{2018}' | '\u{2019}' | '\u{201b}' | '\u{ff07}' | '\u{55a}' | '\u{2b9}'
     | '\u{2bb}'..='\u{2bd}' | '\u{a78b}' | '\u{a78c}' | '`' | '\u{b4}' | '\u{2032}' | '\u{315}'
     | '\u{374}' | '\u{384}' | '\u{1fbd}' | '\u{1fbf}' | '\u{1fef}' | '\u{1ffd}'
