@@ -1,4 +1,6 @@
 // One student's work on one passage.
+part upgrades/attempt
+
 import server/store
 import ./answers { Answer, Verdict, as_kept, fits, is_open, judge }
 import ./catalog { Catalog }
@@ -19,31 +21,6 @@ pub type Attempt {
   pub readonly asks_for_names: Bool = false,
 }
   claim every answer in @answers { answer.is_storable() }
-
-pub Attempt is store.Row {
-  version = 2
-
-  // An accepted name goes by its mark, so its spelling doesn't matter.
-  fn upgrade(take old: AttemptV1) -> Attempt {
-    Attempt {
-      number: old.number,
-      answers: old.answers,
-      missed: Set.of(old.missed.map(name => normalized(name))),
-      asks_for_names: old.asks_for_names,
-    }
-  }
-}
-
-// An attempt as it was saved when invisible characters and apostrophes told names apart.
-type AttemptV1 {
-  number: Size,
-  answers: List<Answer> = [],
-  missed: Set<Text> = Set(),
-  asks_for_names: Bool = false,
-}
-  claim every answer in @answers { answer.is_storable() }
-
-pub AttemptV1 is store.Row
 
 pub fn Attempt.new(number: Size = 1) -> Attempt { Attempt { number, asks_for_names: true } }
 

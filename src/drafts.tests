@@ -58,18 +58,3 @@ test "a chain as long as the sentence still leads to the main verb" {
   passage = edited(draft => draft.diagrams[0].nodes[2].head = 3)
   expect passage.diagrams[0].nodes.map(node => node.head) == [1, none, 3, 0]
 }
-
-// A row can stay in its first layout for as long as its passage isn't revised.
-test "an old passage keeps the marks that attempts have, though two of its names become one" {
-  sent = samples.love_named(["a'", "a\u{2019}"])
-  first = PassageV1 {
-    reference: sent.reference,
-    words: sent.words,
-    diagrams: sent.diagrams,
-    constructions: Set(),
-  }
-
-  second = PassageV2.upgrade(first)
-  expect second.diagrams.map(it => it.marks[3]) == [[0], [1]]
-  expect Passage.upgrade(second).diagrams.map(it => it.marks[3]) == [[0, 2], [1, 2]]
-}
