@@ -19,8 +19,8 @@ pub fn first_marks(names: [List<Text?>], at: Size) -> List<List<Mark>> {
 }
 
 // Returns one word's marks in each revised diagram. `names` has what each calls the word, and
-// `inherited` has the marks that each gets from older diagrams, or none if it's new. Each name ends
-// up with a mark that's on just the diagrams that give it. An old mark serves if it can, so
+// `inherited` has the marks that each gets from its forebears, or none if it was added. Each name
+// ends up with a mark that's on just the diagrams that give it. An old mark serves if it can, so
 // correcting a name adds nothing to the passage, however often it's done.
 pub fn assign_marks(names: [Text?], inherited: [List<Mark>?]) -> List<List<Mark>> {
   require names.size == inherited.size
@@ -44,7 +44,7 @@ pub fn assign_marks(names: [Text?], inherited: [List<Mark>?]) -> List<List<Mark>
   }
 
   carried = positions.map(at => inherited[at] else {
-    // An answer fits a new diagram if it fits one that gives the word the same name.
+    // An answer fits an added diagram if it fits one that gives the word the same name.
     merged(groups[at].filter_map(other => inherited[other]))
   })
 

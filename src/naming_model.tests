@@ -171,21 +171,23 @@ fn Model.miss(edit self, word: Size) {
   }
 }
 
+type Step = stayed | moved | retranslated | renamed | dropped
+
 // For each old diagram, the positions of the revised ones that it lives on as.
 fn Model.heirs(self, after: [Reading]) -> List<List<Int>> {
   var heirs = List.filled(@readings.size, List<Int>())
-  for rule in 0..5 {
+  for step in Step.all {
     taken = heirs.flat_map(it => it)
     for old_at, was in @readings {
       if not heirs[old_at].is_empty() { continue }
       for at, now in after {
-        has_names = now.case == was.case and now.names == was.names
-        lives_on = match rule {
-          0 => at == old_at and now == was
-          1 => now == was and not taken.has(at)
-          2 => has_names and not taken.has(at)
-          3 => at == old_at and now.case == was.case and not taken.has(at)
-          else => has_names
+        is_named_alike = now.case == was.case and now.names == was.names
+        lives_on = match step {
+          :stayed => at == old_at and now == was
+          :moved => now == was and not taken.has(at)
+          :retranslated => is_named_alike and not taken.has(at)
+          :renamed => at == old_at and now.case == was.case and not taken.has(at)
+          :dropped => is_named_alike
         }
 
         if lives_on { heirs[old_at].push(at) }

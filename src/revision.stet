@@ -4,13 +4,15 @@ part proofs/revision
 
 import ./answers { Answer, fits, is_open }
 import ./attempt { Attempt }
-import ./grammar { is_same }
+import ./living_on {
+  are_forebears, are_twins, changes_no_diagram, forebears_in, is_added, lives_on,
+  unchanged_diagrams_stay,
+}
 import ./marks { Mark, assign_marks, merged }
 import ./passage { Diagram, Passage }
 import ./questions { is_drawn, next_question }
 
-// Returns none if one of the old diagrams doesn't live on, or may have been taken for its twin.
-// Twins have the same heads, relations and parsings.
+// Returns none if one of the old diagrams doesn't live on, or if a renaming is doubtful.
 pub fn revised(before: Passage, after: Passage) -> Passage? {
   claim (result is not none)
     == ((every old_at in 0..before.diagrams.size {
@@ -36,7 +38,7 @@ pub fn revised(before: Passage, after: Passage) -> Passage? {
   }
 
   for at in 0..after.diagrams.size {
-    if is_in_doubt(before, after, forebears, at) { return none }
+    if is_doubtful(before, after, forebears, at) { return none }
   }
 
   latest = after.with_marks(
@@ -46,7 +48,7 @@ pub fn revised(before: Passage, after: Passage) -> Passage? {
   prove every old_at, approved in before.diagrams {
     every at, diagram in latest.diagrams {
       if forebears[at].has(old_at) {
-        has_marks_of(diagram, approved) and is_same_reading(approved, diagram)
+        has_marks_of(diagram, approved) and are_twins(approved, diagram)
       }
     }
   }
@@ -55,42 +57,39 @@ pub fn revised(before: Passage, after: Passage) -> Passage? {
     answers_follow_marks(before, after, forebears[at], at, diagram)
   }
 
-  proof if changes_no_diagram(before, after) { copies_stay_open(before, after, latest) }
+  proof if changes_no_diagram(before, after) { unchanged_diagrams_stay_open(before, after, latest) }
   latest
 }
 
 // A renamed diagram is only known by its position. If it gains a twin or another translation, the
 // instructor may have meant it to be its twin, and its students would get the opposite reading.
-fn is_in_doubt(before: Passage, after: Passage, forebears: [List<Size>], at: Size) -> Bool {
-  proved require at < after.diagrams.size,
-    are_matches(forebears, after, (old_at, it) => lives_on(before, after, old_at, it))
+fn is_doubtful(before: Passage, after: Passage, forebears: [List<Size>], at: Size) -> Bool {
+  proved require at < after.diagrams.size, are_forebears(forebears, before, after)
   claim result == is_doubtful_renaming(before, after, at)
 
   (olds, news) = (before.diagrams, after.diagrams)
-  if not forebears[at].has(at) or olds[at].names == news[at].names { return false }
+  is_renamed = forebears[at].has(at) and olds[at].names != news[at].names
+  if not is_renamed { return false }
 
-  twins = news.count(it => is_same_reading(it, news[at]))
+  prove every other, own in forebears { own.is_empty() or lives_on(before, after, own[0], other) }
+  twins = news.count(it => are_twins(it, news[at]))
   twins > 1
     and (olds[at].translation != news[at].translation
-      or twins > olds.count(it => is_same_reading(it, news[at]))
-      or any other, it in news {
-        forebears[other].is_empty() and is_same_reading(it, news[at])
-      })
+      or twins > olds.count(it => are_twins(it, news[at]))
+      or any other, it in news { forebears[other].is_empty() and are_twins(it, news[at]) })
 }
 
 spec fn is_doubtful_renaming(before: Passage, after: Passage, at: Int) -> Bool {
   approved = before.diagrams.get(at) else return false
   diagram = after.diagrams.get(at) else return false
-  twins = after.diagrams.count(it => is_same_reading(it, diagram))
-  adds_twin = twins > before.diagrams.count(it => is_same_reading(it, diagram))
+  twins = after.diagrams.count(it => are_twins(it, diagram))
+  adds_twin = twins > before.diagrams.count(it => are_twins(it, diagram))
     or any other, twin in after.diagrams {
-      is_same_reading(twin, diagram) and is_new(before, after, other)
+      are_twins(twin, diagram) and is_added(before, after, other)
     }
 
-  lives_on(before, after, at, at)
-    and approved.names != diagram.names
-    and twins > 1
-    and (adds_twin or approved.translation != diagram.translation)
+  is_renamed = lives_on(before, after, at, at) and approved.names != diagram.names
+  is_renamed and twins > 1 and (adds_twin or approved.translation != diagram.translation)
 }
 
 // Returns the word's marks in each revised diagram.
@@ -116,7 +115,7 @@ fn marks_for(
   assign_marks(names, forebears.map(it => inherited_marks(before, it, word)))
 }
 
-// Returns none for a diagram that's new.
+// Returns none for a diagram that was added.
 fn inherited_marks(before: Passage, forebears: [Size], word: Size) -> List<Mark>? {
   claim (result is none) == forebears.is_empty()
   claim if result is some(marks) {
@@ -129,138 +128,10 @@ fn inherited_marks(before: Passage, forebears: [Size], word: Size) -> List<Mark>
   merged(forebears.map(old_at => before.diagrams[old_at].marks[word]))
 }
 
-// For each revised diagram, returns the positions of the old ones that live on as it.
-fn forebears_in(before: Passage, after: Passage) -> List<List<Size>> {
-  claim are_matches(result, after, (old_at, at) => lives_on(before, after, old_at, at))
-
-  (olds, news) = (before.diagrams, after.diagrams)
-  positions = List.filled_by(olds.size, at => Size(at))
-  unchanged = List.filled_by(news.size, at => positions.filter(old_at => {
-    olds[old_at].names == news[at].names and is_same_reading(olds[old_at], news[at])
-  }))
-
-  copies = List.filled_by(news.size, at => {
-    unchanged[at].filter(old_at => olds[old_at].translation == news[at].translation)
-  })
-
-  in_place = List.filled_by(news.size, at => copies[at].filter(old_at => old_at == at))
-  renamed = List.filled_by(news.size, at => {
-    positions.filter(old_at => old_at == at and is_same_reading(olds[old_at], news[at]))
-  })
-
-  // The closest matches come first.
-  copied = failing_that(in_place, copies)
-  named_alike = failing_that(copied, unchanged)
-  matched = failing_that(named_alike, renamed)
-
-  // A diagram that's dropped joins those that differ from it only in translation.
-  forebears = List.filled_by(news.size, at => matched[at] + unmatched(unchanged[at], matched))
-  proof {
-    copies_match(before, after, in_place, copies, copied)
-    names_match(before, after, copied, unchanged, named_alike)
-    places_match(before, after, named_alike, renamed, matched)
-    dropped_ones_match(before, after, matched, unchanged, forebears)
-  }
-
-  forebears
-}
-
-// Each list has the old diagrams that match a revised one. This adds the `looser` matches among the
-// diagrams that `closer` leaves over.
-fn failing_that(closer: [List<Size>], looser: [List<Size>]) -> List<List<Size>> {
-  require closer.size == looser.size
-  claim adds_leftovers(result, closer, looser)
-
-  List.filled_by(closer.size, at => {
-    if closer[at].is_empty() { unmatched(looser[at], closer) } else { closer[at] }
-  })
-}
-
-fn unmatched(olds: [Size], matches: [List<Size>]) -> List<Size> {
-  olds.filter(old_at => not matches.any(it => it.has(old_at)))
-}
-
-spec fn adds_leftovers(all: [List<Size>], closer: [List<Size>], looser: [List<Size>]) -> Bool {
-  all.size == closer.size == looser.size and every at, olds in all {
-    every old_at: Size {
-      olds.has(old_at)
-        == (closer[at].has(old_at)
-          or (looser[at].has(old_at)
-            and closer[at].is_empty()
-            and not closer.any(it => it.has(old_at))))
-    }
-  }
-}
-
-// For each revised diagram, `all` lists just the old ones that match it.
-spec fn are_matches(all: [List<Size>], after: Passage, is_match: fn(Int, Int) -> Bool) -> Bool {
-  all.size == after.diagrams.size and every at, olds in all {
-    every old_at: Size { olds.has(old_at) == is_match(old_at, at) }
-  }
-}
-
-spec fn is_new(before: Passage, after: Passage, at: Int) -> Bool {
-  every old_at in 0..before.diagrams.size { not lives_on(before, after, old_at, at) }
-}
-
-// It's matched with the revised diagram, or it's dropped and differed only in translation.
-spec fn lives_on(before: Passage, after: Passage, old_at: Int, at: Int) -> Bool {
-  opaque
-
-  claim if result {
-    0 <= old_at < before.diagrams.size
-      and 0 <= at < after.diagrams.size
-      and is_same_reading(before.diagrams[old_at], after.diagrams[at])
-  }
-
-  approved = before.diagrams.get(old_at) else return false
-  diagram = after.diagrams.get(at) else return false
-  is_matched(before, after, old_at, at)
-    or (is_unchanged(approved, diagram)
-      and every other in 0..after.diagrams.size { not is_matched(before, after, old_at, other) })
-}
-
-// It keeps its names, or failing that, it's renamed in its place.
-spec fn is_matched(before: Passage, after: Passage, old_at: Int, at: Int) -> Bool {
-  opaque
-  approved = before.diagrams.get(old_at) else return false
-  diagram = after.diagrams.get(at) else return false
-  keeps_names(before, after, old_at, at)
-    or (old_at == at
-      and is_same_reading(approved, diagram)
-      and (every other in 0..after.diagrams.size { not keeps_names(before, after, old_at, other) })
-      and every other in 0..before.diagrams.size { not keeps_names(before, after, other, at) })
-}
-
-// It keeps its translation too, or failing that, only its translation changes.
-spec fn keeps_names(before: Passage, after: Passage, old_at: Int, at: Int) -> Bool {
-  opaque
-  approved = before.diagrams.get(old_at) else return false
-  diagram = after.diagrams.get(at) else return false
-  keeps_all(before, after, old_at, at)
-    or (is_unchanged(approved, diagram)
-      and (every other in 0..after.diagrams.size { not keeps_all(before, after, old_at, other) })
-      and every other in 0..before.diagrams.size { not keeps_all(before, after, other, at) })
-}
-
-// It's just as it was, in its place, or failing that, in another.
-spec fn keeps_all(before: Passage, after: Passage, old_at: Int, at: Int) -> Bool {
-  opaque
-  is_copy(before, after, old_at, at)
-    and (old_at == at
-      or not (is_copy(before, after, old_at, old_at) or is_copy(before, after, at, at)))
-}
-
-spec fn is_copy(before: Passage, after: Passage, old_at: Int, at: Int) -> Bool {
-  approved = before.diagrams.get(old_at) else return false
-  diagram = after.diagrams.get(at) else return false
-  is_unchanged(approved, diagram) and approved.translation == diagram.translation
-}
-
-// A diagram that isn't new fits just the accepted answers that one of its forebears did. So no
+// A diagram that wasn't added fits just the accepted answers that one of its forebears did. So no
 // answer is lost, and none comes to fit a reading that it had ruled out.
 spec fn fits_as_forebears(before: Passage, after: Passage, at: Int, diagram: Diagram) -> Bool {
-  if is_new(before, after, at) { return true }
+  if is_added(before, after, at) { return true }
 
   every answer: Answer {
     if answer.is_storable() and any approved in before.diagrams { fits(approved, answer) } {
@@ -269,11 +140,6 @@ spec fn fits_as_forebears(before: Passage, after: Passage, at: Int, diagram: Dia
       }
     }
   }
-}
-
-spec fn changes_no_diagram(before: Passage, after: Passage) -> Bool {
-  before.diagrams.size == after.diagrams.size
-    and every at in 0..after.diagrams.size { is_copy(before, after, at, at) }
 }
 
 spec fn opens_the_same(before: Passage, latest: Passage) -> Bool {
@@ -286,10 +152,6 @@ spec fn opens_the_same(before: Passage, latest: Passage) -> Bool {
   }
 }
 
-spec fn is_unchanged(a: Diagram, b: Diagram) -> Bool {
-  is_same_reading(a, b) and a.names == b.names
-}
-
 // What the store checks of every change to a passage.
 pub fn keeps_diagrams(before: Passage, after: Passage) -> Bool {
   claim if result {
@@ -299,21 +161,13 @@ pub fn keeps_diagrams(before: Passage, after: Passage) -> Bool {
   }
 
   before.diagrams.all(approved => after.diagrams.any(diagram => {
-    has_marks_of(diagram, approved) and is_same_reading(approved, diagram)
+    has_marks_of(diagram, approved) and are_twins(approved, diagram)
   }))
 }
 
 fn has_marks_of(diagram: Diagram, older: Diagram) -> Bool {
   every word, marks in older.marks {
     word >= older.nodes.size or marks.all(mark => diagram.has_mark(word, mark))
-  }
-}
-
-fn is_same_reading(a: Diagram, b: Diagram) -> Bool {
-  a.nodes.size == b.nodes.size and every word, node in a.nodes {
-    node.head == b.nodes[word].head
-      and node.relation == b.nodes[word].relation
-      and (node.parsing == b.nodes[word].parsing or is_same(node.parsing, b.nodes[word].parsing))
   }
 }
 

@@ -27,42 +27,6 @@ test "it may not drop or alter a diagram" {
   expect revised(samples.light(), samples.wept()) is none
 }
 
-fn forebears(before: [Text], after: [Text]) -> List<List<Size>> {
-  forebears_in(love_named(before), love_named(after))
-}
-
-test "a diagram that's unchanged in its place lives on only as itself" {
-  expect forebears(["a", "a"], ["a", "a", "a"]) == [[0], [1], []]
-  expect forebears(["a", "a"], ["c", "a"]) == [[0], [1]]
-  expect forebears(["a", "b"], ["a", "a"]) == [[0], [1]]
-}
-
-test "another lives on as each one that's just like it, wherever that is" {
-  expect forebears(["a", "b"], ["b", " A", "c", "a"]) == [[1], [0], [], [0]]
-}
-
-// The diagrams all have one name, and these translations.
-fn forebears_by_translation(before: [Text], after: [Text]) -> List<List<Size>> {
-  [olds, news] = [before, after].map(all => {
-    Passage(love_draft(all.map(translation => Twin { name: "a", translation })))
-  }) else panic("there are two")
-
-  forebears_in(olds, news)
-}
-
-test "diagrams with the same names are told apart by their translations, while those stay" {
-  expect forebears_by_translation(["x", "y"], ["y", "x"]) == [[1], [0]]
-  expect forebears_by_translation(["x", "y"], ["z", "x"]) == [[1], [0]]
-  expect forebears_by_translation(["x", "y"], ["v", "w"]) == [[0, 1], [0, 1]]
-  expect forebears_by_translation(["x", "y"], ["y"]) == [[1, 0]]
-}
-
-test "failing that, it lives on as the one in its place, whose names were corrected" {
-  expect forebears(["a", "b"], ["a", "c"]) == [[0], [1]]
-  expect forebears(["a", "", "c"], ["", "c", "c"]) == [[1], [], [2]]
-  expect forebears(["a", "b"], ["", ""]) == [[0], [1]]
-}
-
 test "a diagram is withdrawn if its place is gone, or another lives on there" {
   after: List<Text> = each(["a"], ["b"], ["c", "a"], ["b", "c"])
   expect revised(love_named(["a", "b"]), love_named(after)) is none
