@@ -53,7 +53,7 @@ pub fn Passage.new(draft: Draft) -> Passage {
   claim if succeeds {
     every name: Text {
       result.constructions.has(name) == any diagram in result.diagrams {
-        any node in diagram.nodes { node.construction_name() == name }
+        any word in 0..diagram.nodes.size { diagram.construction(word) == name }
       }
     }
   }
@@ -72,17 +72,14 @@ pub fn Passage.new(draft: Draft) -> Passage {
     if not has_distinct_readings(word) { fail Flaw.overlapping_readings(at) }
   }
 
-  var diagrams = List<Diagram>()
+  var checked = List<Diagram>()
   for number, diagram in draft.diagrams {
-    diagrams.push(checked_diagram(diagram, number, draft.words))
+    checked.push(checked_diagram(diagram, number, draft.words))
   }
 
-  Passage {
-    reference: draft.reference,
-    words: draft.words,
-    diagrams: with_names_and_marks(diagrams, node => node.name()),
-    constructions: constructions_in(diagrams),
-  }
+  diagrams = with_names_and_marks(checked, node => node.name())
+  constructions = constructions_in(diagrams)
+  Passage { reference: draft.reference, words: draft.words, diagrams, constructions }
 }
 
 fn checked_diagram(draft: DraftDiagram, number: Int, words: [Word]) -> Diagram {

@@ -39,7 +39,15 @@ pub fn Diagram.has_mark(self, word: Int, mark: Mark) -> Bool {
   @marks.get(word) is some(marks) and marks.has(mark)
 }
 
+// What the instructor calls the word's construction. Answers and choices go by this.
 pub fn Diagram.name(self, word: Int) -> Text? { @names.get(word) else none }
+
+// What the word gives practice in: its name, or else its relation. Counts go by this.
+pub fn Diagram.construction(self, word: Size) -> Text {
+  require word < @nodes.size
+
+  @name(word) else @nodes[word].relation.label
+}
 
 // `head` is the word that this one depends on. Only the main verb has none.
 pub data Node is Json { parsing: Parsing, head: Size?, relation: Relation, construction: Label? }
@@ -60,9 +68,6 @@ pub fn Node.shown(self) -> Node {
     construction: Label.of(as_seen(typed)),
   }
 }
-
-// What the word gives practice in: the instructor's name for it, or else its relation.
-pub fn Node.construction_name(self) -> Text { @name() else @relation.label }
 
 pub type Passage {
   pub readonly reference: Label,
@@ -131,8 +136,17 @@ spec fn has_own_names(diagram: Diagram) -> Bool {
   every word, node in diagram.nodes { diagram.name(word) == node.name() }
 }
 
-fn constructions_in(diagrams: [Diagram]) -> Set<Text> {
-  Set.of(diagrams.flat_map(diagram => diagram.nodes.map(node => node.construction_name())))
+// All that the diagrams' words give practice in.
+pub fn constructions_in(diagrams: [Diagram]) -> Set<Text> {
+  claim every name: Text {
+    result.has(name) == any diagram in diagrams {
+      any word in 0..diagram.nodes.size { diagram.construction(word) == name }
+    }
+  }
+
+  Set.of(diagrams.flat_map(diagram => {
+    List.filled_by(diagram.nodes.size, word => diagram.construction(word))
+  }))
 }
 
 // If one reading were part of another, nobody could tell when a student had finished parsing.

@@ -8,7 +8,7 @@ import ./answers {
 import ./attempt { Attempt, extends_by }
 import ./catalog { Catalog }
 import ./names { normalized }
-import ./passage { Diagram, Passage }
+import ./passage { Diagram, Passage, constructions_in }
 import ./questions { next_question }
 import ./sketch { has_named, names_shown }
 
@@ -175,18 +175,8 @@ fn taken_back(passage: Passage, attempt: Attempt) -> Set<Text> {
   }
 
   given = passage.diagrams.flat_map(diagram => diagram.names.filter_map(name => name))
-  own = passage.diagrams
-    .filter(diagram => is_open(diagram, attempt.answers))
-    .flat_map(diagram => constructions_of(diagram))
-  attempt.missed.intersection(Set.of(given)).difference(Set.of(own))
-}
-
-// What each word gives practice in. It's `construction_name`, without working out the names again.
-fn constructions_of(diagram: Diagram) -> List<Text> {
-  List.filled_by(
-    diagram.nodes.size,
-    word => diagram.name(word) else diagram.nodes[word].relation.label,
-  )
+  own = constructions_in(passage.diagrams.filter(diagram => is_open(diagram, attempt.answers)))
+  attempt.missed.intersection(Set.of(given)).difference(own)
 }
 
 // A name has to be shown on one of the student's words. They're never asked for a relation that
@@ -276,8 +266,8 @@ fn missed_by(passage: Passage, earlier: [Answer], answer: Answer) -> Set<Text> {
   var names = Set<Text>()
   for diagram in passage.diagrams {
     if not is_open(diagram, earlier) { continue }
-    for word, node in diagram.nodes {
-      if misreads(answer, diagram, word) { names.add(node.construction_name()) }
+    for word in 0..diagram.nodes.size {
+      if misreads(answer, diagram, word) { names.add(diagram.construction(word)) }
     }
   }
 
@@ -301,8 +291,8 @@ fn misreads(answer: Answer, diagram: Diagram, word: Size) -> Bool {
 
 pub spec fn is_missed(passage: Passage, earlier: [Answer], answer: Answer, name: Str) -> Bool {
   any diagram in passage.diagrams {
-    is_open(diagram, earlier) and any word, node in diagram.nodes {
-      node.construction_name() == name
+    is_open(diagram, earlier) and any word in 0..diagram.nodes.size {
+      diagram.construction(word) == name
         and (word_of(answer) == word or overlooks(answer, diagram, word))
     }
   }

@@ -6,6 +6,8 @@ pub Passage is store.Row {
 
   // Names that were different may now be one, as if a revision had corrected them.
   fn upgrade(take old: PassageV2) -> Passage {
+    claim every diagram in result.diagrams { has_own_names(diagram) }
+
     // A row may be upgraded again at each start, and most have nothing to change.
     if old.diagrams.all(diagram => every word, node in diagram.nodes {
       diagram.name(word) == node.name()
