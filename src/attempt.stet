@@ -15,9 +15,8 @@ pub type Attempt {
   pub readonly answers: List<Answer> = [],  // the accepted ones, in order
   pub readonly missed: Set<Text> = Set(),   // constructions
 
-  // It's cleared by the answer that finishes the attempt, so that a name which the instructor adds
-  // later can't reopen it. An attempt from before names were asked for lacks it until its next
-  // answer, so it too stays finished if it was.
+  // It's false once an answer has finished the attempt, so that a name which the instructor adds
+  // later can't reopen it. For attempts that were saved without it, see `catch_up`.
   pub readonly asks_for_names: Bool = false,
 }
   claim every answer in @answers { answer.is_storable() }
@@ -65,12 +64,8 @@ pub fn Attempt.answer(edit self, library: Catalog, passage: Passage, answer: Ans
   verdict
 }
 
-// Call this after an answer to an unfinished attempt. If there's nothing left to ask, it finishes
-// the attempt for good, and returns true.
-pub fn Attempt.try_to_finish(edit self, passage: Passage) -> Bool {
-  @asks_for_names = next_question(passage, @answers) is not none
-  not @asks_for_names
-}
+// Keeps a finished attempt finished, whatever names the instructor adds.
+pub fn Attempt.finish_for_good(edit self) { @asks_for_names = false }
 
 pub spec fn extends_by(later: [Answer], earlier: [Answer], answer: Answer) -> Bool {
   later == if is_kept(earlier, answer) { earlier + [answer] } else { earlier }

@@ -42,7 +42,8 @@ pub fn Progress.begin(edit self, passage_id: Str) -> Attempt {
   Attempt(@attempts_begun)
 }
 
-// Gives the answer to the attempt, and records what it shows of the student.
+// Gives the answer to the attempt, and records what it shows of the student. The rules that its
+// claims keep are those of NOTES.md.
 pub fn Progress.answer(
   edit self,
   edit attempt: Attempt,
@@ -51,6 +52,9 @@ pub fn Progress.answer(
   answer: Answer,
 ) -> Verdict {
   require answer.is_within(passage.words.size)
+  spec counts = not (old attempt).is_finished(passage)
+
+  // Rule 1, answers. It's judged, and kept if it's accepted and new.
   claim result == judge(library, passage, old attempt.answers, answer)
   claim if result is :accepted {
     extends_by(attempt.answers, old attempt.answers, as_kept(passage, answer))
@@ -58,63 +62,46 @@ pub fn Progress.answer(
     attempt.answers == old attempt.answers
   }
 
-  // A valid reading is never held against a student.
+  // Rule 2, valid readings. They're never held against a student.
   claim if passage.diagrams.any(diagram => fits(diagram, answer)) {
     every name: Text { @need(name) <= (old self).need(name) }
   }
 
-  spec counts = not (old attempt).is_finished(passage)
-
-  claim every name: Text {
-    attempt.missed.has(name)
-      == ((old attempt).missed.has(name)
-        or (counts and result.is_mistake and is_missed(passage, old attempt.answers, answer, name)))
-  }
-
-  // A mistake adds one to each construction that it misread, unless this attempt already has.
-  // Either way, the student then needs practice in it.
+  // Rule 5, practice. A mistake counts against just the constructions that it misread.
   claim if counts and result.is_mistake {
-    every name: Text {
-      if is_missed(passage, old attempt.answers, answer, name) {
-        @need(name) == raised(old self, old attempt, name)
-      } else {
-        @need(name) == (old self).need(name)
-      }
-    }
+    are_misses_noted(old attempt, attempt, passage, answer)
+      and are_misses_counted(old self, self, old attempt, passage, answer)
   }
 
-  // Otherwise a need only changes as the attempt is finished. It falls if the attempt practiced it
-  // without missing it, or missed it in a reading that the student didn't follow.
+  claim if not (counts and result.is_mistake) {
+    every name: Text { attempt.missed.has(name) == (old attempt).missed.has(name) }
+  }
+
+  // Rule 7, keeping answers. The answer that leaves nothing to ask finishes the attempt for good.
+  claim if counts {
+    attempt.is_finished(passage) == (next_question(passage, attempt.answers) is none)
+  }
+
+  claim if counts and result is :accepted {
+    attempt.asks_for_names == (next_question(passage, attempt.answers) is not none)
+  }
+
+  claim if not counts { attempt.asks_for_names == old attempt.asks_for_names }
+
+  // Rule 9, finishing. Nothing else changes a count, and it clears only the student's own names.
   claim if not (counts and result.is_mistake) {
     every name: Text {
-      @need(name)
-        == if counts and attempt.is_finished(passage) and is_eased(passage, attempt, name) {
-          max((old self).need(name) - 1, 0)
-        } else {
-          (old self).need(name)
-        }
+      falls = counts and attempt.is_finished(passage) and is_eased(passage, attempt, name)
+      @need(name) == if falls { max((old self).need(name) - 1, 0) } else { (old self).need(name) }
     }
   }
 
-  // Apart from taking back what this attempt added, a name is only cleared if the student answered
-  // for a word that their own diagram gives it to.
   claim every name: Text {
-    if @need(name) < (old self).need(name)
-        and not (attempt.missed.has(name)
-          and is_only_in_other_readings(passage, attempt.answers, name)) {
-      any diagram in passage.diagrams {
-        any word, node in diagram.nodes {
-          (diagram.name(word) is none and node.relation.label == name)
-            or (diagram.name(word) == name
-              and is_open(diagram, attempt.answers)
-              and has_named(attempt.answers, word))
-        }
-      }
-    }
+    if @need(name) < (old self).need(name) { may_be_cleared(passage, attempt, name) }
   }
 
-  // An attempt that's finished leaves no new need for a name that only another reading has. Its
-  // answers never raise what the student needs apart from it, and at the end that's all there is.
+  // Rule 9 also leaves no new need for another reading's name. Answers never raise what the student
+  // needs apart from this attempt, and at the end that's all there is of such a name.
   claim every name: Text {
     need_apart_from(self, attempt, name) <= need_apart_from(old self, old attempt, name)
   }
@@ -127,28 +114,56 @@ pub fn Progress.answer(
     }
   }
 
-  // The answer that finishes an attempt stops it asking for names, and no later one undoes that.
-  claim if counts {
-    attempt.is_finished(passage) == (next_question(passage, attempt.answers) is none)
-  }
+  // Once it's finished, a student may try other answers freely.
+  if attempt.is_finished(passage) { return attempt.answer(library, passage, answer) }
 
-  claim if not counts { attempt.asks_for_names == old attempt.asks_for_names }
-  claim if counts and result is :accepted {
-    attempt.asks_for_names == (next_question(passage, attempt.answers) is not none)
-  }
-
-  // Once the diagram is finished, a student may try other answers freely.
-  was_finished = attempt.is_finished(passage)
+  attempt.catch_up()
   verdict = attempt.answer(library, passage, answer)
-  if was_finished { return verdict }
-
   if verdict.is_mistake {
     @count_missed(edit attempt, missed_by(passage, attempt.answers, answer))
-  } else if attempt.try_to_finish(passage) {
+  } else if attempt.is_finished(passage) {
+    attempt.finish_for_good()
     for name in eased(passage, attempt) { @ease(name) }
   }
 
   verdict
+}
+
+spec fn are_misses_noted(before: Attempt, after: Attempt, passage: Passage, wrong: Answer) -> Bool {
+  every name: Text {
+    after.missed.has(name)
+      == (before.missed.has(name) or is_missed(passage, before.answers, wrong, name))
+  }
+}
+
+spec fn are_misses_counted(
+  before: Progress,
+  after: Progress,
+  attempt: Attempt,
+  passage: Passage,
+  wrong: Answer,
+) -> Bool {
+  every name: Text {
+    if is_missed(passage, attempt.answers, wrong, name) {
+      after.need(name) == raised(before, attempt, name)
+    } else {
+      after.need(name) == before.need(name)
+    }
+  }
+}
+
+// Apart from taking back what the attempt added, a name is only cleared if the student answered for
+// a word that their own diagram gives it to, or if it's a relation that stands in for one.
+spec fn may_be_cleared(passage: Passage, attempt: Attempt, name: Str) -> Bool {
+  (attempt.missed.has(name) and is_only_in_other_readings(passage, attempt.answers, name))
+    or any diagram in passage.diagrams {
+      any word, node in diagram.nodes {
+        (diagram.name(word) is none and node.relation.label == name)
+          or (diagram.name(word) == name
+            and is_open(diagram, attempt.answers)
+            and has_named(attempt.answers, word))
+      }
+    }
 }
 
 // Returns the constructions whose counts fall as the attempt is finished.
@@ -158,6 +173,7 @@ fn eased(passage: Passage, attempt: Attempt) -> Set<Text> {
   practiced(passage, attempt.answers).difference(attempt.missed).union(taken_back(passage, attempt))
 }
 
+// The attempt practiced it without missing it, or missed it in a reading that wasn't followed.
 spec fn is_eased(passage: Passage, attempt: Attempt, name: Str) -> Bool {
   if attempt.missed.has(name) {
     is_only_in_other_readings(passage, attempt.answers, name)
@@ -242,7 +258,7 @@ fn Progress.count_missed(edit self, edit attempt: Attempt, names: Set<Text>) {
   }
 }
 
-// The need for a construction after it's missed in the attempt.
+// The need for a construction after it's missed. That adds one, unless this attempt already has.
 spec fn raised(progress: Progress, attempt: Attempt, name: Str) -> Int {
   claim result > 0
 

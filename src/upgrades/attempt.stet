@@ -25,3 +25,8 @@ type AttemptV1 {
   claim every answer in @answers { answer.is_storable() }
 
 pub AttemptV1 is store.Row
+
+// An attempt from before names were asked for is read with `asks_for_names` false, which is right
+// if it was finished. It takes the passage to tell, so `upgrade` can't. One that's still under way
+// goes through this before its next answer, and is like any other from then on.
+pub fn Attempt.catch_up(edit self) { @asks_for_names = true }
