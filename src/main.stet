@@ -12,7 +12,6 @@ import server/private_rows
 import server/saved_state
 import ./access
 import ./accounts
-import ./finishing
 import ./library
 import ./state { database }
 import ./study

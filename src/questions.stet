@@ -1,11 +1,14 @@
 // What to ask next. The questions go from the main verb outward, and none of them takes for granted
 // something that's true of only some of the diagrams that are still open.
-part proofs/questions
+part proofs/finishing, proofs/questions
 
-import ./answers { Answer, is_main_subject, is_open, main_subject }
+import ./answers {
+  Answer, Connection, Construction, Form, MainVerb, NoConstruction, fits, is_main_subject, is_open,
+  main_subject, word_of,
+}
 import ./grammar { includes }
 import ./passage { Diagram, Passage, reaches_main_verb }
-import ./sketch { Entry, has_named, has_placed, has_said, is_named, placement, sketch }
+import ./sketch { Entry, has_named, has_placed, has_said, is_named, is_new, placement, sketch }
 
 pub type Question =
   | main_verb

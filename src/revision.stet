@@ -170,10 +170,3 @@ fn has_marks_of(diagram: Diagram, older: Diagram) -> Bool {
     word >= older.nodes.size or marks.all(mark => diagram.has_mark(word, mark))
   }
 }
-
-// Answers that fitted one diagram together still do.
-pub proof fn accepted_answers_stand(before: Passage, after: Passage, attempt: Attempt) {
-  require keeps_diagrams(before, after)
-  require attempt.can_go_on(before)
-  claim after.diagrams.any(diagram => is_open(diagram, attempt.answers))
-}

@@ -1,5 +1,7 @@
 // The stored data, and the rules that it follows. Rows are kept in memory, and each change is
 // synced to a log on disk before its response is sent.
+part proofs/state
+
 import server/private_rows { Private }
 import server/saved_state { Tx }
 import server/store
@@ -96,8 +98,6 @@ spec fn State.is_valid(self) -> Bool {
     }
   }
 }
-
-pub proof fn new_state_is_valid() { claim State {}.is_valid() }
 
 pub State is saved_state.Stored {
   keeps_members = true

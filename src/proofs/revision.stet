@@ -1,4 +1,5 @@
-// Why passing on the marks passes on the answers.
+// Proves that a revision passes on the answers with the marks, and leaves finished attempts
+// finished.
 part of revision
 
 // Of the marks that were in use, a diagram that wasn't added has just those of its forebears.
@@ -48,6 +49,13 @@ proof fn unchanged_diagrams_stay_open(before: Passage, after: Passage, latest: P
   claim opens_the_same(before, latest)
 
   unchanged_diagrams_stay(before, after)
+}
+
+// Answers that fitted one diagram together still do.
+pub proof fn accepted_answers_stand(before: Passage, after: Passage, attempt: Attempt) {
+  require keeps_diagrams(before, after)
+  require attempt.can_go_on(before)
+  claim after.diagrams.any(diagram => is_open(diagram, attempt.answers))
 }
 
 // `later` is the attempt after any more answers. Once it has stopped asking for names, as

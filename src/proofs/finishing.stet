@@ -1,12 +1,6 @@
 // Proves that a student can always finish: each question has a reply that's accepted, and each
-// accepted reply leaves less to say. Nothing calls this code.
-import ./answers {
-  Answer, Connection, Construction, Form, MainVerb, NoConstruction, fits, is_open, judge,
-  main_subject, word_of,
-}
-import ./passage { Diagram, Node, Passage }
-import ./questions { Question, next_question }
-import ./sketch { has_named, has_placed, has_said, is_new }
+// accepted reply leaves less to say.
+part of questions
 
 spec fn replies_to(answer: Answer, question: Question) -> Bool {
   match question {
