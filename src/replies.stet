@@ -85,8 +85,9 @@ pub fn give_answer(edit state: State, student: Student, id: Str, sent: Answer) -
       and saved_attempt(state, student, id) is some(later)
       and result.verdict == judge(state.passages, passage, earlier.answers, meant)
       and result.wrong_features == wrong_features(passage, earlier.answers, meant, result.verdict)
-      and result.feedback
-        == wording.feedback(state.passages, passage, earlier.answers, meant, result.verdict)
+      and result.feedback == wording.feedback(
+        state.passages, passage, earlier.answers, meant, result.verdict, result.wrong_features,
+      )
       and (if result.verdict is :accepted {
         extends_by(later.answers, earlier.answers, as_kept(passage, meant))
       } else {
@@ -138,10 +139,11 @@ pub fn give_answer(edit state: State, student: Student, id: Str, sent: Answer) -
   var attempt = copy before, progress = progress_of(state, student)
   verdict = progress.answer(edit attempt, state.passages, passage, answer)
   state.save_work(student.id(), id, attempt, progress)
+  wrong = wrong_features(passage, before.answers, answer, verdict)
   Judged {
     verdict,
-    wrong_features: wrong_features(passage, before.answers, answer, verdict),
-    feedback: wording.feedback(state.passages, passage, before.answers, answer, verdict),
+    wrong_features: wrong,
+    feedback: wording.feedback(state.passages, passage, before.answers, answer, verdict, wrong),
     attempt: attempt_view(state.passages, passage, attempt),
   }
 }

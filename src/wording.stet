@@ -42,10 +42,13 @@ pub fn feedback(
   earlier: [Answer],
   answer: Answer,
   verdict: Verdict,
+  wrong: List<Feature>?,
 ) -> Text {
   proved require answer.is_within(passage.words.size)
   proved require judge(library, passage, earlier, answer) returns _
   proved require verdict == judge(library, passage, earlier, answer)
+  proved require wrong_features(passage, earlier, answer, verdict) returns _
+  proved require wrong == wrong_features(passage, earlier, answer, verdict)
 
   // A student is told that a reading is valid exactly when an approved diagram has it.
   claim (result.starts_with("Yes, ") or result.starts_with("In another approved reading, "))
@@ -76,7 +79,7 @@ pub fn feedback(
 
   names = names_of(passage)
   said = statement(names, answer)
-  hint = pointing_out(wrong_features(passage, earlier, answer, verdict))
+  hint = pointing_out(wrong)
   match verdict {
     :accepted => {
       is_choice =

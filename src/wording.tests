@@ -7,8 +7,11 @@ import ./samples {
   form, light, link, love, love_named, named, named_library, search, unnamed, verb,
 }
 
-fn told(earlier: [Answer], answer: Answer) -> Text {
-  feedback(Catalog(), light(), earlier, answer, judge(Catalog(), light(), earlier, answer))
+// The feedback on an answer, as `give_answer` works it out.
+fn told(passage: Passage, earlier: [Answer], answer: Answer, library: Catalog = Catalog()) -> Text {
+  verdict = judge(library, passage, earlier, answer)
+  wrong = wrong_features(passage, earlier, answer, verdict)
+  feedback(library, passage, earlier, answer, verdict, wrong)
 }
 
 test "a question about a form names what's still missing" {
@@ -45,75 +48,73 @@ test "a repeated word has its number even if it was typed in two ways" {
   var draft = samples.draft(samples.darkness_json)
   draft.words[3].text = "το\u{300}"
   passage = Passage(draft)
-  expect feedback(Catalog(), passage, [], link(0, 1, :article), :accepted)
-    == "Yes, τὸ (word 0) depends on φῶς as article."
-  expect feedback(Catalog(), passage, [], link(3, 1, :article), :wrong_connection)
+  expect told(passage, [], link(0, 1, :article)) == "Yes, τὸ (word 0) depends on φῶς as article."
+  expect told(passage, [], link(3, 1, :article))
     == "There's no approved reading in which το\u{300} (word 3) depends on φῶς as article."
 }
 
 test "an accepted answer says when it chose between readings" {
-  expect told([], verb(1)) == "Yes, φωτίζει is the main verb."
-  expect told([], link(3, 0, :modifier))
+  expect told(light(), [], verb(1)) == "Yes, φωτίζει is the main verb."
+  expect told(light(), [], link(3, 0, :modifier))
     == "Yes, ἐρχόμενον depends on φῶς as modifier. Another approved reading differs here, and we'll follow yours."
 }
 
 test "the other reading is called approved" {
-  expect told([verb(1), form(3, [:masculine, :accusative])], link(3, 0, :modifier))
+  expect told(light(), [verb(1), form(3, [:masculine, :accusative])], link(3, 0, :modifier))
     == "In another approved reading, ἐρχόμενον depends on φῶς as modifier. But you're following one in which ἐρχόμενον is parsed as accusative masculine. Start the passage again to try the other."
 }
 
 test "a possible form is called possible" {
-  expect told([], form(0, [:accusative]))
+  expect told(light(), [], form(0, [:accusative]))
     .starts_with("That's a possible form, but it doesn't fit here.")
-  expect told([], form(0, [:dative])).starts_with("That isn't a possible form.")
+  expect told(light(), [], form(0, [:dative])).starts_with("That isn't a possible form.")
 }
 
 test "each other refusal says just what's wrong" {
-  expect told([], link(2, 1, :subject))
+  expect told(light(), [], link(2, 1, :subject))
     == "You've found a word that it can depend on, but there's no approved reading in which ἄνθρωπον depends on φωτίζει as subject."
-  expect told([], link(2, 0, :direct_object))
+  expect told(light(), [], link(2, 0, :direct_object))
     == "There's no approved reading in which ἄνθρωπον depends on φῶς as direct object."
-  expect told([], verb(3)) == "There's no approved reading in which ἐρχόμενον is the main verb."
-  expect told([], :implied_subject)
+  expect told(light(), [], verb(3))
+    == "There's no approved reading in which ἐρχόμενον is the main verb."
+  expect told(light(), [], :implied_subject)
     == "There's no approved reading in which the main verb's subject is implied."
-  expect told([], form(0, [:accusative, :noun]))
+  expect told(light(), [], form(0, [:accusative, :noun]))
     == "That's a possible form, but it doesn't fit here. There's no approved reading in which φῶς is parsed as noun accusative. What doesn't fit here: accusative."
-  expect told([], form(0, [:dative]))
+  expect told(light(), [], form(0, [:dative]))
     == "That isn't a possible form. Your instructor lists no reading, in any passage, in which φῶς is parsed as dative. What doesn't fit here: dative."
 }
 
 test "feedback on a wrong form ends with the features that don't fit, if there are any" {
-  expect told([], form(1, [:plural, :first_person, :verb, :future_perfect]))
+  expect told(light(), [], form(1, [:plural, :first_person, :verb, :future_perfect]))
     .ends_with(" plural. What doesn't fit here: future perfect, first person, plural.")
-  expect told([], form(3, [:accusative, :neuter])).ends_with(" is parsed as accusative neuter.")
+  expect told(light(), [], form(3, [:accusative, :neuter]))
+    .ends_with(" is parsed as accusative neuter.")
 }
 
 test "a feature that the instructor left out isn't denied" {
   passage = Passage(samples.draft(samples.pray_json))
-  expect feedback(Catalog(), passage, [], form(0, [:present]), :extra_detail)
+  expect told(passage, [], form(0, [:present]))
     == "That may be so, but it says more than your instructor's reading does. Give only the features that you're asked for."
 }
 
-fn told_of_love(answer: Answer) -> Text {
-  feedback(named_library(), love(), [], answer, judge(named_library(), love(), [], answer))
-}
-
 test "feedback on a name gives no name but the student's own" {
-  expect told_of_love(unnamed(1)) == "Yes, ἀγάπη has no named construction."
-  expect told_of_love(named(3, "possessive genitive"))
+  library = named_library()
+  expect told(love(), [], unnamed(1), library) == "Yes, ἀγάπη has no named construction."
+  expect told(love(), [], named(3, "possessive genitive"), library)
     == "Look again at the word. There's no approved reading in which the construction of Χριστοῦ is “possessive genitive”."
-  expect told_of_love(unnamed(3))
+  expect told(love(), [], unnamed(3), library)
     == "Look again at the word. There's no approved reading in which Χριστοῦ has no named construction."
-  expect told_of_love(named(3, "objektive genitive"))
+  expect told(love(), [], named(3, "objektive genitive"), library)
     == "No passage has a construction of that name. Check its spelling."
-  expect told_of_love(named(1, "command"))
+  expect told(love(), [], named(1, "command"), library)
     == "That may be so, but it says more than a reading that's open to you does, which names no construction there."
 }
 
 test "the reading that a student follows is called by its corrected name" {
   before = love_named(["a", "b"])
   after = revised(before, love_named(["c", "d"])) else panic("both are renamed")
-  expect feedback(Catalog(), after, [as_kept(before, named(3, "b"))], named(3, "c"), :other_reading)
+  expect told(after, [as_kept(before, named(3, "b"))], named(3, "c"))
     == "In another approved reading, the construction of Χριστοῦ is “c”. But you're following one in which the construction of Χριστοῦ is “d”. Start the passage again to try the other."
 }
 
@@ -141,8 +142,7 @@ test "feedback never denies what an approved diagram says, or affirms what none 
   for _ in 0..20 {
     answer = model.random_answer(edit rng, passage)
     verdict = model.verdict_on(passage, accepted, answer)
-    (text, said) =
-      (feedback(Catalog(), passage, accepted, answer, verdict), statement(names, answer))
+    (text, said) = (told(passage, accepted, answer), statement(names, answer))
     expect valid.has(as_seen(said)) == (verdict is :accepted | :other_reading)
     match verdict {
       :accepted => {
