@@ -15,7 +15,7 @@ test "the names for a kind of word come once each and in order, up to the limit"
   expect first_names(library, :participle, 9) == ["genitive absolute"]
   expect first_names(library, :indicative, 9).is_empty()
 
-  library.remove("C")
+  library.remove("love")
   expect first_names(library, :genitive, 9) == ["possessive genitive"]
   expect not has_name(library, "objective genitive")
 }

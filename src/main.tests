@@ -262,23 +262,23 @@ test "a student's mistakes are counted by construction, and outlast a crash" wit
 test "a missed construction is listed only while a passage has it, and its count is kept"
     with scenarios {
   with_server(() => {
-    (id, bob, instructor) = (add_passage(samples.mute_json), sign_up("bob"), log_in("prof"))
+    misspelled = samples.mute_json.replace("genitive absolute", "genitve absolute")
+    (id, bob, instructor) = (add_passage(misspelled), sign_up("bob"), log_in("prof"))
     _ = (begin(bob, id), give(bob, id, link(0, 3, :subject)))
     both = `[{"construction":"genitve absolute","need":1},{"construction":"substantival adjective","need":1}]`
     expect bob.get("/progress").json_at("missed") == both
 
-    corrected = samples.mute_json.replace("genitve", "genitive")
-    expect instructor.put("/passages/{id}", corrected).status() == 200
+    expect instructor.put("/passages/{id}", samples.mute_json).status() == 200
     expect bob.get("/progress").json_at("missed")
       == `[{"construction":"substantival adjective","need":1}]`
 
-    expect instructor.put("/passages/{id}", samples.mute_json).status() == 200
+    expect instructor.put("/passages/{id}", misspelled).status() == 200
     expect bob.get("/progress").json_at("missed") == both
     expect instructor.delete("/passages/{id}").status() == 204
     expect bob.get("/progress").json_at("missed") == "[]"
 
     start([])
-    _ = add_passage(samples.mute_json)
+    _ = add_passage(misspelled)
     expect bob.get("/progress").json_at("missed") == both
   })
 }
@@ -575,14 +575,16 @@ fn asks_name(view: Reply, word: Int, choices: List<Text>) -> Bool {
     and view.json_at("question.choices") == json.encode(choices)
 }
 
-// Runs the scene with the four passages that name constructions, whose ids it gets by their
-// letters.
-fn with_named_library(scene: fn(Map<Text, Text>)) {
-  with_server(() => {
-    var ids = Map<Text, Text>()
-    for letter, draft in samples.named_drafts() { ids[letter] = add_passage(json.encode(draft)) }
-    scene(ids)
-  })
+// The ids of the four samples that name constructions.
+data NamedLibrary { love: Text, kingdom: Text, mute: Text, search: Text }
+
+fn with_named_library(scene: fn(NamedLibrary)) {
+  with_server(() => scene(NamedLibrary {
+    love: add_passage(samples.love_json),
+    kingdom: add_passage(samples.kingdom_json),
+    mute: add_passage(samples.mute_json),
+    search: add_search(),
+  }))
 }
 
 fn revise(id: Str, change: fn(edit Draft)) -> Int {
@@ -597,7 +599,7 @@ const genitives: List<Text> = ["objective genitive", "possessive genitive", "sub
 test "a student has to choose between the genitives, and clears only the one that they name"
     with scenarios {
   with_named_library(ids => {
-    (love, ann) = (ids["C"], sign_up("ann"))
+    (love, ann) = (ids.love, sign_up("ann"))
     _ = begin(ann, love)
     view = work_through(ann, love)
     expect asks_name(view, 3, genitives) and view.int_at("open_diagrams") == 2
@@ -631,7 +633,7 @@ test "a student has to choose between the genitives, and clears only the one tha
 test "a student is asked just for the names that their reading has and they haven't given"
     with scenarios {
   with_named_library(ids => {
-    (mute, search, bob, cat) = (ids["M"], ids["J"], sign_up("bob"), sign_up("cat"))
+    (mute, search, bob, cat) = (ids.mute, ids.search, sign_up("bob"), sign_up("cat"))
     _ = (begin(bob, mute), accept_all(bob, mute, [named(5, "substantival adjective")]))
     expect asks_name(work_through(bob, mute), 0, ["genitive absolute"])
     expect yours(accept_all(bob, mute, [named(0, "genitive absolute")])) == [true]
@@ -647,7 +649,7 @@ test "a student is asked just for the names that their reading has and they have
 
 test "students keep their readings as names are corrected, reordered and added" with scenarios {
   with_named_library(ids => {
-    (love, ann, bob, cat) = (ids["C"], sign_up("ann"), sign_up("bob"), sign_up("cat"))
+    (love, ann, bob, cat) = (ids.love, sign_up("ann"), sign_up("bob"), sign_up("cat"))
     objective = named(3, "objective genitive")
     _ = (begin(ann, love), work_through(ann, love), accept_all(ann, love, [objective]))
     _ = (begin(bob, love), accept_all(bob, love, [objective]))
@@ -688,7 +690,7 @@ test "students keep their readings as names are corrected, reordered and added" 
 
 test "a student may follow a diagram that names nothing" with scenarios {
   with_named_library(ids => {
-    (kingdom, dan) = (ids["K"], sign_up("dan"))
+    (kingdom, dan) = (ids.kingdom, sign_up("dan"))
     expect revise(kingdom, draft => {
       draft.diagrams.push(draft.diagrams[0])
       draft.diagrams[1].nodes[4].construction = none
@@ -725,7 +727,7 @@ fn needs(student: TestClient) -> Text {
   missed.map(it => "{it.at("construction").text()} {it.at("need").int()}").join(", ")
 }
 
-fn add_search() -> Text { add_passage(json.encode(samples.named_drafts()["J"])) }
+fn add_search() -> Text { add_passage(json.encode(samples.command_draft())) }
 
 // Starts John 5:39, and takes its verb for an aorist.
 fn begin_with_slip(student: TestClient, search: Str) {

@@ -2,15 +2,13 @@
 // index. Each accepted answer lists the diagrams that it fits, and every revision rewrites those
 // lists.
 import random
-import server/saved_state
-import ./access
 import ./answers { Answer, Verdict }
 import ./grammar { Feature }
 import ./model { pick }
 import ./passage { Draft, DraftDiagram, DraftNode, Passage, Word }
 import ./replies
 import ./revision { revised }
-import ./samples { form, link, named, unnamed, verb }
+import ./samples { ann, apostrophes, form, link, named, unnamed, verb }
 import ./state { State }
 
 // A diagram of a verb and two nouns. The first noun is genitive, and the second is `case`.
@@ -43,16 +41,6 @@ const invisibles: List<Text> = [
   "\u{fe0f}",
   "\u{feff}",
   "\u{2}",
-]
-
-const apostrophes: List<Text> = [
-  "'",
-  "\u{2019}",
-  "\u{2018}",
-  "\u{2bc}",
-  "\u{1fbd}",
-  "\u{b4}",
-  "\u{ff07}",
 ]
 
 // The model only sees the plain name, so the server has to compare and show this one as that.
@@ -250,10 +238,6 @@ fn random_revision(edit rng: random.Rng, before: [Reading]) -> List<Reading> {
   }
 
   after
-}
-
-fn ann() -> access.Student {
-  access.writer_for(saved_state.fake_tx("ann", Moment.epoch()))
 }
 
 fn say(edit state: State, answer: Answer) -> Verdict {

@@ -1,15 +1,15 @@
 import ./passage { DraftNode }
 import ./samples { drawing, form, light, link, love_named, named, named_library, unnamed, verb }
 
-// Makes one attempt at the sample about the light.
-fn Progress.try_light(edit self, answers: [Answer]) {
+// Makes one attempt at the passage.
+fn Progress.try_passage(edit self, passage: Passage, answers: [Answer]) {
   var attempt = Attempt()
-  for answer in answers { _ = @answer(edit attempt, Catalog(), light(), answer) }
+  for answer in answers { _ = @answer(edit attempt, named_library(), passage, answer) }
 }
 
 fn missed_after(answers: [Answer]) -> List<Text> {
   var progress = Progress()
-  progress.try_light(answers)
+  progress.try_passage(light(), answers)
   progress.needs.keys().sorted()
 }
 
@@ -33,15 +33,18 @@ test "the other reading isn't a mistake" {
 
 test "an attempt counts a construction once, and each clean finish takes one off" {
   var progress = Progress()
-  progress.try_light([form(3, [:dative]), form(3, [:genitive])] + samples.light_answers())
+  progress.try_passage(
+    light(),
+    [form(3, [:dative]), form(3, [:genitive])] + samples.light_answers(),
+  )
   expect progress.need("attributive participle") == 1
-  progress.try_light([form(3, [:dative])])
+  progress.try_passage(light(), [form(3, [:dative])])
   expect progress.need("attributive participle") == 2
 
   // Repeating the last answer doesn't earn a second credit.
-  progress.try_light(samples.light_answers() + samples.light_answers())
+  progress.try_passage(light(), samples.light_answers() + samples.light_answers())
   expect progress.need("attributive participle") == 1
-  progress.try_light(samples.light_answers())
+  progress.try_passage(light(), samples.light_answers())
 
   // They never named the other reading's construction, so the abandoned attempt's count stays.
   expect progress.needs == Map.of_pairs<Text, Int>([("circumstantial participle", 1)])
@@ -54,7 +57,7 @@ test "nothing counts once the diagram is finished" {
 test "a construction that was cleared elsewhere counts again when it's missed again" {
   var progress = Progress(), attempt = Attempt()
   _ = progress.answer(edit attempt, Catalog(), samples.wept(), :implied_subject)
-  progress.try_light(samples.light_answers())
+  progress.try_passage(light(), samples.light_answers())
   expect progress.need("subject") == 0
 
   for _ in 0..2 {
@@ -74,11 +77,6 @@ test "calling the subject implied overlooks each of a verb's subjects" {
 
   _ = progress.answer(edit attempt, Catalog(), Passage(draft), :implied_subject)
   expect progress.needs.keys().sorted() == ["subject", "substantive"]
-}
-
-fn Progress.try_passage(edit self, passage: Passage, answers: [Answer]) {
-  var attempt = Attempt()
-  for answer in answers { _ = @answer(edit attempt, named_library(), passage, answer) }
 }
 
 test "a wrong construction counts against its word, and an unknown or extra one doesn't" {

@@ -59,7 +59,7 @@ test "a student who runs ahead is still asked for the main verb, and not again f
 }
 
 test "names are asked for last, in the order of the words, and not if they were given already" {
-  passage = Passage(samples.named_drafts()["M"])
+  passage = Passage(samples.draft(samples.mute_json))
   drawn = drawing(passage.diagrams[0])
   (first, second) = (named(0, "genitive absolute"), named(5, "substantival adjective"))
   expect asked(passage, drawn + [first, second])[drawn.size - 1..]
@@ -68,7 +68,7 @@ test "names are asked for last, in the order of the words, and not if they were 
 }
 
 test "a name is asked for only if an open diagram has it" {
-  passage = Passage(samples.named_drafts()["J"])
+  passage = Passage(samples.command_draft())
   expect next_question(passage, drawing(passage.diagrams[0])) is none
   expect next_question(passage, drawing(passage.diagrams[1])) == :construction(0)
 

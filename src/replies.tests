@@ -1,12 +1,10 @@
 // These tests change a small library at random, under a student who is working in it. What they
 // expect is worked out from the drafts that are in it, by reading all of them.
 import random
-import server/saved_state
-import ./access
 import ./grammar { Feature, Parsing }
 import ./model { pick }
 import ./passage { Draft, DraftDiagram, DraftNode, Passage, Word }
-import ./samples { form }
+import ./samples { ann, form }
 
 // Each row is one form. The second differs from the first by an accent, and the third begins it.
 const spellings: List<List<Text>> = [["φῶς", "Φῶς.", "φω\u{342}ς"], ["φώς", "φὼς"], ["φῶ"]]
@@ -49,10 +47,6 @@ fn change_library(edit rng: random.Rng, edit state: State, edit drafts: Map<Text
     drafts[id] = random_draft(edit rng)
     state.passages.put(id, Passage(drafts[id]))
   }
-}
-
-fn ann() -> Student {
-  access.writer_for(saved_state.fake_tx("ann", Moment.epoch()))
 }
 
 fn could_have(reading: Parsing, said: Parsing) -> Bool {

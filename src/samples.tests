@@ -1,5 +1,7 @@
-// Passages and answers that the tests share.
+// Passages, answers and other samples that the tests share.
 import json
+import server/saved_state
+import ./access { Student }
 import ./answers {
   Answer, Connection, Construction, DependentRelation, Form, MainVerb, NoConstruction,
 }
@@ -170,7 +172,7 @@ pub const hates_json = `
   }
   `
 
-// One construction's name is misspelled.
+// Two of its words have names.
 pub const mute_json = `
   {
     "reference": "Matthew 9:33",
@@ -183,7 +185,7 @@ pub const mute_json = `
       {"text": "κωφός", "readings": [["adjective", "nominative"]]}
     ],
     "diagrams": [{"nodes": [
-      {"head": 3, "relation": "adverbial", "construction": "genitve absolute"},
+      {"head": 3, "relation": "adverbial", "construction": "genitive absolute"},
       {"head": 2, "relation": "article"},
       {"head": 0, "relation": "subject"},
       {"relation": "main_verb"},
@@ -246,21 +248,20 @@ pub const kingdom_json = `
   }
   `
 
-// Four passages that name constructions, each under the letter that tests call it by.
-pub fn named_drafts() -> Map<Text, Draft> {
+// The sample about searching, with a name for the verb in its second diagram.
+pub fn command_draft() -> Draft {
   var command = draft(search_json)
   command.diagrams[1].nodes[0].construction = "command"
-  Map.of_pairs<Text, Draft>([
-    ("C", draft(love_json)),
-    ("K", draft(kingdom_json)),
-    ("M", draft(mute_json.replace("genitve", "genitive"))),
-    ("J", command),
-  ])
+  command
 }
 
+// The four samples that name constructions.
 pub fn named_library() -> Catalog {
   var library = Catalog()
-  for id, it in named_drafts() { library.put(id, Passage(it)) }
+  library.put("love", love())
+  library.put("kingdom", Passage(draft(kingdom_json)))
+  library.put("mute", Passage(draft(mute_json)))
+  library.put("search", Passage(command_draft()))
   library
 }
 
@@ -334,3 +335,23 @@ pub fn drawing(diagram: Diagram) -> List<Answer> {
   if not diagram.nodes.any(node => node.relation is :subject) { answers.push(:implied_subject) }
   answers
 }
+
+// A student, for tests that call src/replies.stet without a server.
+pub fn ann() -> Student {
+  access.writer_for(saved_state.fake_tx("ann", Moment.epoch()))
+}
+
+// What gets typed for an apostrophe. The first four are also typed for a breathing.
+pub const apostrophes: List<Text> = [
+  "'",
+  "\u{2019}",
+  "\u{2018}",
+  "\u{2bc}",
+  "\u{1fbd}",
+  "\u{1fbf}",
+  "\u{b4}",
+  "`",
+  "\u{2032}",
+  "\u{374}",
+  "\u{ff07}",
+]

@@ -1,5 +1,6 @@
 import random
 import ./model { pick }
+import ./samples { apostrophes }
 
 fn is_same_form(a: Str, b: Str) -> Bool { Spelling(a).matches(Spelling(b)) }
 
@@ -35,19 +36,6 @@ const words: List<Text> = [
   "υἱός", "ἰησοῦς", "ἔργα", "ῥῆμα", "ᾧ", "ᾅδης", "ᾠδῇ", "ἡμέρα", "ἡμέρᾳ", "ἡμέραι", "σῴζεται",
   "δικαιοσύνῃ", "ῥᾳδιουργίαι", "πρωΐ", "λόγος", "ὅς", "ὅσ’", "πᾶς", "πᾶσ’", "σ’", "τοῦτ’", "ἀλλ’",
   "παρ’", "τοῦτ’ ἔστιν", "’γώ",
-]
-
-const apostrophes: List<Text> = [
-  "'",
-  "\u{2019}",
-  "\u{2018}",
-  "\u{2bc}",
-  "\u{1fbd}",
-  "\u{1fbf}",
-  "\u{b4}",
-  "`",
-  "\u{2032}",
-  "\u{374}",
 ]
 
 // Each breathing and accent that a word may begin with, and the signs for it that go before a

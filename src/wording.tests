@@ -119,7 +119,7 @@ test "the reading that a student follows is called by its corrected name" {
 }
 
 // What a student sees, who can't tell encodings apart, or see spacing and invisible characters.
-fn as_seen(text: Str) -> List<Char> {
+fn visible_chars(text: Str) -> List<Char> {
   unicode.nfc(text)
     .char_list()
     .filter(it => not it.is_space() and not unicode.is_default_ignorable(it))
@@ -128,7 +128,8 @@ fn as_seen(text: Str) -> List<Char> {
 test "no two words are asked about in a way that looks the same" (seed: u32) {
   var rng = random.new(seed)
   passage = model.random_passage(edit rng)
-  prompts = List.filled_by(passage.words.size, word => as_seen(prompt(passage, [], :head(word))))
+  prompts =
+    List.filled_by(passage.words.size, word => visible_chars(prompt(passage, [], :head(word))))
   expect Set.of(prompts).size == prompts.size
 }
 
@@ -138,12 +139,13 @@ test "feedback never denies what an approved diagram says, or affirms what none 
   var rng = random.new(seed), accepted = List<Answer>()
   passage = model.random_passage(edit rng)
   names = names_of(passage)
-  valid = passage.diagrams.flat_map(it => model.truths(it)).map(it => as_seen(statement(names, it)))
+  valid =
+    passage.diagrams.flat_map(it => model.truths(it)).map(it => visible_chars(statement(names, it)))
   for _ in 0..20 {
     answer = model.random_answer(edit rng, passage)
     verdict = model.verdict_on(passage, accepted, answer)
     (text, said) = (told(passage, accepted, answer), statement(names, answer))
-    expect valid.has(as_seen(said)) == (verdict is :accepted | :other_reading)
+    expect valid.has(visible_chars(said)) == (verdict is :accepted | :other_reading)
     match verdict {
       :accepted => {
         rules_one_out = passage.diagrams.any(

@@ -41,7 +41,7 @@ def start_on(archive):
 
 
 # The build at "Add the ticket: Ask students to name each construction" wrote this. It has the four
-# passages of `named_drafts` in src/samples.tests. Ann has finished the first, and Bob has placed and
+# passages of `named_library` in src/samples.tests. Ann has finished the first, and Bob has placed and
 # parsed all but its last word.
 server = start_on("before-names.zip")
 try:
