@@ -1,42 +1,11 @@
 #!/usr/bin/env python3
 """Runs the built server on the largest passage and a full library, and kills it in between."""
 import concurrent.futures
-import http.client
 import itertools
-import json
-import os
-import subprocess
-import time
+
+from harness import Server, call, log_in, slowest
 
 WORDS, READINGS, DIAGRAMS, PASSAGES = 256, 32, 64, 10_000
-slowest = {}
-
-
-def start():
-    settings = {"INSTRUCTOR_NAME": "prof", "INSTRUCTOR_PASSWORD": "a long password"}
-    with open("server.log", "a") as log:
-        server = subprocess.Popen(
-            [os.environ["PROGRAM"]], env=os.environ | settings, stdout=subprocess.PIPE, stderr=log
-        )
-    assert server.stdout.readline(), "the server didn't start"
-    return server
-
-
-def call(token, method, route, body=None, id="", status=200):
-    headers = {"Content-Type": "application/json"}
-    if token:
-        headers["Authorization"] = f"Bearer {token}"
-    sent = None if body is None else json.dumps(body, ensure_ascii=False).encode()
-    connection = http.client.HTTPConnection("127.0.0.1", int(os.environ["PORT"]), timeout=60)
-    began = time.monotonic()
-    connection.request(method, route.replace(":id", id), sent, headers)
-    response = connection.getresponse()
-    text = response.read()
-    connection.close()
-    name = f"{method} {route}"
-    slowest[name] = max(slowest.get(name, 0), time.monotonic() - began)
-    assert response.status == status, (name, response.status, text[:300])
-    return json.loads(text) if text else None
 
 
 def largest_passage():
@@ -193,9 +162,8 @@ def check_choices(student, id):
     assert view["question"]["choices"] == sorted(f"construction {number}" for number in range(100))
 
 
-server = start()
-try:
-    instructor = call("", "POST", "/login", {"name": "prof", "password": "a long password"})["token"]
+with Server(INSTRUCTOR_NAME="prof", INSTRUCTOR_PASSWORD="prof password") as server:
+    instructor = log_in("prof")
     login = {"name": "ann", "password": "another long password"}
     student = call("", "POST", "/join", login)["token"]
 
@@ -212,9 +180,7 @@ try:
     check_shared_readings(student, short)
     check_choices(student, short)
 
-    server.kill()
-    server.wait()
-    server = start()
+    server.crash_and_restart()
     assert call(student, "GET", "/passages/:id/attempt", id=id) == finished
     check_shared_readings(student, short)
     assert call(instructor, "GET", "/passages/:id", id=id) == passage
@@ -223,9 +189,6 @@ try:
     assert call(student, "GET", "/next")["practices"] == ["complement", "construction 42"]
     call(instructor, "DELETE", "/passages/:id", id=id, status=204)
 
-    server.terminate()
-    assert server.wait(30) == 0, "the server didn't stop cleanly"
+    server.stop()
     for name, seconds in slowest.items():
         print(f"{seconds * 1000:6.0f} ms  {name}")
-finally:
-    server.kill()
