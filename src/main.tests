@@ -79,7 +79,7 @@ test "a new instructor makes the old one a student for good, who keeps their wor
       _ = (begin(student, id), give(student, id, verb(2)), give(student, id, :implied_subject))
     }
 
-    work = [ann, prof].map(it => it.get("{path}/attempt").body + it.get("/progress").body)
+    work = [ann, prof].map(it => attempt_at(it, id).body + it.get("/progress").body)
     restart_naming("dean", "dean password")
     dean = log_in("dean")
     expect dean.get(path).status() == 200
@@ -90,8 +90,8 @@ test "a new instructor makes the old one a student for good, who keeps their wor
       expect former.post("/passages", samples.hates_json).status() == 403
     }
 
-    expect [ann, prof].map(it => it.get("{path}/attempt").body + it.get("/progress").body) == work
-    expect give(prof, id, link(1, 2, :subject)).text_at("verdict") == "accepted"
+    expect [ann, prof].map(it => attempt_at(it, id).body + it.get("/progress").body) == work
+    expect verdict(prof, id, link(1, 2, :subject)) == "accepted"
 
     for name in ["prof", ""] {
       restart_naming(name, "prof password")
@@ -210,6 +210,8 @@ test "only the instructor can remove a passage" with scenarios {
 
 fn begin(student: TestClient, id: Str) -> Reply { student.post("/passages/{id}/attempt", "") }
 
+fn attempt_at(student: TestClient, id: Str) -> Reply { student.get("/passages/{id}/attempt") }
+
 fn give(student: TestClient, id: Str, answer: Answer) -> Reply {
   student.post("/passages/{id}/answers", json.encode(answer))
 }
@@ -226,20 +228,19 @@ test "a student is led through a sentence, and then sees its other reading" with
 
     var asked = List<Text>()
     for answer in samples.light_answers() {
-      view = ann.get("/passages/{id}/attempt")
-      expect not view.contains("shines") and view.json_at("finished") == "false"
+      view = attempt_at(ann, id)
+      expect not view.contains("shines") and not is_finished(view)
       asked.push(view.text_at("question.type"))
-      expect give(ann, id, answer).text_at("verdict") == "accepted"
+      expect verdict(ann, id, answer) == "accepted"
     }
 
     expect asked.join(" ") == "main_verb form subject form dependent form head form construction"
-    view = ann.get("/passages/{id}/attempt")
-    expect view.json_at("finished") == "true" and view.int_at("words.size") == 4
+    view = attempt_at(ann, id)
+    expect is_finished(view) and view.int_at("words.size") == 4
     expect view.int_at("words.3.head") == 2 and view.text_at("words.1.relation") == "main_verb"
-    expect view.json_at("approved.0.is_yours") == "false"
-      and view.json_at("approved.1.is_yours") == "true"
+    expect yours(view) == [false, true]
 
-    expect give(ann, id, link(3, 0, :modifier)).text_at("verdict") == "other_reading"
+    expect verdict(ann, id, link(3, 0, :modifier)) == "other_reading"
     expect begin(ann, id).int_at("open_diagrams") == 2
     expect give(ann, id, link(3, 0, :modifier)).int_at("attempt.open_diagrams") == 1
   })
@@ -254,8 +255,17 @@ test "a student's mistakes are counted by construction, and outlast a crash" wit
 
     kill()
     start([])
+    expect needs(ann) == "subject 2, direct object 1"
+  })
+}
+
+test "progress gives each missed construction with its need, and nothing else" with scenarios {
+  with_server(() => {
+    (search, ann) = (add_search(), sign_up("ann"))
+    expect ann.get("/progress").json_at("missed") == "[]"
+    begin_with_slip(ann, search)
     expect ann.get("/progress").json_at("missed")
-      == `[{"construction":"subject","need":2},{"construction":"direct object","need":1}]`
+      == `[{"construction":"command","need":1},{"construction":"main verb","need":1}]`
   })
 }
 
@@ -265,21 +275,20 @@ test "a missed construction is listed only while a passage has it, and its count
     misspelled = samples.mute_json.replace("genitive absolute", "genitve absolute")
     (id, bob, instructor) = (add_passage(misspelled), sign_up("bob"), log_in("prof"))
     _ = (begin(bob, id), give(bob, id, link(0, 3, :subject)))
-    both = `[{"construction":"genitve absolute","need":1},{"construction":"substantival adjective","need":1}]`
-    expect bob.get("/progress").json_at("missed") == both
+    both = "genitve absolute 1, substantival adjective 1"
+    expect needs(bob) == both
 
     expect instructor.put("/passages/{id}", samples.mute_json).status() == 200
-    expect bob.get("/progress").json_at("missed")
-      == `[{"construction":"substantival adjective","need":1}]`
+    expect needs(bob) == "substantival adjective 1"
 
     expect instructor.put("/passages/{id}", misspelled).status() == 200
-    expect bob.get("/progress").json_at("missed") == both
+    expect needs(bob) == both
     expect instructor.delete("/passages/{id}").status() == 204
-    expect bob.get("/progress").json_at("missed") == "[]"
+    expect needs(bob) == ""
 
     start([])
     _ = add_passage(misspelled)
-    expect bob.get("/progress").json_at("missed") == both
+    expect needs(bob) == both
   })
 }
 
@@ -304,7 +313,7 @@ test "later sentences are chosen for what was missed, until it's cleared" with s
     _ = begin(ann, light)
     expect ann.get("/progress").text_at("latest") == light
     expect ann.get("/next").text_at("id") == search
-    for answer in samples.light_answers() { _ = give(ann, light, answer) }
+    _ = accept_all(ann, light, samples.light_answers())
     expect ann.get("/next").text_at("id") == wept
 
     // A passage that's removed is never offered.
@@ -325,7 +334,7 @@ test "a reading that the instructor adds is accepted in an attempt that's under 
     narrow.diagrams.truncate(1)
     (id, ann, instructor) = (add_passage(json.encode(narrow)), sign_up("ann"), log_in("prof"))
     _ = (begin(ann, id), give(ann, id, verb(1)))
-    expect give(ann, id, form(3, [:masculine])).text_at("verdict") == "possible_form"
+    expect verdict(ann, id, form(3, [:masculine])) == "possible_form"
 
     expect ann.put("/passages/{id}", samples.light_json).status() == 403
     expect instructor.put("/passages/unknown", samples.light_json).status() == 404
@@ -340,27 +349,23 @@ test "a reading that the instructor adds is accepted in an attempt that's under 
   })
 }
 
-fn verdict_on_light(student: TestClient, shines: Str, case: Feature) -> Text {
-  give(student, shines, form(1, [case])).text_at("verdict")
-}
-
 test "a reading that another passage lists is possible at once, and after a restart"
     with scenarios {
   with_server(() => {
     (shines, ann) = (add_passage(samples.shines_json), sign_up("ann"))
     _ = begin(ann, shines)
-    expect verdict_on_light(ann, shines, :accusative) == "impossible_form"
+    expect verdict(ann, shines, form(1, [:accusative])) == "impossible_form"
 
     _ = add_passage(samples.hates_json)
     possible = give(ann, shines, form(1, [:accusative]))
     expect possible.text_at("verdict") == "possible_form"
     expect possible.text_at("feedback")
       == "That's a possible form, but it doesn't fit here. There's no approved reading in which φῶς is parsed as accusative. What doesn't fit here: accusative."
-    expect verdict_on_light(ann, shines, :dative) == "impossible_form"
-    expect verdict_on_light(ann, shines, :nominative) == "accepted"
+    expect verdict(ann, shines, form(1, [:dative])) == "impossible_form"
+    expect verdict(ann, shines, form(1, [:nominative])) == "accepted"
 
     start([])
-    expect verdict_on_light(ann, shines, :accusative) == "possible_form"
+    expect verdict(ann, shines, form(1, [:accusative])) == "possible_form"
   })
 }
 
@@ -373,9 +378,9 @@ test "another passage's reading counts only until it's revised out or removed" w
     var wider = samples.draft(samples.hates_json)
     wider.words[2].readings.push([:noun, :vocative, :singular, :neuter])
     expect instructor.put("/passages/{hates}", json.encode(wider)).status() == 200
-    expect verdict_on_light(ann, shines, :vocative) == "possible_form"
+    expect verdict(ann, shines, form(1, [:vocative])) == "possible_form"
     expect instructor.put("/passages/{hates}", samples.hates_json).status() == 200
-    expect verdict_on_light(ann, shines, :vocative) == "impossible_form"
+    expect verdict(ann, shines, form(1, [:vocative])) == "impossible_form"
 
     // A diagram can't borrow another passage's reading.
     var borrowing = samples.draft(samples.shines_json)
@@ -383,7 +388,7 @@ test "another passage's reading counts only until it's revised out or removed" w
     expect instructor.post("/passages", json.encode(borrowing)).status() == 422
 
     expect instructor.delete("/passages/{hates}").status() == 204
-    expect verdict_on_light(ann, shines, :accusative) == "impossible_form"
+    expect verdict(ann, shines, form(1, [:accusative])) == "impossible_form"
   })
 }
 
@@ -470,10 +475,10 @@ test "a name may have 100 characters, or more if that's how an approved one is s
     id = add_passage(samples.kingdom_json.replace("possessive genitive", "İ".repeat(100)))
     ann = sign_up("ann")
     _ = begin(ann, id)
-    expect give(ann, id, named(4, "α".repeat(100))).text_at("verdict") == "unknown_construction"
+    expect verdict(ann, id, named(4, "α".repeat(100))) == "unknown_construction"
     shown = give(ann, id, named(4, "İ".repeat(100))).text_at("attempt.words.4.construction")
     expect shown.char_count() == 200
-    expect give(ann, id, named(4, shown)).text_at("verdict") == "accepted"
+    expect verdict(ann, id, named(4, shown)) == "accepted"
   })
 }
 
@@ -482,8 +487,7 @@ test "of two conflicting answers that are sent at once, just one is accepted" wi
     (id, ann) = (add_passage(samples.light_json), sign_up("ann"))
     _ = begin(ann, id)
     rivals = [link(3, 0, :modifier), form(3, [:masculine])]
-    verdicts =
-      simulate(only: [], () => tasks.map_index(2, i => give(ann, id, rivals[i]).text_at("verdict")))
+    verdicts = simulate(only: [], () => tasks.map_index(2, i => verdict(ann, id, rivals[i])))
     expect verdicts.sorted() == ["accepted", "other_reading"]
   })
 }
@@ -514,9 +518,8 @@ test "mistakes in two passages, an answer and a revision all count when they're 
     }))
 
     expect replies.all(reply => reply.status() == 200)
-    expect ann.get("/passages/{light}/attempt").text_at("words.1.relation") == "main_verb"
-    expect ann.get("/progress").json_at("missed")
-      == `[{"construction":"direct object","need":1},{"construction":"subject","need":1}]`
+    expect attempt_at(ann, light).text_at("words.1.relation") == "main_verb"
+    expect needs(ann) == "direct object 1, subject 1"
   })
 }
 
@@ -527,7 +530,7 @@ test "whatever fails, an answer that was accepted is kept" with scenarios {
     links = [link(0, 1, :subject), verb(1), link(2, 1, :direct_object)]
     replies = simulate(() => tasks.map_index(3, word => give(ann, id, links[word])))
 
-    saved = json.parse(ann.get("/passages/{id}/attempt").body)
+    saved = json.parse(attempt_at(ann, id).body)
     for word, reply in replies {
       if reply.end is :status(200) {
         expect saved.at("words").item(word).at("relation").opt_text() is not none
@@ -535,19 +538,15 @@ test "whatever fails, an answer that was accepted is kept" with scenarios {
     }
 
     // A client that got no reply sends its answer again.
-    for answer in links {
-      expect give(ann, id, answer).text_at("verdict") == "accepted"
-    }
+    _ = accept_all(ann, id, links)
   })
 }
 
 // Returns the attempt after the answers, which all have to be accepted.
 fn accept_all(student: TestClient, id: Str, answers: [Answer]) -> Reply {
-  for answer in answers {
-    expect give(student, id, answer).text_at("verdict") == "accepted"
-  }
+  for answer in answers { expect verdict(student, id, answer) == "accepted" }
 
-  student.get("/passages/{id}/attempt")
+  attempt_at(student, id)
 }
 
 // Places and parses every word, as that diagram of the passage does.
@@ -560,6 +559,8 @@ fn verdict(student: TestClient, id: Str, answer: Answer) -> Text {
   give(student, id, answer).text_at("verdict")
 }
 
+fn is_finished(view: Reply) -> Bool { json.parse(view.body).at("finished").bool() }
+
 fn yours(view: Reply) -> List<Bool> {
   json.parse(view.body).at("approved").items().map(it => it.at("is_yours").bool())
 }
@@ -569,7 +570,7 @@ fn shown_names(view: Reply) -> List<Text?> {
 }
 
 fn asks_name(view: Reply, word: Int, choices: List<Text>) -> Bool {
-  view.json_at("finished") == "false"
+  not is_finished(view)
     and view.text_at("question.type") == "construction"
     and view.int_at("question.word") == word
     and view.json_at("question.choices") == json.encode(choices)
@@ -611,13 +612,13 @@ test "a student has to choose between the genitives, and clears only the one tha
     }
 
     expect verdict(ann, love, named(1, "possessive genitive")) == "extra_detail"
-    expect ann.get("/progress").json_at("missed") == "[]"
+    expect needs(ann) == ""
     for wrong in [named(3, "possessive genitive"), unnamed(3)] {
       expect verdict(ann, love, wrong) == "wrong_construction"
     }
 
-    both = `[{"construction":"objective genitive","need":1},{"construction":"subjective genitive","need":1}]`
-    expect ann.get("/progress").json_at("missed") == both
+    both = "objective genitive 1, subjective genitive 1"
+    expect needs(ann) == both
     finished = accept_all(ann, love, [named(3, " Objective  GENITIVE")])
     expect finished.text_at("words.3.construction") == "objective genitive"
     expect yours(finished) == [false, true] and needs(ann) == "objective genitive 1"
@@ -658,20 +659,20 @@ test "students keep their readings as names are corrected, reordered and added" 
     }
 
     start([])
-    view = bob.get("/passages/{love}/attempt")
+    view = attempt_at(bob, love)
     expect view.text_at("words.3.construction") == "genitive of object"
     expect view.int_at("open_diagrams") == 1
     expect verdict(bob, love, named(3, "subjective genitive")) == "other_reading"
     expect verdict(bob, love, objective) == "unknown_construction"
     expect yours(work_through(bob, love)) == [false, true]
-    expect yours(ann.get("/passages/{love}/attempt")) == [false, true]
+    expect yours(attempt_at(ann, love)) == [false, true]
 
     for dropped in [1, 0] {
       expect revise(love, draft => _ = draft.diagrams.remove(dropped)) == 409
     }
 
     expect revise(love, draft => draft.diagrams.reverse()) == 200
-    expect yours(bob.get("/passages/{love}/attempt")) == [true, false]
+    expect yours(attempt_at(bob, love)) == [true, false]
     expect revise(
       love,
       draft => for edit diagram in draft.diagrams {
@@ -679,8 +680,8 @@ test "students keep their readings as names are corrected, reordered and added" 
       },
     ) == 200
 
-    finished = bob.get("/passages/{love}/attempt")
-    expect finished.json_at("finished") == "true" and shown_names(finished)[4] is none
+    finished = attempt_at(bob, love)
+    expect is_finished(finished) and shown_names(finished)[4] is none
     _ = begin(cat, love)
     expect work_through(cat, love).int_at("question.word") == 3
     asked = accept_all(cat, love, [named(3, "subjective genitive")])
@@ -717,7 +718,7 @@ test "two names and a correction that are sent at once leave the student in one 
 
     expect replies.all(reply => reply.status() == 200)
     accepted = replies[..2].map(reply => reply.text_at("verdict") == "accepted")
-    expect accepted[0] != accepted[1] and yours(ann.get("/passages/{love}/attempt")) == accepted
+    expect accepted[0] != accepted[1] and yours(attempt_at(ann, love)) == accepted
   })
 }
 
@@ -748,7 +749,7 @@ test "one slip doesn't keep bringing a sentence back for its other reading" with
       expect (id == search) == (turn == 6)
       _ = (begin(ann, id), work_through(ann, id))
       names: List<Answer> = if id == search { [] } else { [named(4, "possessive genitive")] }
-      expect accept_all(ann, id, names).json_at("finished") == "true"
+      expect is_finished(accept_all(ann, id, names))
     }
   })
 }
@@ -792,12 +793,12 @@ test "a wrong name ends up counting against just the reading that the student ch
 // Finishes the sample about love, giving Χριστοῦ this name.
 fn finish_love(student: TestClient, love: Str, name: Str) {
   _ = (begin(student, love), work_through(student, love))
-  expect accept_all(student, love, [named(3, name)]).json_at("finished") == "true"
+  expect is_finished(accept_all(student, love, [named(3, name)]))
 }
 
 // The name that a student's Χριστοῦ shows, and the translations that are theirs.
 fn reading_of(student: TestClient, love: Str) -> (Text?, List<Text>) {
-  view = student.get("/passages/{love}/attempt")
+  view = attempt_at(student, love)
   own = json.parse(view.body).at("approved").items().filter(it => it.at("is_yours").bool())
   (shown_names(view)[3], own.map(it => it.at("translation").text()))
 }
@@ -816,11 +817,11 @@ test "a name can't be mended in the revision that adds its diagram's twin" with 
     (love, ann) = (add_love([Twin { ..for_christ, name: "objective genitve" }]), sign_up("ann"))
     finish_love(ann, love, "objective genitve")
     (instructor, path) = (log_in("prof"), "/passages/{love}")
-    (key, view) = (instructor.get(path).body, ann.get("{path}/attempt").body)
+    (key, view) = (instructor.get(path).body, attempt_at(ann, love).body)
     for both in [[by_christ, for_christ], [for_christ, by_christ]] {
       refused = instructor.put(path, json.encode(samples.love_draft(both)))
       expect refused.status() == 409 and refused.text_at("error") == "diagram_withdrawn"
-      expect instructor.get(path).body == key and ann.get("{path}/attempt").body == view
+      expect instructor.get(path).body == key and attempt_at(ann, love).body == view
     }
 
     expect revise_love(love, [for_christ]) == 200
@@ -939,9 +940,9 @@ test "a wrong tense is pointed out and counted once, and not counted after finis
     expect first.text_at("feedback")
       == "That isn't a possible form. Your instructor lists no reading, in any passage, in which ἐλάλησεν is parsed as verb present active indicative third person singular. What doesn't fit here: present."
     expect first.json_at("attempt.words.3.parsing") == "[]" and not first.contains("aorist")
-    expect ann.get("/progress").json_at("missed") == `[{"construction":"main verb","need":1}]`
+    expect needs(ann) == "main verb 1"
 
-    expect work_through(ann, mute).json_at("finished") == "true"
+    expect is_finished(work_through(ann, mute))
     progress = ann.get("/progress").body
     again = give(ann, mute, slip)
     expect is_judged(again, "impossible_form", `["present"]`)
@@ -1082,9 +1083,9 @@ test "the server agrees with the model, through restarts, revisions and power cu
         if verdict is :accepted { accepted.push(answer) }
         expect reply.int_at("attempt.open_diagrams")
           == passage.diagrams.count(diagram => model.has_all(diagram, accepted))
-        expect reply.json_at("attempt") == student.get("/passages/{it.id}/attempt").body
+        expect reply.json_at("attempt") == attempt_at(student, it.id).body
         if verdict.is_mistake and reply.json_at("attempt.finished") == "false" {
-          expect student.get("/progress").int_at("missed.size") > 0
+          expect needs(student) != ""
         }
       }
 
@@ -1218,10 +1219,10 @@ test "unnamed twins stay apart if they're translated anew one at a time, but not
   with_unnamed_twins((ann, love) => {
     expect revise_love(love, translated(["his love", for_christ.translation])) == 200
     expect revise_love(love, translated(["his love", "our love"])) == 200
-    expect yours(ann.get("/passages/{love}/attempt")) == [false, true]
+    expect yours(attempt_at(ann, love)) == [false, true]
 
     expect revise_love(love, translated(["love from him", "love to him"])) == 200
-    expect yours(ann.get("/passages/{love}/attempt")) == [true, true]
+    expect yours(attempt_at(ann, love)) == [true, true]
   })
 }
 
@@ -1229,7 +1230,7 @@ test "if one unnamed twin is translated anew as the other is named, both live on
     with scenarios {
   with_unnamed_twins((ann, love) => {
     expect revise_love(love, translated(["his love"]) + [for_christ]) == 200
-    expect yours(ann.get("/passages/{love}/attempt")) == [true, false]
+    expect yours(attempt_at(ann, love)) == [true, false]
   })
 }
 
@@ -1270,8 +1271,8 @@ test "a finished attempt keeps its answers when a word's text is corrected" with
       draft.words[4].gloss = "lord"
     }) == 200
 
-    view = ann.get("/passages/{kingdom}/attempt")
-    expect view.json_at("finished") == "true"
+    view = attempt_at(ann, kingdom)
+    expect is_finished(view)
     expect view.text_at("words.4.text") == "κυρίου" and view.text_at("words.4.gloss") == "lord"
     expect view.int_at("words.4.head") == 2
     expect view.text_at("words.4.construction") == "possessive genitive"
@@ -1348,6 +1349,6 @@ test "a student's work outlasts logging out, but not their account" with scenari
     expect returned.delete("/me").status() == 204
 
     namesake = sign_up("ann")
-    expect needs(namesake) == "" and namesake.get("/passages/{search}/attempt").status() == 404
+    expect needs(namesake) == "" and attempt_at(namesake, search).status() == 404
   })
 }
