@@ -25,7 +25,7 @@ README.md and the comments on claims refer to these by number.
 ## Other rules that a user would notice
 
 ### Accounts
-- The instructor can't see students' work. There's no password reset.
+- There's no password reset.
 - A name that was given at a start counts as used, even if it was a student's, so it can't become the instructor's
   once that account is deleted.
 
