@@ -60,19 +60,4 @@ pub proof fn unchanged_diagrams_stay(before: Passage, after: Passage) {
   claim every old_at in 0..before.diagrams.size {
     every at in 0..after.diagrams.size { lives_on(before, after, old_at, at) == (old_at == at) }
   }
-
-  stay_within(Step.all.size, before, after)
-}
-
-proof fn stay_within(steps: Int, before: Passage, after: Passage) {
-  require 1 <= steps <= Step.all.size, changes_no_diagram(before, after)
-  claim every old_at in 0..before.diagrams.size {
-    every at in 0..after.diagrams.size {
-      lives_on_within(steps, before, after, old_at, at) == (old_at == at)
-    }
-  }
-
-  decreases steps
-
-  if steps > 1 { stay_within(steps - 1, before, after) }
 }
